@@ -1,4 +1,7 @@
 import ./edges { Curve, Direction, Edge, Foot }
+import ./rink { Spot }
+import ./tracing { Lobe, Tracing }
+import ./turns { Turn }
 
 // The edge that has a label such as "LFO".
 pub fn edge_of(code: Str) -> Edge {
@@ -14,4 +17,16 @@ pub fn curve_of(code: Str) -> Curve {
     "RFO" | "LFI" | "RBI" | "LBO" => :clockwise
     else => panic("{code} isn't an edge")
   }
+}
+
+// Lobes of five meters each, from left to right down the middle of the rink.
+pub fn straight(steps: [(Turn, Str)]) -> Tracing {
+  lobes = List.filled_by(steps.size, i => Lobe {
+    turn: steps[i].0,
+    edge: edge_of(steps[i].1),
+    end: Spot { x: -200 + 50 * i, y: 0 },
+    sweep: 90,
+  })
+
+  Tracing.of(Spot { x: -250, y: 0 }, lobes) else panic("these lobes are long enough")
 }

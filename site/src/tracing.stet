@@ -1,0 +1,108 @@
+// A tracing is a chain of curved lobes, each joined to the one before it by a turn.
+import ./edges { Edge }
+import ./rink { Spot }
+import ./turns { Turn }
+
+// A lobe's ends are at least this many decimeters apart. Without length, it would have no curve.
+pub const shortest_lobe = 20
+
+// How many degrees of a circle a lobe covers.
+pub const least_sweep = 30
+pub const most_sweep = 240
+pub type Sweep = Int where least_sweep <= it <= most_sweep
+
+pub const most_counts = 8
+pub type Counts = Int where 1 <= it <= most_counts
+
+pub data Lobe {
+  // This is the turn that leads into the lobe. The first lobe's isn't used.
+  turn: Turn,
+  edge: Edge,
+  end: Spot,
+  sweep: Sweep,
+  counts: Counts = 2,
+}
+
+pub fn Lobe.mirrored(self) -> Lobe {
+  Lobe { ..self, edge: @edge.mirrored(), end: @end.mirrored() }
+}
+
+pub fn are_apart(a: Spot, b: Spot) -> Bool {
+  a.squared_distance(b) >= shortest_lobe * shortest_lobe
+}
+
+fn start_of(start: Spot, lobes: [Lobe], index: Int) -> Spot {
+  if index == 0 { start } else { lobes[index - 1].end }
+}
+
+pub type Tracing { pub readonly start: Spot, pub readonly lobes: List<Lobe> }
+  claim every i in 0..@lobes.size { are_apart(start_of(@start, @lobes, i), @lobes[i].end) }
+
+pub fn Tracing.new(start: Spot) -> Tracing { Tracing { start, lobes: [] } }
+
+// Returns none if a lobe would be too short. So does each of the changes below.
+pub fn Tracing.of(start: Spot, take lobes: List<Lobe>) -> Tracing? {
+  for i, lobe in lobes {
+    if not are_apart(start_of(start, lobes, i), lobe.end) { return none }
+  }
+
+  Tracing { start, lobes }
+}
+
+// Joint 0 is the start, and joint n is the end of the nth lobe. So a lobe starts at its own index.
+pub fn Tracing.joint(self, index: Int) -> Spot { start_of(@start, @lobes, index) }
+
+pub fn Tracing.with_added(self, lobe: Lobe) -> Tracing? { Tracing.of(@start, @lobes + [lobe]) }
+
+pub fn Tracing.with_lobe(self, index: Int, lobe: Lobe) -> Tracing? {
+  var lobes = @lobes
+  lobes[index] = lobe
+  Tracing.of(@start, lobes)
+}
+
+pub fn Tracing.with_joint(self, index: Int, spot: Spot) -> Tracing? {
+  if index == 0 { return Tracing.of(spot, @lobes) }
+  @with_lobe(index - 1, Lobe { ..@lobes[index - 1], end: spot })
+}
+
+// The next lobe stretches back to close the gap, unless it's now the first.
+pub fn Tracing.without(self, index: Int) -> Tracing? {
+  start = if index == 0 { @joint(1) } else { @start }
+  Tracing.of(start, @lobes[..index] + @lobes[index + 1..])
+}
+
+// Whether the turn into this lobe can't join it to the lobe before.
+pub fn Tracing.is_broken_at(self, index: Int) -> Bool {
+  index > 0 and not @lobes[index].turn.joins(@lobes[index - 1].edge, @lobes[index].edge)
+}
+
+// The index of the lobe that follows each turn that can't join its neighbors.
+pub fn Tracing.broken_turns(self) -> List<Int> {
+  claim every i in result { 1 <= i < @lobes.size }
+  claim every i in 1..@lobes.size {
+    result.has(i) == not @lobes[i].turn.joins(@lobes[i - 1].edge, @lobes[i].edge)
+  }
+
+  var broken = List<Int>()
+  for index in 0..@lobes.size {
+    if @is_broken_at(index) { broken.push(index) }
+  }
+
+  broken
+}
+
+pub fn Tracing.mirrored(self) -> Tracing {
+  claim result.lobes.size == @lobes.size
+
+  // Feet are swapped, and edges are kept.
+  claim every i, lobe in @lobes {
+    result.lobes[i].edge.foot != lobe.edge.foot
+      and result.lobes[i].edge.direction == lobe.edge.direction
+      and result.lobes[i].edge.side() == lobe.edge.side()
+  }
+
+  // A pupil who turns the other way is never given a turn that can't be skated.
+  claim every i in 0..@lobes.size { result.is_broken_at(i) == @is_broken_at(i) }
+
+  Tracing { start: @start.mirrored(), lobes: @lobes.map(lobe => lobe.mirrored()) }
+}
