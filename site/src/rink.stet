@@ -18,3 +18,9 @@ pub fn Spot.mirrored(self) -> Spot { Spot { x: -@x, y: @y } }
 pub fn Spot.squared_distance(self, other: Spot) -> Int {
   (@x - other.x) * (@x - other.x) + (@y - other.y) * (@y - other.y)
 }
+
+// The judges sit halfway along one of the long sides. `sign` is the sign of their y.
+pub table Judges | label: Str    | sign: F64 {
+  top            | "Top side"    | -1.0
+  bottom         | "Bottom side" | 1.0
+}

@@ -2,6 +2,7 @@
 import ./edges { Edge }
 import ./rink { Spot }
 import ./turns { Turn }
+import ./words { Words }
 
 // A lobe's ends are at least this many decimeters apart. Without length, it would have no curve.
 pub const shortest_lobe = 20
@@ -21,10 +22,20 @@ pub data Lobe {
   end: Spot,
   sweep: Sweep,
   counts: Counts = 2,
+  reminder: Words = Words {},
+  // The first lobe begins a phrase, whatever this says.
+  begins_phrase: Bool = false,
+  phrase_name: Words = Words {},
 }
 
 pub fn Lobe.mirrored(self) -> Lobe {
-  Lobe { ..self, edge: @edge.mirrored(), end: @end.mirrored() }
+  Lobe {
+    ..self,
+    edge: @edge.mirrored(),
+    end: @end.mirrored(),
+    reminder: @reminder.mirrored(),
+    phrase_name: @phrase_name.mirrored(),
+  }
 }
 
 pub fn are_apart(a: Spot, b: Spot) -> Bool {
@@ -65,10 +76,21 @@ pub fn Tracing.with_joint(self, index: Int, spot: Spot) -> Tracing? {
   @with_lobe(index - 1, Lobe { ..@lobes[index - 1], end: spot })
 }
 
-// The next lobe stretches back to close the gap, unless it's now the first.
+// The next lobe stretches back to close the gap, unless it's now the first. If the two were in one
+// phrase, that phrase keeps its name.
 pub fn Tracing.without(self, index: Int) -> Tracing? {
-  start = if index == 0 { @joint(1) } else { @start }
-  Tracing.of(start, @lobes[..index] + @lobes[index + 1..])
+  var lobes = @lobes
+  removed = lobes.remove(index)
+  if @begins_phrase_at(index) and index < lobes.size and not lobes[index].begins_phrase {
+    lobes[index].begins_phrase = true
+    lobes[index].phrase_name = removed.phrase_name
+  }
+
+  Tracing.of(if index == 0 { removed.end } else { @start }, lobes)
+}
+
+pub fn Tracing.begins_phrase_at(self, index: Int) -> Bool {
+  index == 0 or @lobes[index].begins_phrase
 }
 
 // Whether the turn into this lobe can't join it to the lobe before.

@@ -1,4 +1,5 @@
 import ./helpers { straight }
+import ./words { Words }
 
 fn waltz() -> Tracing { straight([(:step, "LFO"), (:three, "LBI"), (:step, "RBO")]) }
 
@@ -30,4 +31,10 @@ test "removing the first lobe leaves the others where they were" {
 test "half of a circle can't be removed, since the other half would have no length" {
   circle = waltz().with_joint(3, Spot { x: -200, y: 0 }) else panic("it can be closed")
   expect circle.without(1) is none
+}
+
+test "a phrase keeps its name when its first lobe is removed" {
+  opener = Lobe { ..waltz().lobes[1], begins_phrase: true, phrase_name: Words("Turn") }
+  rest = waltz().with_lobe(1, opener)?.without(1) else panic("it can be removed")
+  expect rest.begins_phrase_at(1) and rest.lobes[1].phrase_name.shown() == "Turn"
 }

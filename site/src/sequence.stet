@@ -1,0 +1,31 @@
+// One filled-in form: a tracing, and who it's for.
+import ./rink { Judges, Spot }
+import ./tracing { Tracing }
+
+// The distance round a gloved wrist, in millimeters.
+pub const least_wrist = 120
+pub const most_wrist = 235
+pub type Wrist = Int where least_wrist <= it <= most_wrist
+
+pub data Sequence {
+  title: Text = "",
+  skater: Text = "",
+  coach: Text = "",
+  judges: Judges = :bottom,
+  wrist: Wrist = 170,
+  // The tracing is always kept as it's shown. This only says where the switch stands.
+  is_mirrored: Bool = false,
+  tracing: Tracing,
+}
+
+pub fn Sequence.blank() -> Sequence { Sequence { tracing: Tracing(Spot { x: -250, y: 0 }) } }
+
+pub fn Sequence.mirrored(self) -> Sequence {
+  claim result.tracing == @tracing.mirrored() and result.judges == @judges
+
+  Sequence { ..self, is_mirrored: not @is_mirrored, tracing: @tracing.mirrored() }
+}
+
+pub proof fn mirroring_twice_restores(sequence: Sequence) {
+  claim sequence.mirrored().mirrored() == sequence
+}

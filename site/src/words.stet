@@ -1,0 +1,86 @@
+// What a coach writes, which is mirrored along with the tracing: "left arm up" becomes "right arm
+// up". What she typed is kept, so mirroring twice gives back her very words.
+
+pub data Words { typed: Text = "", is_flipped: Bool = false }
+
+pub fn Words.new(typed: Str) -> Words { Words { typed } }
+
+pub fn Words.mirrored(self) -> Words { Words { ..self, is_flipped: not @is_flipped } }
+
+pub fn Words.shown(self) -> Text {
+  if @is_flipped { swap_sides(@typed) } else { @typed }
+}
+
+const opposites = [
+  ("left", "right"),
+  ("l", "r"),
+  ("clockwise", "counterclockwise"),
+  ("clockwise", "anticlockwise"),
+  ("clockwise", "counter-clockwise"),
+  ("clockwise", "anti-clockwise"),
+  ("cw", "ccw"),
+  ("lfo", "rfo"),
+  ("lfi", "rfi"),
+  ("lbo", "rbo"),
+  ("lbi", "rbi"),
+]
+
+// In these, "right" isn't a side.
+const idioms = ["right away", "right after", "right before", "right on"]
+
+fn swap_sides(text: Str) -> Text {
+  var swapped = "", at = 0
+  while at < text.size {
+    rest = text[at..]
+    piece = rest[..piece_size(rest)]
+    swapped.add(opposite(piece) else piece)
+    at += piece.size
+  }
+
+  swapped
+}
+
+// A piece is an idiom, a word that has an opposite, any other word, or the gap between two words.
+fn piece_size(text: Str) -> Int {
+  for idiom in idioms {
+    if begins_with_word(text, idiom) { return idiom.size }
+  }
+
+  for (_, word) in opposites {
+    if begins_with_word(text, word) { return word.size }
+  }
+
+  var piece = ""
+  for char in text.chars {
+    if is_letter(char) != begins_with_letter(text) { break }
+    piece.push_char(char)
+  }
+
+  piece.size
+}
+
+fn begins_with_word(text: Str, word: Str) -> Bool {
+  text.lower_ascii().starts_with(word) and not begins_with_letter(text[word.size..])
+}
+
+fn begins_with_letter(text: Str) -> Bool {
+  for char in text.chars { return is_letter(char) }
+  false
+}
+
+fn is_letter(char: Char) -> Bool { char is 'a'..='z' | 'A'..='Z' | 'À'..='ž' }
+
+fn opposite(word: Str) -> Text? {
+  lower = word.lower_ascii()
+  for (one, other) in opposites {
+    if lower == one { return in_case_of(word, other) }
+    if lower == other { return in_case_of(word, one) }
+  }
+
+  none
+}
+
+fn in_case_of(model: Str, word: Str) -> Text {
+  if model == model.upper_ascii() { return word.upper_ascii() }
+  if model[0] is 'A'..='Z' { word[..1].upper_ascii() + word[1..] } else { word }
+}

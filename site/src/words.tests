@@ -1,0 +1,18 @@
+fn flipped(text: Str) -> Text { Words(text).mirrored().shown() }
+
+test "sides, rotations and edges are swapped, in the case that they were typed in" {
+  expect flipped("Left arm up, look RIGHT") == "Right arm up, look LEFT"
+  expect flipped("hold the LFO—L hip down") == "hold the RFO—R hip down"
+  expect flipped("clockwise, then counter-clockwise") == "counterclockwise, then clockwise"
+  expect flipped("left-right-left") == "right-left-right"
+}
+
+test "other words are left alone" {
+  text = each("stay upright", "turn right away", "right on the beat", "für Élise", "⛸ 滑る", "")
+  expect flipped(text) == text
+}
+
+test "any text can be mirrored, and comes back as it was typed" (text: Text) {
+  expect flipped(text).is_empty() == text.is_empty()
+  expect Words(text).mirrored().mirrored().shown() == text
+}
