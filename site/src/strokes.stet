@@ -1,0 +1,86 @@
+// The lines that a tracing is drawn with. Each turn gets the mark that it leaves on the ice.
+import ./arc { Arc, arc_of }
+import ./camera { Camera }
+import ./edges { Edge }
+import ./point { Point }
+import ./tracing { Tracing }
+import ./turns { Turn }
+
+// One lobe, and the turn into it. `line`, `arrow` and `mark` are SVG paths.
+pub data Stroke {
+  key index: Int,
+  edge: Edge,
+  arc: Arc,
+  line: Text,
+  arrow: Text,
+  mark: Text,
+  is_broken: Bool,
+}
+
+// `size` is how large the marks are, in the camera's units.
+pub fn stroke_of(tracing: Tracing, index: Int, camera: Camera, size: F64) -> Stroke {
+  lobe = tracing.lobes[index]
+  arc = camera.show_arc(arc_of(tracing, index))
+  line = line_of(tracing, index, camera, size)
+  mark = if index == 0 {
+    ""
+  } else {
+    mark_of(lobe.turn, line_of(tracing, index - 1, camera, size), arc.from, line, size)
+  }
+
+  Stroke {
+    index,
+    edge: lobe.edge,
+    arc,
+    line: line.svg(),
+    arrow: arrowhead(arc.point(0.5), arc.heading(0.5), size * 0.6),
+    mark,
+    is_broken: tracing.is_broken_at(index),
+  }
+}
+
+// A lobe's line stops short of its turns, to leave room for their marks.
+fn line_of(tracing: Tracing, index: Int, camera: Camera, size: F64) -> Arc {
+  arc = camera.show_arc(arc_of(tracing, index))
+  arc.trimmed(size * room_at(tracing, index), size * room_at(tracing, index + 1))
+}
+
+fn room_at(tracing: Tracing, joint: Int) -> F64 {
+  if joint == 0 or joint == tracing.lobes.size { return 0.0 }
+  if tracing.lobes[joint].turn.foot == :changes { 0.35 } else { 1.0 }
+}
+
+fn mark_of(turn: Turn, entry: Arc, joint: Point, exit: Arc, size: F64) -> Text {
+  (from, to, inward) = (entry.to, exit.from, entry.inward(1.0))
+  match turn {
+    :three | :rocker => cusp(from, joint, joint.moved(inward, size * 1.2), to)
+    :bracket | :counter => cusp(from, joint, joint.moved(inward, -size * 1.2), to)
+    :edge_change => "M {from.svg()} Q {joint.svg()} {to.svg()}"
+    :loop_turn => curl(from, to, inward, size * 2.4)
+    :twizzle => "{curl(from, joint, inward, size * 1.5)} {curl(joint, to, inward, size * 1.5)}"
+    :step | :crossover | :chasse | :cross_roll | :mohawk | :choctaw => tick(exit, size * 0.4)
+  }
+}
+
+fn cusp(from: Point, joint: Point, tip: Point, to: Point) -> Text {
+  "M {from.svg()} Q {joint.svg()} {tip.svg()} Q {joint.svg()} {to.svg()}"
+}
+
+// The control points pass each other, which makes the line cross itself.
+fn curl(from: Point, to: Point, inward: F64, height: F64) -> Text {
+  ahead = to.minus(from)
+  first = to.plus(ahead).moved(inward, height)
+  second = from.minus(ahead).moved(inward, height)
+  "M {from.svg()} C {first.svg()} {second.svg()} {to.svg()}"
+}
+
+// A short bar shows where the new foot is put down.
+fn tick(exit: Arc, reach: F64) -> Text {
+  across = exit.inward(0.0)
+  "M {exit.from.moved(across, reach).svg()} L {exit.from.moved(across, -reach).svg()}"
+}
+
+pub fn arrowhead(at: Point, heading: F64, size: F64) -> Text {
+  corners = [0.0, 140.0, -140.0].map(angle => at.moved(heading + angle, size).svg())
+  "M {corners.join(" L ")} Z"
+}
