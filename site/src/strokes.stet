@@ -56,8 +56,8 @@ fn mark_of(turn: Turn, entry: Arc, joint: Point, exit: Arc, size: F64) -> Text {
     :three | :rocker => cusp(from, joint, joint.moved(inward, size * 1.2), to)
     :bracket | :counter => cusp(from, joint, joint.moved(inward, -size * 1.2), to)
     :edge_change => "M {from.svg()} Q {joint.svg()} {to.svg()}"
-    :loop_turn => curl(from, to, inward, size * 2.4)
-    :twizzle => "{curl(from, joint, inward, size * 1.5)} {curl(joint, to, inward, size * 1.5)}"
+    :loop_turn => curl(from, to, inward, size * 1.5)
+    :twizzle => "{curl(from, joint, inward, size)} {curl(joint, to, inward, size)}"
     :step | :crossover | :chasse | :cross_roll | :mohawk | :choctaw => tick(exit, size * 0.4)
   }
 }
@@ -66,12 +66,13 @@ fn cusp(from: Point, joint: Point, tip: Point, to: Point) -> Text {
   "M {from.svg()} Q {joint.svg()} {tip.svg()} Q {joint.svg()} {to.svg()}"
 }
 
-// The control points pass each other, which makes the line cross itself.
+// The line runs on, doubles back over the top and crosses itself.
 fn curl(from: Point, to: Point, inward: F64, height: F64) -> Text {
-  ahead = to.minus(from)
-  first = to.plus(ahead).moved(inward, height)
-  second = from.minus(ahead).moved(inward, height)
-  "M {from.svg()} C {first.svg()} {second.svg()} {to.svg()}"
+  half = to.minus(from).times(0.5)
+  top = from.plus(half).moved(inward, height)
+  rise = "C {to.svg()} {top.plus(half).svg()} {top.svg()}"
+  fall = "C {top.minus(half).svg()} {from.svg()} {to.svg()}"
+  "M {from.svg()} {rise} {fall}"
 }
 
 // A short bar shows where the new foot is put down.

@@ -1,0 +1,11 @@
+/* Whatever draws these sets --line, the width of a lobe in its own units. */
+.ink { fill: none; stroke: currentColor; stroke-width: var(--line); stroke-linecap: round; stroke-linejoin: round }
+.left { color: var(--left-foot) }
+.right { color: var(--right-foot) }
+.backward .lobe { stroke-dasharray: calc(var(--line) * 2) calc(var(--line) * 2.2) }
+.arrow { fill: currentColor; stroke: none }
+.mark { stroke-width: calc(var(--line) * 0.8) }
+.mark.broken { stroke: var(--red-pen) }
+
+.boards { fill: var(--ice); stroke: var(--ink); stroke-width: var(--boards, 1.2px) }
+.judges { fill: var(--ink) }

@@ -1,0 +1,29 @@
+// What the rink plan and the printed panels both draw.
+import ./rink { Judges, corner_radius, half_length, half_width }
+import ./strokes { Stroke }
+
+pub view Ink(stroke: Stroke) {
+  <g class="ink {stroke.edge.foot.name} {stroke.edge.direction.name}">
+    <path class="lobe" d={stroke.line}/>
+    <path class="arrow" d={stroke.arrow}/>
+    <path class="mark" class.broken={stroke.is_broken} d={stroke.mark}/>
+  </g>
+}
+
+// This and the judges' table are in the rink's own units, so they go under a camera's transform.
+pub view Boards() {
+  <rect
+    class="boards"
+    x={-half_length}
+    y={-half_width}
+    width={2 * half_length}
+    height={2 * half_width}
+    rx={corner_radius}
+  />
+}
+
+pub view JudgesTable(judges: Judges, depth: F64) {
+  middle = judges.sign * (F64(half_width) + depth * 0.8)
+
+  <rect class="judges" x="-110" y={middle - depth / 2.0} width="220" height={depth}/>
+}
