@@ -9,3 +9,11 @@
 
 .boards { fill: var(--ice); stroke: var(--ink); stroke-width: var(--boards, 1.2px) }
 .judges { fill: var(--ink) }
+
+text { fill: var(--ink); font-family: var(--font-typed); white-space: pre; text-rendering: geometricPrecision; pointer-events: none }
+.left_edge { fill: var(--left-foot); font-weight: 700 }
+.right_edge { fill: var(--right-foot); font-weight: 700 }
+.turn { font-style: italic }
+.broken_turn { fill: var(--red-pen); font-weight: 700 }
+.note { fill: var(--faint-ink) }
+.heading { font-weight: 700 }

@@ -1,4 +1,5 @@
 // What the rink plan and the printed panels both draw.
+import ./labels { Label }
 import ./rink { Judges, corner_radius, half_length, half_width }
 import ./strokes { Stroke }
 
@@ -8,6 +9,23 @@ pub view Ink(stroke: Stroke) {
     <path class="arrow" d={stroke.arrow}/>
     <path class="mark" class.broken={stroke.is_broken} d={stroke.mark}/>
   </g>
+}
+
+// `textLength` holds each label to the width of its frame, whichever font the device has.
+pub view Labels(labels: [Label]) {
+  for i, label in labels key i {
+    frame = label.frame
+    <text
+      class={label.role.name}
+      x={frame.left}
+      y={frame.top + frame.height * 3 / 4}
+      font-size={frame.height * 5 / 6}
+      textLength={frame.width}
+      lengthAdjust="spacingAndGlyphs"
+    >
+      {label.text}
+    </text>
+  }
 }
 
 // This and the judges' table are in the rink's own units, so they go under a camera's transform.

@@ -1,19 +1,29 @@
 // The rink plan that the coach draws on.
 import ./camera { Camera }
-import ./ink_view { Boards, Ink, JudgesTable }
+import ./figure { Stage }
+import ./ink_view { Boards, Ink, JudgesTable, Labels }
+import ./labels { Frame }
 import ./point { Point }
 import ./rink { Judges, half_width }
 import ./sequence { Sequence }
-import ./strokes { stroke_of }
 
 const plan_camera = Camera { scale: 2.0, center: Point(630.0, 345.0) }
+const plan_area = Frame { left: 0, top: 0, width: 1260, height: 690 }
+const stage = Stage { camera: plan_camera, area: plan_area, size: 25 }
 
 pub view Plan(sequence: Sequence) {
-  <svg class="plan" viewBox="0 0 1260 690" role="img" aria-label="Rink plan">
+  live numbers = List.filled_by(sequence.tracing.lobes.size, i => "no.{i + 1}")
+  live drawn = figure.draw(sequence.tracing, 0, @numbers, stage)
+
+  <svg
+    class="plan"
+    viewBox="0 0 {plan_area.width} {plan_area.height}"
+    role="img"
+    aria-label="Rink plan"
+  >
     <Ice judges={sequence.judges}/>
-    for index in 0..sequence.tracing.lobes.size {
-      <Ink stroke={stroke_of(sequence.tracing, index, plan_camera, 16.0)}/>
-    }
+    for stroke in @drawn.strokes { <Ink stroke={stroke}/> }
+    <Labels labels={@drawn.labels}/>
   </svg>
 }
 

@@ -5,7 +5,7 @@ import ./edges { Curve, Edge }
 pub type Effect = keeps | changes | either
 
 pub table Turn | label: Str    | short: Str | foot: Effect | direction: Effect | curve: Effect {
-  step         | "Step"        | ""         | :changes     | :keeps            | :either
+  step         | "Step"        | "step"     | :changes     | :keeps            | :either
   crossover    | "Crossover"   | "cross"    | :changes     | :keeps            | :keeps
   chasse       | "Chassé"      | "chassé"   | :changes     | :keeps            | :keeps
   cross_roll   | "Cross roll"  | "x-roll"   | :changes     | :keeps            | :changes

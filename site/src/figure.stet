@@ -1,0 +1,72 @@
+// Some lobes of a tracing, drawn and labeled. The rink plan is one figure, and each panel has one.
+// A lobe's line and its label are made here from the same edge.
+import ./arc { Arc }
+import ./camera { Camera }
+import ./labels { Frame, Label }
+import ./lettering { Berth, Lettering }
+import ./point { Point }
+import ./strokes { Stroke, stroke_of }
+import ./tracing { Tracing }
+
+pub data Figure { strokes: List<Stroke> = [], labels: List<Label> = [] }
+
+// Where a figure is drawn, and the height of its edge labels, which everything else is sized by.
+pub data Stage { camera: Camera, area: Frame, size: Size, keep_clear: List<Point> = [] }
+
+// Draws a lobe for each of `notes`, beginning with lobe `first`. A note goes under the edge's
+// label.
+pub fn draw(tracing: Tracing, first: Int, notes: [Text], stage: Stage) -> Figure {
+  mark_size = F64(stage.size) * 0.6
+  drawn = List.filled_by(notes.size, i => stroke_of(tracing, first + i, stage.camera, mark_size))
+  var letters =
+    Lettering(stage.area, drawn.flat_map(stroke => stroke.arc.points(16)) + stage.keep_clear)
+  small = stage.size * 4 / 5
+  for i, stroke in drawn {
+    lines = [edge_label(stroke, stage.size), Label(:note, notes[i], small)]
+    letters.place(lines, beside_lobe(stroke.arc, mark_size))
+  }
+
+  for stroke in drawn {
+    label = turn_label(tracing, stroke, small) else continue
+    letters.place([label], round_joint(stroke.arc, mark_size))
+  }
+
+  Figure { strokes: drawn, labels: letters.placed }
+}
+
+fn edge_label(stroke: Stroke, size: Size) -> Label {
+  Label(if stroke.edge.foot == :left { :left_edge } else { :right_edge }, stroke.edge.code(), size)
+}
+
+// A plain step goes without saying, unless it's wrong.
+fn turn_label(tracing: Tracing, stroke: Stroke, size: Size) -> Label? {
+  turn = tracing.lobes[stroke.index].turn
+  if stroke.is_broken { return Label(:broken_turn, "✗ {turn.short}", size) }
+  if stroke.index == 0 or turn == :step { return none }
+  Label(:turn, turn.short, size)
+}
+
+fn beside_lobe(arc: Arc, gap: F64) -> List<Berth> {
+  var berths = List<Berth>()
+  for distance in [0.5 * gap, 1.5 * gap] {
+    for part in [0.5, 0.3, 0.7] {
+      for angle in [arc.inward(part) + 180.0, arc.inward(part)] {
+        berths.push(Berth { anchor: arc.point(part).moved(angle, distance), angle })
+      }
+    }
+  }
+
+  berths
+}
+
+fn round_joint(arc: Arc, gap: F64) -> List<Berth> {
+  var berths = List<Berth>()
+  for distance in [1.5 * gap, 2.5 * gap, 3.5 * gap] {
+    for offset in [180.0, 0.0, 150.0, 210.0, 30.0, -30.0, 120.0, 240.0, 60.0, -60.0] {
+      angle = arc.inward(0.0) + offset
+      berths.push(Berth { anchor: arc.from.moved(angle, distance), angle })
+    }
+  }
+
+  berths
+}

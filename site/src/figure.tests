@@ -1,0 +1,22 @@
+import ./helpers { straight }
+import ./labels { any_overlap }
+
+const stage = Stage {
+  camera: Camera { scale: 2.0, center: Point(600.0, 300.0) },
+  area: Frame { left: 0, top: 0, width: 1200, height: 600 },
+  size: 24,
+}
+
+test "each lobe gets its edge and its note, and each turn but a sound step gets its name" {
+  drawn = straight([(:step, "LFO"), (:three, "LBI"), (:step, "RBO"), (:step, "RBO")])
+  figure = draw(drawn, 0, ["a", "b", "c", "d"], stage)
+  expect figure.labels.map(label => label.text)
+    == ["LFO", "a", "LBI", "b", "RBO", "c", "RBO", "d", "three", "✗ step"]
+  expect not any_overlap(figure.labels)
+}
+
+test "an edge's label sits outside the middle of its lobe" {
+  // The lobe runs from (100, 300) to (200, 300), and sags to y = 321.
+  frame = draw(straight([(:step, "LFO")]), 0, ["a"], stage).labels[0].frame
+  expect frame.left < 150 < frame.right() and 321 < frame.top < 340
+}

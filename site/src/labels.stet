@@ -1,0 +1,68 @@
+// Lettering. Each label is one upright line of text that's drawn to fill a known frame, so whatever
+// is true of the frame is true of the text.
+
+pub data Frame { left: Int, top: Int, width: Size, height: Size }
+
+pub fn Frame.right(self) -> Int { @left + @width }
+
+pub fn Frame.bottom(self) -> Int { @top + @height }
+
+pub fn Frame.contains(self, other: Frame) -> Bool {
+  @left <= other.left
+    and other.right() <= @right()
+    and @top <= other.top
+    and other.bottom() <= @bottom()
+}
+
+pub fn Frame.overlaps(self, other: Frame) -> Bool {
+  @left < other.right()
+    and other.left < @right()
+    and @top < other.bottom()
+    and other.top < @bottom()
+}
+
+// Slides the frame into an area, and squeezes it if it's too large.
+pub fn Frame.fitted_in(self, area: Frame) -> Frame {
+  claim area.contains(result)
+  claim if area.contains(self) { result == self }
+
+  width = min(@width, area.width)
+  height = min(@height, area.height)
+  Frame {
+    left: @left.clamp(area.left, area.right() - width),
+    top: @top.clamp(area.top, area.bottom() - height),
+    width,
+    height,
+  }
+}
+
+pub type Role = left_edge | right_edge | turn | broken_turn | note | heading | plain
+
+pub data Label { role: Role, text: Text, frame: Frame }
+
+// `size` is the height of the line. The type is monospaced, with letters half as wide as that.
+pub fn Label.new(role: Role, text: Str, size: Size, left: Int = 0, top: Int = 0) -> Label {
+  Label { role, text, frame: Frame { left, top, width: cells_of(text) * size / 2, height: size } }
+}
+
+pub fn Label.fitted_in(self, area: Frame) -> Label {
+  Label { ..self, frame: @frame.fitted_in(area) }
+}
+
+// East Asian letters and emoji are twice as wide as the rest.
+fn cells_of(text: Str) -> Size {
+  var cells = 0
+  for char in text.chars {
+    cells += if char >= '⺀' { 2 } else { 1 }
+  }
+
+  cells
+}
+
+pub fn any_overlap(labels: [Label]) -> Bool {
+  for i, label in labels {
+    if labels[..i].any(other => other.frame.overlaps(label.frame)) { return true }
+  }
+
+  false
+}

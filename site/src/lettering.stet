@@ -1,0 +1,44 @@
+// Finds room for labels beside a tracing, clear of its lines and of each other.
+import ./labels { Frame, Label }
+import ./point { Point }
+
+// A place that a label could go: from `anchor`, it stretches away toward `angle`.
+pub data Berth { anchor: Point, angle: F64 }
+
+pub type Lettering { area: Frame, ink: List<Point>, pub readonly placed: List<Label> = [] }
+
+// `ink` has points along the lines that labels should stay off.
+pub fn Lettering.new(area: Frame, take ink: List<Point>) -> Lettering { Lettering { area, ink } }
+
+// Stacks the lines in the first berth that's clear, or else in the one that hides least.
+pub fn Lettering.place(edit self, lines: [Label], berths: [Berth]) {
+  width = lines.map(line => line.frame.width).max() else return
+  block = @best_frame(berths, width, lines.sum(line => line.frame.height))
+  var top = block.top
+  for line in lines {
+    left = block.left + (width - line.frame.width) / 2
+    @placed.push(Label { ..line, frame: Frame { ..line.frame, left, top } })
+    top += line.frame.height
+  }
+}
+
+fn Lettering.best_frame(self, berths: [Berth], width: Size, height: Size) -> Frame {
+  frames = berths.map(berth => berth.frame(width, height).fitted_in(@area))
+  if frames.first_where(frame => @cost(frame) == 0) is some(clear) { return clear }
+  frames.min_by(frame => @cost(frame)) else panic("a label needs at least one berth")
+}
+
+// It's far worse to cover another label than to touch a line.
+fn Lettering.cost(self, frame: Frame) -> Int {
+  (left, right) = (F64(frame.left), F64(frame.right()))
+  (top, bottom) = (F64(frame.top), F64(frame.bottom()))
+  touched = @ink.count(point => left <= point.x <= right and top <= point.y <= bottom)
+  touched + 1000 * @placed.count(label => label.frame.overlaps(frame))
+}
+
+fn Berth.frame(self, width: Size, height: Size) -> Frame {
+  half = Point(F64(width), F64(height)).times(0.5)
+  away = Point.toward(@angle)
+  corner = @anchor.moved(@angle, away.x.abs() * half.x + away.y.abs() * half.y).minus(half)
+  Frame { left: corner.x.to_int_clamped(), top: corner.y.to_int_clamped(), width, height }
+}
