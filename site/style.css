@@ -61,6 +61,60 @@ html, body { background: #d5dde3 }
 
 .part > h2 span { flex: 0 0 1.8rem; background: var(--ink); color: white; letter-spacing: 0; text-align: center }
 
+.tools { display: flex; flex-wrap: wrap; gap: 0.25rem; align-items: center }
+
+/* Each box rules its own right and bottom edges, and the row hides those at its outside. */
+.boxes { display: flex; flex-wrap: wrap; overflow: hidden }
+.boxes > .box { flex: 1 1 10rem }
+.particulars { margin-top: 0.9rem; border: 1.5px solid var(--ink) }
+
+.box {
+  display: grid;
+  gap: 0.1rem;
+  align-content: start;
+  min-width: 0;
+  padding: 0.35rem 0.7rem 0.4rem;
+  box-shadow: 1px 0 var(--ink), 0 1px var(--ink);
+}
+
+.box > label { min-height: 1.9rem; align-items: center; font-size: 0.875rem }
+
+.caption {
+  color: var(--faint-ink);
+  font: 700 0.66rem/1rem var(--font-sans);
+  letter-spacing: 0.08em;
+  text-transform: uppercase;
+}
+
+input.typed, select.typed {
+  width: 100%;
+  height: 1.9rem;
+  min-height: 0;
+  padding-block: 0;
+  padding-left: 0.1rem;
+  border: 0;
+  border-bottom: 1px dotted var(--faint-ink);
+  background-color: transparent;
+  box-shadow: none;
+  color: var(--ink);
+  font: 1rem var(--font-typed);
+}
+
+.ticks { display: flex; flex-wrap: wrap; gap: 0 0.9rem }
+.tick { display: flex; gap: 0.4rem; align-items: center; width: auto; min-height: 1.9rem; font-size: 0.875rem }
+
+.tick::before {
+  content: "";
+  flex: none;
+  width: 1rem;
+  height: 1rem;
+  border: 1.5px solid var(--ink);
+  box-shadow: inset 0 0 0 2px var(--paper);
+}
+
+.tick:hover::before { background: var(--rule) }
+.tick[aria-pressed="true"]::before { background: var(--ink) }
+
 @media screen and (max-width: 45rem) {
   .form { margin: 0; padding: 0.75rem 0.5rem }
   .masthead h1 { font-size: 1.2rem }

@@ -1,10 +1,48 @@
 import test_tabs { css, open_tab }
+import ./reading { mirrored_edges, plan_edges, sample_edges }
 
 with test_tabs
 
 test "the page opens with a sample on the rink" {
   tab = open_tab("/")
   expect tab.count(css(".plan .lobe")) == 12
-  expect tab.texts(css(".plan .left_edge, .plan .right_edge")).join(" ")
-    == "LFO RFO RBI LFO LBO RBI RBO LFO LBO RFI RFI RBO"
+  expect plan_edges(tab) == sample_edges
+}
+
+test "the switch swaps the feet and keeps the edges, and switching back restores them" {
+  tab = open_tab("/")
+  tab.click("Mirror everything")
+  expect plan_edges(tab) == mirrored_edges
+  tab.click("Mirror everything")
+  expect plan_edges(tab) == sample_edges
+}
+
+test "the form is still filled in after a reload" {
+  tab = open_tab("/")
+  tab.type("Skater", "Mina")
+  tab.click("Mirror everything")
+  tab.reload()
+  expect tab.value("Skater") == "Mina" and tab.is_checked("Mirror everything")
+  expect plan_edges(tab) == mirrored_edges
+}
+
+test "a run of typing is undone in one step, and can be redone" {
+  tab = open_tab("/")
+  tab.click("Mirror everything")
+  for typed in ["M", "Mi", "Mina"] { tab.type("Skater", typed) }
+  tab.click("Undo")
+  expect tab.value("Skater") == "" and tab.is_checked("Mirror everything")
+  tab.click("Undo")
+  expect tab.is_disabled("Undo") and not tab.is_checked("Mirror everything")
+  tab.click("Redo")
+  tab.click("Redo")
+  expect tab.value("Skater") == "Mina" and tab.is_disabled("Redo")
+}
+
+test "Undo can't erase what was done in another tab" {
+  (first, second) = (open_tab("/"), open_tab("/"))
+  first.type("Skater", "Mina")
+  second.type("Coach", "Irina")
+  expect first.value("Coach") == "Irina" and second.value("Skater") == "Mina"
+  expect first.is_disabled("Undo")
 }

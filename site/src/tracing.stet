@@ -1,4 +1,5 @@
 // A tracing is a chain of curved lobes, each joined to the one before it by a turn.
+import json { Json }
 import ./edges { Edge }
 import ./rink { Spot }
 import ./turns { Turn }
@@ -48,6 +49,8 @@ fn start_of(start: Spot, lobes: [Lobe], index: Int) -> Spot {
 
 pub type Tracing { pub readonly start: Spot, pub readonly lobes: List<Lobe> }
   claim every i in 0..@lobes.size { are_apart(start_of(@start, @lobes, i), @lobes[i].end) }
+
+pub Tracing is Json
 
 pub fn Tracing.new(start: Spot) -> Tracing { Tracing { start, lobes: [] } }
 

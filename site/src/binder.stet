@@ -1,0 +1,14 @@
+// All of a coach's sequences, one of which is open.
+import json { Json }
+import ./sequence { Sequence }
+
+pub type Binder { pub readonly sequences: List<Sequence>, pub readonly open_at: Int }
+  claim 0 <= @open_at < @sequences.size
+
+pub Binder is Json
+
+pub fn Binder.new(take first: Sequence) -> Binder { Binder { sequences: [first], open_at: 0 } }
+
+pub fn Binder.current(self) -> Sequence { @sequences[@open_at] }
+
+pub fn Binder.set_current(edit self, take changed: Sequence) { @sequences[@open_at] = changed }

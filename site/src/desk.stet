@@ -1,0 +1,53 @@
+// What the coach is working on. Every change goes through here, to be saved and to be undoable.
+import storage
+import extra/undo
+import ./binder { Binder }
+import ./samples
+import ./sequence { Sequence }
+
+var history = undo.History<Binder>.new(max_steps: 200)
+
+// The field that made the latest change, if any. A run of typing in one field is one step to undo.
+var last_field: Text? = none
+
+// Undo would erase another tab's work, so a change from there ends this tab's history.
+live saved =
+  storage.slot("wrist-cards", Binder(samples.serpentine()), on.outside_change: forget_history())
+
+pub live current = @saved.value.current()
+pub live can_undo = @history.can_undo()
+pub live can_redo = @history.can_redo()
+
+fn forget_history() {
+  @history.clear()
+  @last_field = none
+}
+
+fn change_binder(make_change: fn(edit Binder), field: Text? = none) {
+  var changed = copy @saved.value
+  make_change(edit changed)
+  if changed == @saved.value { return }
+  if field is none or field != @last_field { @history.record(@saved.value) }
+  @last_field = field
+  @saved.set(changed)
+}
+
+pub fn change(make_change: fn(edit Sequence), field: Text? = none) {
+  var changed = @current
+  make_change(edit changed)
+  change_binder(it => it.set_current(changed), field: field)
+}
+
+pub fn mirror() { change(it => it = it.mirrored()) }
+
+pub fn undo_change() {
+  var restored = copy @saved.value
+  if @history.undo(edit restored) { @saved.set(restored) }
+  @last_field = none
+}
+
+pub fn redo_change() {
+  var restored = copy @saved.value
+  if @history.redo(edit restored) { @saved.set(restored) }
+  @last_field = none
+}
