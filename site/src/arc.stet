@@ -1,6 +1,6 @@
 // The shape of a lobe, which is part of a circle.
 import ./edges { Curve }
-import ./point { Point }
+import ./point { Point, normal_angle }
 import ./tracing { Tracing }
 
 pub data Arc { from: Point, to: Point, curve: Curve, sweep: F64 }
@@ -41,6 +41,13 @@ pub fn Arc.inward(self, part: F64) -> F64 { @heading(part) + @spin() * 90.0 }
 // Evenly spaced points, which include both ends.
 pub fn Arc.points(self, gaps: Size) -> List<Point> {
   List.filled_by(gaps + 1, i => @point(F64(i) / F64(gaps)))
+}
+
+pub fn Arc.distance_to(self, point: Point) -> F64 {
+  center = @from.moved(@inward(0.0), @radius())
+  is_alongside = normal_angle(point.angle_to(center) - @inward(0.5)).abs() <= @sweep / 2.0
+  if is_alongside { return (center.distance_to(point) - @radius()).abs() }
+  min(@from.distance_to(point), @to.distance_to(point))
 }
 
 // Takes a length off each end, but always leaves the middle half.

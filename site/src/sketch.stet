@@ -1,0 +1,86 @@
+// What pointing at the rink means: which part is being held, and the tracing that would result.
+import ./arc { arc_of }
+import ./edges { Curve, Edge }
+import ./point { Point, normal_angle }
+import ./rink { Spot, corner_radius, half_length, half_width }
+import ./tracing { Lobe, Sweep, Tracing, least_sweep, most_sweep }
+import ./turns { Turn }
+
+const usual_sweep = 80
+
+pub type Grip = joint(Int) | lobe(Int) | open_ice
+
+// Finds what's within `reach` of a point. Joints come first, since each lies on a lobe.
+pub fn grip_at(tracing: Tracing, point: Point, reach: F64) -> Grip {
+  count = tracing.lobes.size
+  to_joints = List.filled_by(count + 1, i => Point.at(tracing.joint(i)).distance_to(point))
+  if nearest(to_joints, reach) is some(index) { return :joint(index) }
+  to_lobes = List.filled_by(count, i => arc_of(tracing, i).distance_to(point))
+  if nearest(to_lobes, reach) is some(index) { :lobe(index) } else { :open_ice }
+}
+
+fn nearest(distances: [F64], reach: F64) -> Int? {
+  var best: Int? = none, least = reach
+  for index, distance in distances {
+    if distance <= least { (best, least) = (index, distance) }
+  }
+
+  best
+}
+
+// The tracing once a grip is let go at `point`, or none if that would make a lobe too short.
+pub fn pulled(tracing: Tracing, grip: Grip, point: Point, turn: Turn) -> Tracing? {
+  match grip {
+    :joint(index) => tracing.with_joint(index, spot_near(point))
+    :lobe(index) => tracing.with_lobe(index, bent_through(tracing, index, point))
+    :open_ice => tracing.with_added(next_lobe(tracing, turn, spot_near(point)))
+  }
+}
+
+// The new lobe is on the edge that its turn comes out on. It carries on smoothly from the last
+// lobe, unless it ends on the side that this edge can't curve toward.
+pub fn next_lobe(tracing: Tracing, turn: Turn, end: Spot) -> Lobe {
+  last = tracing.lobes.last() else {
+    edge = Edge { foot: :left, direction: :forward, curve: :counterclockwise }
+    return Lobe { turn: :step, edge, end, sweep: usual_sweep }
+  }
+
+  entry = arc_of(tracing, tracing.lobes.size - 1)
+  (curve, sweep) = bend_of(entry.to.angle_to(Point.at(end)) - entry.heading(1.0))
+  edge = turn.exit(last.edge, curve)
+  Lobe { turn, edge, end, sweep: if edge.curve == curve { sweep } else { usual_sweep } }
+}
+
+// Pulling a lobe across its own chord reverses its curve, and so changes its edge.
+fn bent_through(tracing: Tracing, index: Int, point: Point) -> Lobe {
+  (lobe, arc) = (tracing.lobes[index], arc_of(tracing, index))
+  (curve, sweep) = bend_of(point.angle_to(arc.to) - arc.from.angle_to(point))
+  Lobe { ..lobe, edge: Edge { ..lobe.edge, curve }, sweep }
+}
+
+// An arc sweeps twice the angle between its tangent and its chord. It also sweeps twice the angle
+// between the two chords that meet at any point on it.
+fn bend_of(angle: F64) -> (Curve, Sweep) {
+  veer = normal_angle(angle)
+  curve: Curve = if veer > 0.0 { :clockwise } else { :counterclockwise }
+  (curve, (2.0 * veer.abs()).round().to_int_clamped(least_sweep, most_sweep))
+}
+
+// The ice is everything within a corner's radius of a rectangle in its middle. This gives the
+// nearest point of that rectangle.
+fn core_near(point: Point) -> Point {
+  (along, across) = (F64(half_length - corner_radius), F64(half_width - corner_radius))
+  Point(point.x.clamp(-along, along), point.y.clamp(-across, across))
+}
+
+pub fn is_on_ice(point: Point) -> Bool { core_near(point).distance_to(point) <= F64(corner_radius) }
+
+// The nearest spot that's a little way in from the boards.
+pub fn spot_near(point: Point) -> Spot {
+  core = core_near(point)
+  kept = core.moved(core.angle_to(point), min(core.distance_to(point), F64(corner_radius - 3)))
+  Spot {
+    x: kept.x.round().to_int_clamped(-half_length, half_length),
+    y: kept.y.round().to_int_clamped(-half_width, half_width),
+  }
+}

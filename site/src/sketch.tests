@@ -1,0 +1,35 @@
+import ./helpers { straight }
+
+// This runs from (-250, 0) to (-200, 0), sags to y = 10, and ends heading up and right at 45°.
+fn one_lobe() -> Tracing { straight([(:step, "LFO")]) }
+
+test "a joint, a lobe or open ice is under the pointer" {
+  expect grip_at(one_lobe(), Point(-203.0, 2.0), 6.0) == :joint(1)
+  expect grip_at(one_lobe(), Point(-225.0, 14.0), 6.0) == :lobe(0)
+  expect grip_at(one_lobe(), Point(-225.0, 0.0), 6.0) == :open_ice
+
+  // This is on the lobe's circle, but not on the part of it that's skated.
+  expect grip_at(one_lobe(), Point(-225.0, -60.0), 6.0) == :open_ice
+}
+
+test "a step curves toward the side that it ends on" {
+  to_the_right = next_lobe(one_lobe(), :step, Spot { x: -150, y: 0 })
+  expect (to_the_right.edge.code(), to_the_right.sweep) == ("RFO", 90)
+  to_the_left = next_lobe(one_lobe(), :step, Spot { x: -250, y: -50 })
+  expect (to_the_left.edge.code(), to_the_left.sweep) == ("RFI", 180)
+}
+
+test "a lobe that's drawn after an outside edge always joins it" (turn: Turn, end: Spot) {
+  drawn = pulled(one_lobe(), :open_ice, Point.at(end), turn) else return
+  expect drawn.broken_turns().is_empty() and is_on_ice(Point.at(drawn.joint(2)))
+}
+
+test "pulling a lobe across its chord changes its edge" {
+  bent = bent_through(one_lobe(), 0, Point(-225.0, -25.0))
+  expect (bent.edge.code(), bent.sweep) == ("LFI", 180)
+}
+
+test "a point beyond the boards is brought back to the ice" {
+  expect spot_near(Point(0.0, 900.0)) == Spot { x: 0, y: 147 }
+  expect spot_near(Point(300.0, 150.0)) == Spot { x: 273, y: 123 }
+}
