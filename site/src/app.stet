@@ -1,12 +1,13 @@
-import ./desk
+import widgets/toasts
+import ./drawing_view { Drawing }
 import ./form_view { Part }
 import ./heading_view { Masthead, Particulars }
-import ./plan_view { Plan }
 
 view Page() {
   <main class="form light">
     <Masthead/>
     <Particulars/>
-    <Part letter="A" title="Tracing"><Plan sequence={desk.current}/></Part>
+    <Part letter="A" title="Tracing"><Drawing/></Part>
+    <toasts.ToastList/>
   </main>
 }

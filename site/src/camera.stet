@@ -10,6 +10,11 @@ pub fn Camera.show(self, point: Point) -> Point {
   point.rotated(@angle).times(@scale).plus(@center)
 }
 
+// The point on the rink that's shown here.
+pub fn Camera.locate(self, shown: Point) -> Point {
+  shown.minus(@center).times(1.0 / @scale).rotated(-@angle)
+}
+
 pub fn Camera.show_arc(self, arc: Arc) -> Arc {
   Arc { ..arc, from: @show(arc.from), to: @show(arc.to) }
 }

@@ -1,9 +1,11 @@
 // What the coach is working on. Every change goes through here, to be saved and to be undoable.
 import storage
 import extra/undo
+import widgets/toasts
 import ./binder { Binder }
 import ./samples
 import ./sequence { Sequence }
+import ./tracing { Tracing }
 
 var history = undo.History<Binder>.new(max_steps: 200)
 
@@ -36,6 +38,13 @@ pub fn change(make_change: fn(edit Sequence), field: Text? = none) {
   var changed = @current
   make_change(edit changed)
   change_binder(it => it.set_current(changed), field: field)
+}
+
+// Takes the result of one of Tracing's changes, which is none if it was refused.
+pub fn redraw(drawn: Tracing?, field: Text? = none) {
+  accepted =
+    drawn else return toasts.show("That would leave a lobe under 2 m long.", kind: :warning)
+  change(it => it.tracing = accepted, field: field)
 }
 
 pub fn mirror() { change(it => it = it.mirrored()) }

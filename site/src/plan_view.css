@@ -2,6 +2,7 @@
   --line: 3.6px;
   display: block;
   width: 100%;
+  cursor: crosshair;
   user-select: none;
 }
 
@@ -15,3 +16,12 @@
   text-anchor: middle;
   dominant-baseline: central;
 }
+
+.plan.can-grab { cursor: grab }
+.highlight { fill: none; stroke: var(--highlighter); stroke-width: 26; stroke-linecap: round }
+.preview { opacity: 0.45 }
+
+.joint { fill: #1b21301a }
+.joint.start { fill: var(--ink) }
+.joint.broken { fill: #c8102e1a; stroke: var(--red-pen); stroke-width: 2.5 }
+.joint.gripped { stroke: var(--ink); stroke-width: 2 }

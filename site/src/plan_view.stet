@@ -1,35 +1,87 @@
 // The rink plan that the coach draws on.
 import ./camera { Camera }
+import ./desk
 import ./figure { Stage }
 import ./ink_view { Boards, Ink, JudgesTable, Labels }
 import ./labels { Frame }
+import ./pen { Pointer }
 import ./point { Point }
 import ./rink { Judges, half_width }
-import ./sequence { Sequence }
+import ./tracing { Tracing }
 
-const plan_camera = Camera { scale: 2.0, center: Point(630.0, 345.0) }
-const plan_area = Frame { left: 0, top: 0, width: 1260, height: 690 }
-const stage = Stage { camera: plan_camera, area: plan_area, size: 25 }
+const stage = Stage {
+  camera: Camera { scale: 2.0, center: Point(630.0, 345.0) },
+  area: Frame { left: 0, top: 0, width: 1260, height: 690 },
+  size: 25,
+}
 
-pub view Plan(sequence: Sequence) {
-  live numbers = List.filled_by(sequence.tracing.lobes.size, i => "no.{i + 1}")
-  live drawn = figure.draw(sequence.tracing, 0, @numbers, stage)
+fn pointer_of(event: PointerEvent) -> Pointer {
+  per_pixel = F64(stage.area.width) / max(event.width, 1.0)
+  reach_pixels = if event.touch { 18.0 } else { 12.0 }
+  Pointer {
+    id: event.id,
+    at: stage.camera.locate(Point(event.x, event.y).times(per_pixel)),
+    reach: reach_pixels * per_pixel / stage.camera.scale,
+  }
+}
+
+pub view Plan() {
+  live numbers = List.filled_by(pen.shown.lobes.size, i => "step {i + 1}")
+  live drawn = figure.draw(pen.shown, 0, @numbers, stage)
 
   <svg
     class="plan"
-    viewBox="0 0 {plan_area.width} {plan_area.height}"
+    class.can-grab={pen.grip != :open_ice}
+    viewBox="0 0 {stage.area.width} {stage.area.height}"
     role="img"
     aria-label="Rink plan"
+    on.pointerdown={if event.button == 0 { pen.press(pointer_of(event)) }}
+    on.pointermove={pen.move(pointer_of(event))}
+    on.pointerup={pen.release(pointer_of(event))}
+    on.pointercancel={pen.let_go()}
+    on.pointerleave={pen.let_go()}
+    // A finger on open ice scrolls the page, but one on the tracing mustn't.
+    on.touchmove={if pen.is_reshaping { event.prevent_default() }}
   >
-    <Ice judges={sequence.judges}/>
+    <Ice judges={desk.current.judges}/>
+    for stroke in @drawn.strokes {
+      if stroke.index == pen.selected { <path class="highlight" d={stroke.arc.svg()}/> }
+    }
+    <Joints/>
     for stroke in @drawn.strokes { <Ink stroke={stroke}/> }
     <Labels labels={@drawn.labels}/>
+    if pen.preview is some(longer) { <NextLobe longer={longer}/> }
   </svg>
+}
+
+view Joints() {
+  for index in 0..=pen.shown.lobes.size {
+    at = stage.camera.show(Point.at(pen.shown.joint(index)))
+    is_broken = index < pen.shown.lobes.size and pen.shown.is_broken_at(index)
+    <circle
+      class="joint"
+      class.start={index == 0}
+      class.broken={is_broken}
+      class.gripped={pen.grip == :joint(index)}
+      cx={at.x}
+      cy={at.y}
+      r={if is_broken { 22 } else { 9 }}
+    />
+  }
+}
+
+view NextLobe(longer: Tracing) {
+  live drawn = figure.draw(longer, longer.lobes.size - 1, ["add"], stage)
+
+  <g class="preview">
+    for stroke in @drawn.strokes { <Ink stroke={stroke}/> }
+    <Labels labels={@drawn.labels}/>
+  </g>
 }
 
 // Skaters find their way by the hockey markings.
 view Ice(judges: Judges) {
-  <g transform={plan_camera.svg()}>
+  <g transform={stage.camera.svg()}>
     <Boards/>
     <g class="markings">
       for x in [-72, 72] {
@@ -45,7 +97,7 @@ view Ice(judges: Judges) {
     <JudgesTable judges={judges} depth={13.0}/>
   </g>
 
-  middle = plan_camera.show(Point(0.0, judges.sign * 160.5))
+  middle = stage.camera.show(Point(0.0, judges.sign * 160.5))
 
   <text class="judges-name" x={middle.x} y={middle.y}>"JUDGES"</text>
 }

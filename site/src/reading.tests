@@ -1,11 +1,23 @@
-// Helpers that read back what the page shows.
+// Helpers that work the page, and read back what it shows.
 import test_tabs { BrowserTab, css }
 
 pub const sample_edges = "LFO RFO RBI LFO LBO RBI RBO LFO LBO RFI RFI RBO"
 pub const mirrored_edges = "RFO LFO LBI RFO RBO LBI LBO RFO RBO LFI LFI LBO"
 
 pub fn edges_in(tab: BrowserTab, drawing: Str) -> Text {
-  tab.texts(css("{drawing} .left_edge, {drawing} .right_edge")).join(" ")
+  tab.texts(css("{drawing} > .left_edge, {drawing} > .right_edge")).join(" ")
 }
 
 pub fn plan_edges(tab: BrowserTab) -> Text { edges_in(tab, ".plan") }
+
+// Points at a spot on the rink, in decimeters from center ice.
+pub fn point_at(tab: BrowserTab, x: F64, y: F64) {
+  pixels = tab.bounding_box(css(".plan")).width / 630.0
+  tab.point_at(css(".plan"), (x + 315.0) * pixels, (y + 172.5) * pixels)
+}
+
+pub fn click_at(tab: BrowserTab, x: F64, y: F64) {
+  point_at(tab, x, y)
+  tab.pointer_down()
+  tab.pointer_up()
+}

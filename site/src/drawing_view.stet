@@ -1,0 +1,46 @@
+// The part of the form where the tracing is drawn.
+import ./desk
+import ./pen
+import ./plan_view { Plan }
+import ./turns { Turn }
+
+pub view Drawing() {
+  <div class="drawing">
+    <div class="rink">
+      <TurnPalette/>
+      <Plan/>
+      <Legend/>
+    </div>
+  </div>
+}
+
+view TurnPalette() {
+  <div class="turns" role="group" aria-label="Next turn">
+    <p class="caption">
+      if desk.current.tracing.lobes.is_empty() {
+        "Drag the black dot to where the skater starts, then click the ice where the first lobe ends"
+      } else {
+        "To add a lobe, choose the turn into it, then click the ice where it ends"
+      }
+    </p>
+    <div class="keys">
+      for turn in Turn.all {
+        <button class="plain" aria-pressed={turn == pen.turn} on.click={pen.choose_turn(turn)}>
+          {turn.label}
+        </button>
+      }
+    </div>
+  </div>
+}
+
+view Legend() {
+  <p class="legend">
+    <span class="line left">"Left foot"</span>
+    <span class="line right">"Right foot"</span>
+    <span class="line">"Forward"</span>
+    <span class="line backward">"Backward"</span>
+    <span class="hint">
+      "Drag a joint to move it. Drag a lobe to bend it, or right across to change its edge."
+    </span>
+  </p>
+}
