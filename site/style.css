@@ -62,6 +62,8 @@ html, body { background: #d5dde3 }
 .part > h2 span { flex: 0 0 1.8rem; background: var(--ink); color: white; letter-spacing: 0; text-align: center }
 
 .tools { display: flex; flex-wrap: wrap; gap: 0.25rem; align-items: center }
+button.small { border: 1px solid var(--ink); background: var(--paper) }
+button.small:hover { background: var(--shade) }
 
 /* Each box rules its own right and bottom edges, and the row hides those at its outside. */
 .boxes { display: flex; flex-wrap: wrap; overflow: hidden }
@@ -77,7 +79,7 @@ html, body { background: #d5dde3 }
   box-shadow: 1px 0 var(--ink), 0 1px var(--ink);
 }
 
-.box > label { min-height: 1.9rem; align-items: center; font-size: 0.875rem }
+.box > label { min-height: 1.9rem; align-content: center; align-items: center; font-size: 0.875rem }
 
 .caption {
   color: var(--faint-ink);
@@ -99,6 +101,10 @@ input.typed, select.typed {
   color: var(--ink);
   font: 1rem var(--font-typed);
 }
+
+.edge-code { font-family: var(--font-typed); font-weight: 700 }
+.edge-code.left { color: var(--left-foot) }
+.edge-code.right { color: var(--right-foot) }
 
 .ticks { display: flex; flex-wrap: wrap; gap: 0 0.9rem }
 .tick { display: flex; gap: 0.4rem; align-items: center; width: auto; min-height: 1.9rem; font-size: 0.875rem }

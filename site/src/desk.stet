@@ -5,7 +5,7 @@ import widgets/toasts
 import ./binder { Binder }
 import ./samples
 import ./sequence { Sequence }
-import ./tracing { Tracing }
+import ./tracing { Lobe, Tracing }
 
 var history = undo.History<Binder>.new(max_steps: 200)
 
@@ -45,6 +45,12 @@ pub fn redraw(drawn: Tracing?, field: Text? = none) {
   accepted =
     drawn else return toasts.show("That would leave a lobe under 2 m long.", kind: :warning)
   change(it => it.tracing = accepted, field: field)
+}
+
+pub fn change_lobe(index: Int, make_change: fn(edit Lobe), field: Text? = none) {
+  var lobe = copy @current.tracing.lobes[index]
+  make_change(edit lobe)
+  redraw(@current.tracing.with_lobe(index, lobe), field: field.map(name => "{name} {index}"))
 }
 
 pub fn mirror() { change(it => it = it.mirrored()) }

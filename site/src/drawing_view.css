@@ -1,5 +1,5 @@
-.drawing { display: grid; grid-template-columns: minmax(0, 1fr) auto }
-.rink { display: grid; grid-template: auto 1fr auto / minmax(0, 1fr); align-items: center }
+.drawing { display: grid; grid-template-columns: minmax(0, 1fr) 19rem }
+.rink { display: grid; grid-template: auto 1fr auto / minmax(0, 1fr); align-items: start }
 
 .turns { padding: 0.35rem 0.7rem 0.55rem; border-bottom: 1px solid var(--ink) }
 .turns p { margin: 0 0 0.25rem }
@@ -32,3 +32,7 @@
 .line.right { color: var(--right-foot) }
 .line.backward::before { border-top-style: dashed }
 .hint { margin-left: auto; color: var(--faint-ink) }
+
+@media (max-width: 62rem) {
+  .drawing { grid-template-columns: minmax(0, 1fr) }
+}

@@ -2,6 +2,7 @@
 import ./desk
 import ./pen
 import ./plan_view { Plan }
+import ./step_view { SelectedStep }
 import ./turns { Turn }
 
 pub view Drawing() {
@@ -11,6 +12,7 @@ pub view Drawing() {
       <Plan/>
       <Legend/>
     </div>
+    <SelectedStep/>
   </div>
 }
 

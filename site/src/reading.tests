@@ -12,8 +12,7 @@ pub fn plan_edges(tab: BrowserTab) -> Text { edges_in(tab, ".plan") }
 
 // Points at a spot on the rink, in decimeters from center ice.
 pub fn point_at(tab: BrowserTab, x: F64, y: F64) {
-  pixels = tab.bounding_box(css(".plan")).width / 630.0
-  tab.point_at(css(".plan"), (x + 315.0) * pixels, (y + 172.5) * pixels)
+  tab.point_at(css(".plan"), 630.0 + 2.0 * x, 345.0 + 2.0 * y)
 }
 
 pub fn click_at(tab: BrowserTab, x: F64, y: F64) {

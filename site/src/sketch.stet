@@ -51,6 +51,23 @@ pub fn next_lobe(tracing: Tracing, turn: Turn, end: Spot) -> Lobe {
   Lobe { turn, edge, end, sweep: if edge.curve == curve { sweep } else { usual_sweep } }
 }
 
+// Cuts a lobe in two, with a step onto the other foot. The halves share its counts.
+pub fn split(tracing: Tracing, index: Int) -> Tracing? {
+  whole = tracing.lobes[index]
+  sweep = max(whole.sweep / 2, least_sweep)
+  middle = spot_near(arc_of(tracing, index).point(0.5))
+  first = Lobe { ..whole, end: middle, sweep, counts: whole.counts.ceil_div(2) }
+  second = Lobe {
+    turn: :step,
+    edge: Turn.step.exit(whole.edge, whole.edge.curve),
+    end: whole.end,
+    sweep,
+    counts: max(whole.counts / 2, 1),
+  }
+
+  Tracing.of(tracing.start, tracing.lobes[..index] + [first, second] + tracing.lobes[index + 1..])
+}
+
 // Pulling a lobe across its own chord reverses its curve, and so changes its edge.
 fn bent_through(tracing: Tracing, index: Int, point: Point) -> Lobe {
   (lobe, arc) = (tracing.lobes[index], arc_of(tracing, index))

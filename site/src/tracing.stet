@@ -116,6 +116,20 @@ pub fn Tracing.broken_turns(self) -> List<Int> {
   broken
 }
 
+// Changes feet and directions, from this lobe on, for as long as that mends a broken turn. It
+// leaves the curves as they're drawn.
+pub fn Tracing.followed_from(self, first: Int) -> Tracing? {
+  var lobes = @lobes
+  for index in max(first, 1)..lobes.size {
+    (turn, entry, edge) = (lobes[index].turn, lobes[index - 1].edge, lobes[index].edge)
+    followed = Edge { ..turn.exit(entry, edge.curve), curve: edge.curve }
+    if turn.joins(entry, edge) or not turn.joins(entry, followed) { break }
+    lobes[index].edge = followed
+  }
+
+  Tracing.of(@start, lobes)
+}
+
 pub fn Tracing.mirrored(self) -> Tracing {
   claim result.lobes.size == @lobes.size
 
