@@ -1,0 +1,63 @@
+// Divides a tracing into phrases, each of which gets one panel of the strip.
+import ./tracing { Tracing }
+
+// No more steps than this can be read on one panel, so a longer phrase runs on to the next.
+pub const most_steps = 5
+
+// The lobes from `first` up to, but not including, `end`.
+pub data Phrase { first: Int, end: Int }
+
+pub fn Phrase.has(self, index: Int) -> Bool { @first <= index < @end }
+
+pub fn phrases_of(tracing: Tracing) -> List<Phrase> {
+  // Every step is on exactly one panel, in the order that they're skated.
+  claim are_in_line(result, tracing.lobes.size)
+  claim every phrase in result { is_as_marked(phrase, tracing) }
+
+  var found = List<Phrase>(), first = 0
+  for end in 1..=tracing.lobes.size {
+    if end == tracing.lobes.size or tracing.begins_phrase_at(end) or end - first == most_steps {
+      found.push(Phrase { first, end })
+      first = end
+    }
+  }
+
+  found
+}
+
+// Each phrase begins where the one before it ended, and together they reach `end`.
+spec fn are_in_line(phrases: [Phrase], end: Int) -> Bool {
+  (phrases.last()?.end else 0) == end and every i, phrase in phrases {
+    phrase.first == if i == 0 { 0 } else { phrases[i - 1].end }
+  }
+}
+
+// A phrase fits its panel, never runs past one of the coach's marks, and only stops short of one
+// when its panel is full.
+spec fn is_as_marked(phrase: Phrase, tracing: Tracing) -> Bool {
+  0 <= phrase.first < phrase.end <= tracing.lobes.size
+    and phrase.end - phrase.first <= most_steps
+    and (every i in phrase.first + 1..phrase.end { not tracing.lobes[i].begins_phrase })
+    and (phrase.end == tracing.lobes.size
+      or tracing.lobes[phrase.end].begins_phrase
+      or phrase.end - phrase.first == most_steps)
+}
+
+pub fn Phrase.name(self, tracing: Tracing) -> Text {
+  if tracing.begins_phrase_at(@first) {
+    tracing.lobes[@first].phrase_name.shown()
+  } else {
+    "continued"
+  }
+}
+
+// What's counted aloud on each step, such as "1–2", "3" and "4–6". Each panel starts again at one.
+pub fn Phrase.counts(self, tracing: Tracing) -> List<Text> {
+  var spoken = List<Text>(), done = 0
+  for lobe in tracing.lobes[@first..@end] {
+    spoken.push(if lobe.counts == 1 { "{done + 1}" } else { "{done + 1}–{done + lobe.counts}" })
+    done += lobe.counts
+  }
+
+  spoken
+}

@@ -1,0 +1,18 @@
+import ./helpers { straight }
+import ./samples
+import ./turns { Turn }
+
+test "the sample divides where it's marked, and is counted from one in each phrase" {
+  drawn = samples.serpentine().tracing
+  found = phrases_of(drawn)
+  expect found.map(phrase => phrase.name(drawn)) == ["Opening", "Center ice", "Judges", "Finish"]
+  expect found[1] == Phrase { first: 3, end: 6 }
+  expect found[1].counts(drawn) == ["1–3", "4–7", "8"]
+}
+
+test "a long phrase runs on to another panel, and an empty tracing has none" {
+  drawn = straight(List.filled(7, (Turn.loop_turn, "LFO")))
+  expect phrases_of(drawn) == [Phrase { first: 0, end: 5 }, Phrase { first: 5, end: 7 }]
+  expect phrases_of(drawn)[1].name(drawn) == "continued"
+  expect phrases_of(straight([])).is_empty()
+}
