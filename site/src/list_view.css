@@ -1,0 +1,25 @@
+.steps { margin: 0; width: 100%; border: 0; background: none; --row-background: var(--paper) }
+.steps :global(td) { height: auto; padding-block: 0.15rem; border-bottom: 1px solid var(--rule) }
+.steps :global(:is(td, th) + :is(td, th)) { border-left: 1px solid var(--rule) }
+
+.steps :global(th) {
+  height: 1.9rem;
+  padding-block: 0;
+  background: var(--paper);
+  color: var(--faint-ink);
+  font: 700 0.66rem/1rem var(--font-sans);
+  letter-spacing: 0.08em;
+  text-align: left;
+  text-transform: uppercase;
+}
+
+.opens-panel :global(td) { box-shadow: inset 0 1px var(--ink) }
+.chosen { --row-background: #fff7cf }
+
+.cell { display: flex; gap: 0.6rem; align-items: center; white-space: nowrap }
+.cell input.typed { min-width: 0; font-size: 0.9rem }
+.cell select.typed { flex: none; width: 3.2rem }
+.cell small, .step-number { color: var(--faint-ink) }
+.step-number { min-width: 1.1rem; text-align: right }
+.panel-number { flex: none; width: 1.3rem; background: var(--ink); color: white; font-weight: 700; text-align: center }
+.wrong { color: var(--red-pen) }

@@ -1,0 +1,36 @@
+import test_tabs { css, open_tab }
+import ./reading { sample_edges }
+
+with test_tabs
+
+test "the list gives each step's edge, turn and counts" {
+  tab = open_tab("/")
+  expect tab.texts(css(".steps .edge-code")).join(" ") == sample_edges
+  expect tab.texts(css(".turn-name"))[..4] == ["Start", "Cross roll", "Three turn", "Choctaw"]
+  tab.type("Counts for step 1", "1")
+  expect tab.texts(css(".spoken"))[..4] == ["on 1", "on 2–5", "on 6–7", "on 1–3"]
+  tab.click("Backward")
+  expect tab.texts(css(".wrong")) == ["✗ Cross roll"]
+}
+
+test "a new phrase starts the count again, and one that's too long runs on" {
+  tab = open_tab("/")
+  tab.click("Begin a phrase at step 2")
+  expect tab.texts(css(".spoken"))[..4] == ["on 1–2", "on 1–4", "on 5–6", "on 1–3"]
+  expect tab.texts(css(".panel-number")) == ["1", "2", "3", "4", "5"]
+  tab.click("Begin a phrase at step 2")
+  tab.click("Begin a phrase at step 4")
+  expect tab.is_visible("runs on to a new panel")
+  expect tab.texts(css(".spoken"))[3..6] == ["on 9–11", "on 12–15", "on 1"]
+}
+
+test "reminders are mirrored, including one that's written while the switch is on" {
+  tab = open_tab("/")
+  tab.click("Mirror everything")
+  tab.type("Reminder for step 2", "look left")
+  expect tab.value("Reminder for step 1") == "right arm leads"
+  expect tab.value("Reminder for step 2") == "look left"
+  tab.click("Mirror everything")
+  expect tab.value("Reminder for step 1") == "left arm leads"
+  expect tab.value("Reminder for step 2") == "look right"
+}
