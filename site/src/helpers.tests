@@ -30,3 +30,10 @@ pub fn straight(steps: [(Turn, Str)]) -> Tracing {
 
   Tracing.of(Spot { x: -250, y: 0 }, lobes) else panic("these lobes are long enough")
 }
+
+// Chains generated lobes together, leaving out those that the page would refuse as too short.
+pub fn chained(start: Spot, lobes: [Lobe]) -> Tracing {
+  var drawn = Tracing(start)
+  for lobe in lobes { drawn = drawn.with_added(lobe) else continue }
+  drawn
+}
