@@ -15,6 +15,7 @@
   --right-foot: #a85a00;
   --red-pen: #c8102e;
   --green-pen: #17683f;
+  --line: 6px;
   --radius: 0px;
   --font-sans: "Helvetica Neue", Helvetica, Arial, "Liberation Sans", sans-serif;
   --font-heading: Georgia, "Liberation Serif", serif;

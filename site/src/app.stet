@@ -2,14 +2,14 @@ import widgets/toasts
 import ./drawing_view { Drawing }
 import ./form_view { Part }
 import ./heading_view { Masthead, Particulars }
-import ./list_view { StepList }
+import ./list_view { Phrasing }
 
 view Page() {
   <main class="form light">
     <Masthead/>
     <Particulars/>
     <Part letter="A" title="Tracing"><Drawing/></Part>
-    <Part letter="B" title="Phrases, counts and reminders"><StepList/></Part>
+    <Part letter="B" title="Phrases, counts and reminders"><Phrasing/></Part>
     <toasts.ToastList/>
   </main>
 }

@@ -1,4 +1,4 @@
-/* Whatever draws these sets --line, the width of a lobe in its own units. */
+/* A drawing may set --line, the width of a lobe in its own units. */
 .ink { fill: none; stroke: currentColor; stroke-width: var(--line); stroke-linecap: round; stroke-linejoin: round }
 .left { color: var(--left-foot) }
 .right { color: var(--right-foot) }
@@ -7,7 +7,7 @@
 .mark { stroke-width: calc(var(--line) * 0.8) }
 .mark.broken { stroke: var(--red-pen) }
 
-.boards { fill: var(--ice); stroke: var(--ink); stroke-width: var(--boards, 1.2px) }
+.boards { fill: var(--ice); stroke: var(--ink) }
 .judges { fill: var(--ink) }
 
 text { fill: var(--ink); font-family: var(--font-typed); white-space: pre; text-rendering: geometricPrecision; pointer-events: none }

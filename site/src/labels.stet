@@ -1,5 +1,6 @@
 // Lettering. Each label is one upright line of text that's drawn to fill a known frame, so whatever
 // is true of the frame is true of the text.
+import ./point { Point }
 
 pub data Frame { left: Int, top: Int, width: Size, height: Size }
 
@@ -47,6 +48,12 @@ pub fn Label.new(role: Role, text: Str, size: Size, left: Int = 0, top: Int = 0)
 
 pub fn Label.fitted_in(self, area: Frame) -> Label {
   Label { ..self, frame: @frame.fitted_in(area) }
+}
+
+pub fn Label.centered_on(self, middle: Point) -> Label {
+  left = middle.x.round().to_int_clamped() - @frame.width / 2
+  top = middle.y.round().to_int_clamped() - @frame.height / 2
+  Label { ..self, frame: Frame { ..@frame, left, top } }
 }
 
 // East Asian letters and emoji are twice as wide as the rest.

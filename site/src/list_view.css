@@ -23,3 +23,14 @@
 .step-number { min-width: 1.1rem; text-align: right }
 .panel-number { flex: none; width: 1.3rem; background: var(--ink); color: white; font-weight: 700; text-align: center }
 .wrong { color: var(--red-pen) }
+
+.phrasing { display: grid; grid-template-columns: minmax(0, 1fr) 19rem }
+.aside { border-left: 1px solid var(--ink) }
+figure { position: sticky; top: 0; max-width: 19rem; margin: 0 auto; padding: 0.45rem 1rem 1rem }
+figure p { margin: 0; color: var(--faint-ink); font-size: 0.75rem }
+.close-up { display: block; width: 100%; margin-block: 0.45rem; border: 1px solid var(--ink); background: white }
+
+@media (max-width: 70rem) {
+  .phrasing { grid-template-columns: minmax(0, 1fr) }
+  .aside { border-left: 0 }
+}

@@ -2,6 +2,9 @@
 import fields
 import extra/data_table
 import ./desk
+import ./faces { phrase_panel }
+import ./panel { panel_height, panel_width }
+import ./panel_view { Face }
 import ./pen
 import ./phrases { phrases_of }
 import ./tracing { Lobe, Tracing, most_counts }
@@ -32,7 +35,33 @@ const columns = [
 
 const one_page = data_table.Query { page_size: 1_000_000 }
 
-pub view StepList() {
+pub view Phrasing() {
+  <div class="phrasing">
+    <StepList/>
+    <div class="aside"><SelectedPanel/></div>
+  </div>
+}
+
+view SelectedPanel() {
+  index = pen.selected else return
+  all = phrases_of(desk.current.tracing)
+  at = all.find_where(phrase => phrase.has(index)) else return
+
+  <figure>
+    <figcaption class="caption">"Panel {at + 1} of {all.size}, enlarged"</figcaption>
+    <svg
+      class="close-up"
+      viewBox="0 0 {panel_width} {panel_height}"
+      role="img"
+      aria-label="Panel {at + 1}"
+    >
+      <Face panel={phrase_panel(desk.current, all[at], at + 1)}/>
+    </svg>
+    <p>"The skater enters at the arrow. J on the tiny rink shows where the judges sit."</p>
+  </figure>
+}
+
+view StepList() {
   live table =
     data_table.table(lines_of(desk.current.tracing), line => "{line.number}", columns, one_page)
 

@@ -34,3 +34,14 @@ test "reminders are mirrored, including one that's written while the switch is o
   expect tab.value("Reminder for step 1") == "left arm leads"
   expect tab.value("Reminder for step 2") == "look right"
 }
+
+test "the panel for the step that's being written on is shown, with its counts and reminders" {
+  tab = open_tab("/")
+  tab.type("Reminder for step 6", "quick")
+  expect tab.texts(css(".close-up .heading")) == ["Center ice", "J"]
+  expect reading.edges_in(tab, ".close-up") == "LFO LBO RBI"
+  expect tab.texts(css(".close-up .turn")) == ["choctaw", "rocker", "cross"]
+  expect tab.texts(css(".close-up .note")) == ["No.2 · 8 counts", "1–3", "4–7", "8"]
+  expect tab.texts(css(".close-up .plain"))
+    == ["1–3 bend, then rise", "4–7 look right, hold it", "8 quick"]
+}

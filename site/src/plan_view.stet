@@ -81,7 +81,7 @@ view NextLobe(longer: Tracing) {
 
 // Skaters find their way by the hockey markings.
 view Ice(judges: Judges) {
-  <g transform={stage.camera.svg()}>
+  <g transform={stage.camera.svg()} stroke-width="1.2">
     <Boards/>
     <g class="markings">
       for x in [-72, 72] {

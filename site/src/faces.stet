@@ -1,0 +1,98 @@
+// What's printed on each kind of panel.
+import ./arc { Arc, arc_of }
+import ./camera { Camera }
+import ./figure { Stage }
+import ./framing { camera_for }
+import ./labels { Frame, Label }
+import ./panel { Art, Inset, Panel, safe_area }
+import ./phrases { Phrase }
+import ./point { Point }
+import ./sequence { Sequence }
+import ./tracing { Tracing }
+
+const heading_bottom = 160
+const reminder_height = 34
+
+pub fn phrase_panel(sequence: Sequence, phrase: Phrase, number: Int) -> Panel {
+  reminders = reminders_of(sequence.tracing, phrase)
+  floor = safe_area.bottom() - reminders.size * reminder_height - 6
+  area = Frame { ..safe_area, top: heading_bottom + 4, height: floor - heading_bottom - 8 }
+  arcs = arcs_of(sequence.tracing, phrase)
+  camera = camera_for(arcs, room_for_lines(area))
+  entry = camera.show(arcs[0].from)
+  way_in = Point(entry.x, F64(floor - 20))
+  stage = Stage { camera, area, size: 42, keep_clear: [way_in] }
+  drawn = figure.draw(sequence.tracing, phrase.first, phrase.counts(sequence.tracing), stage)
+
+  // The tiny rink is turned with the phrase, so the judges are where the skater will find them.
+  inset = inset_of(sequence, phrase, Camera { ..camera, scale: 0.19, center: Point(410.0, 90.0) })
+  rules: List<Int> = if reminders.is_empty() { [heading_bottom] } else { [heading_bottom, floor] }
+  Panel(
+    Art { rules, strokes: drawn.strokes, inset, way_in: (way_in, entry) },
+    heading_of(sequence.tracing, phrase, number)
+      + [judges_label(inset, "J")]
+      + drawn.labels
+      + reminders,
+  )
+}
+
+// Leaves room at the sides for labels, and underneath for the arrow that shows the way in.
+fn room_for_lines(area: Frame) -> Frame {
+  Frame {
+    left: area.left + 60,
+    top: area.top + 24,
+    width: area.width - 120,
+    height: area.height - 76,
+  }
+}
+
+fn arcs_of(tracing: Tracing, phrase: Phrase) -> List<Arc> {
+  List.filled_by(phrase.end - phrase.first, i => arc_of(tracing, phrase.first + i))
+}
+
+fn heading_of(tracing: Tracing, phrase: Phrase, number: Int) -> List<Label> {
+  name = phrase.name(tracing)
+  counts = tracing.lobes[phrase.first..phrase.end].sum(lobe => lobe.counts)
+  beside_inset = Frame { ..safe_area, width: 312 }
+  [
+    Label(:note, "No.{number} · {counts.with_noun("count", "counts")}", 30, top: 40),
+    Label(:heading, if name.is_blank() { "Phrase {number}" } else { name.trim() }, 50, top: 80),
+  ].map(label => label.fitted_in(beside_inset))
+}
+
+// Reminders fill the foot of the panel, each under the count that it belongs to.
+fn reminders_of(tracing: Tracing, phrase: Phrase) -> List<Label> {
+  var lines = List<Text>()
+  for i, spoken in phrase.counts(tracing) {
+    words = tracing.lobes[phrase.first + i].reminder.shown()
+    if not words.is_blank() { lines.push("{spoken} {words.trim()}") }
+  }
+
+  top = safe_area.bottom() - lines.size * reminder_height
+  List.filled_by(
+    lines.size,
+    i => Label(:plain, lines[i], reminder_height, top: top + i * reminder_height),
+  )
+}
+
+fn inset_of(sequence: Sequence, phrase: Phrase, camera: Camera) -> Inset {
+  Inset {
+    camera,
+    judges: sequence.judges,
+    whole: path_of(sequence.tracing, all_of(sequence.tracing), camera),
+    part: path_of(sequence.tracing, phrase, camera),
+    entry: camera.show(Point.at(sequence.tracing.joint(phrase.first))),
+  }
+}
+
+fn all_of(tracing: Tracing) -> Phrase { Phrase { first: 0, end: tracing.lobes.size } }
+
+fn path_of(tracing: Tracing, phrase: Phrase, camera: Camera) -> Text {
+  arcs_of(tracing, phrase).map(arc => camera.show_arc(arc).svg()).join(" ")
+}
+
+// This sits just behind the judges' table.
+fn judges_label(inset: Inset, text: Str) -> Label {
+  distance = 195.0 + 15.0 / inset.camera.scale
+  Label(:heading, text, 28).centered_on(inset.camera.show(Point(0.0, inset.judges.sign * distance)))
+}
