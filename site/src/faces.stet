@@ -75,13 +75,44 @@ fn reminders_of(tracing: Tracing, phrase: Phrase) -> List<Label> {
   )
 }
 
+// The top of the folded stack says whose card it is, and where on the rink each phrase is skated.
+pub fn cover_panel(sequence: Sequence, phrases: [Phrase]) -> Panel {
+  camera = Camera { scale: 0.72, center: Point(250.0, 410.0) }
+  inset = inset_of(sequence, all_of(sequence.tracing), camera)
+  steps = sequence.tracing.lobes.size.with_noun("step", "steps")
+  var lettering: List<Label> = [
+    Label(:note, "SEQUENCE", 24, top: 28),
+    Label(:heading, sequence.title.trim(), 50, top: 56),
+    Label(:note, "SKATER", 24, top: 126),
+    Label(:plain, sequence.skater.trim(), 44, top: 154),
+    judges_label(inset, "JUDGES"),
+    Label(:note, if sequence.is_mirrored { "{steps} · MIRRORED" } else { steps }, 28, top: 616),
+    Label(:note, "dashed lines go backward", 28, top: 646),
+  ]
+
+  for at, phrase in phrases {
+    first = camera.show_arc(arc_of(sequence.tracing, phrase.first))
+    beside = first.from.moved(first.inward(0.0), -22.0)
+    lettering.push(Label(:heading, "{at + 1}", 36).centered_on(beside))
+  }
+
+  starts = phrases.map(phrase => camera.show(Point.at(sequence.tracing.joint(phrase.first))))
+  Panel(Art { rules: [116, 210, 606], inset: Inset { ..inset, entries: starts } }, lettering)
+}
+
+pub fn notes_panel() -> Panel {
+  Panel(Art { rules: List.filled_by(8, i => 140 + 72 * i) }, [
+    Label(:note, "LESSON NOTES", 24, top: 28),
+  ])
+}
+
 fn inset_of(sequence: Sequence, phrase: Phrase, camera: Camera) -> Inset {
   Inset {
     camera,
     judges: sequence.judges,
     whole: path_of(sequence.tracing, all_of(sequence.tracing), camera),
     part: path_of(sequence.tracing, phrase, camera),
-    entry: camera.show(Point.at(sequence.tracing.joint(phrase.first))),
+    entries: [camera.show(Point.at(sequence.tracing.joint(phrase.first)))],
   }
 }
 

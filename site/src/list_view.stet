@@ -80,7 +80,6 @@ view StepList() {
         class.opens-panel={row.record.is_first}
         class.chosen={pen.selected == row.record.number - 1}
         on.focusin={pen.select(row.record.number - 1)}
-        on.click={pen.select(row.record.number - 1)}
       />
     }
   </data_table.Table>

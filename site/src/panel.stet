@@ -16,8 +16,8 @@ pub const safe_area = Frame {
   height: panel_height - 50,
 }
 
-// A small rink. `whole` and `part` are SVG paths, and the skater comes into the part at `entry`.
-pub data Inset { camera: Camera, judges: Judges, whole: Text, part: Text, entry: Point }
+// A small rink. `whole` and `part` are SVG paths, and `entries` are where phrases begin.
+pub data Inset { camera: Camera, judges: Judges, whole: Text, part: Text, entries: List<Point> }
 
 // Everything on a panel but its lettering. `rules` has the y of each line that's ruled across it,
 // and `way_in` is a line from the bottom of the drawing up to where the phrase begins.

@@ -23,5 +23,7 @@ view TinyRink(inset: Inset) {
   </g>
   <path class="whole" d={inset.whole}/>
   <path class="stretch" d={inset.part}/>
-  <circle class="entry" cx={inset.entry.x} cy={inset.entry.y} r="5"/>
+  for i, entry in inset.entries key i {
+    <circle class="entry" cx={entry.x} cy={entry.y} r="5.5"/>
+  }
 }
