@@ -126,3 +126,12 @@ input.typed, select.typed {
   .form { margin: 0; padding: 0.75rem 0.5rem }
   .masthead h1 { font-size: 1.2rem }
 }
+
+/* Only the sheets are printed. Anything wider beside them would make the browser shrink the page. */
+@page { size: landscape; margin: 10mm }
+
+@media print {
+  html, body { background: none }
+  body, .form, .part { margin: 0; padding: 0; border: 0; background: none; box-shadow: none }
+  .form > :not(:has(.sheets)), .part > h2 { display: none }
+}

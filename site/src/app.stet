@@ -1,4 +1,5 @@
 import widgets/toasts
+import ./card_view { Card }
 import ./drawing_view { Drawing }
 import ./form_view { Part }
 import ./heading_view { Masthead, Particulars }
@@ -10,6 +11,7 @@ view Page() {
     <Particulars/>
     <Part letter="A" title="Tracing"><Drawing/></Part>
     <Part letter="B" title="Phrases, counts and reminders"><Phrasing/></Part>
+    <Part letter="C" title="Wrist card"><Card/></Part>
     <toasts.ToastList/>
   </main>
 }

@@ -14,6 +14,7 @@ pub view Ink(stroke: Stroke) {
 // `textLength` holds each label to the width of its frame, whichever font the device has.
 pub view Labels(labels: [Label]) {
   for i, label in labels key i {
+    if label.text.is_empty() { continue }
     frame = label.frame
     <text
       class={label.role.name}
