@@ -4,6 +4,7 @@ import ./camera { Camera }
 import ./figure { Stage }
 import ./framing { camera_for }
 import ./labels { Frame, Label }
+import ./lettering { blot }
 import ./panel { Art, Inset, Panel, safe_area }
 import ./phrases { Phrase }
 import ./point { Point }
@@ -21,7 +22,7 @@ pub fn phrase_panel(sequence: Sequence, phrase: Phrase, number: Int) -> Panel {
   camera = camera_for(arcs, room_for_lines(area))
   entry = camera.show(arcs[0].from)
   way_in = Point(entry.x, F64(floor - 20))
-  stage = Stage { camera, area, size: 42, keep_clear: [way_in] }
+  stage = Stage { camera, area, size: 42, keep_clear: blot(way_in, 20.0) }
   drawn = figure.draw(sequence.tracing, phrase.first, phrase.counts(sequence.tracing), stage)
 
   // The tiny rink is turned with the phrase, so the judges are where the skater will find them.
@@ -39,9 +40,9 @@ pub fn phrase_panel(sequence: Sequence, phrase: Phrase, number: Int) -> Panel {
 // Leaves room at the sides for labels, and underneath for the arrow that shows the way in.
 fn room_for_lines(area: Frame) -> Frame {
   Frame {
-    left: area.left + 60,
+    left: area.left + 70,
     top: area.top + 24,
-    width: area.width - 120,
+    width: area.width - 140,
     height: area.height - 76,
   }
 }

@@ -3,7 +3,7 @@
 import ./arc { Arc }
 import ./camera { Camera }
 import ./labels { Frame, Label }
-import ./lettering { Berth, Lettering }
+import ./lettering { Berth, Lettering, blot }
 import ./point { Point }
 import ./strokes { Stroke, stroke_of }
 import ./tracing { Tracing }
@@ -18,17 +18,20 @@ pub data Stage { camera: Camera, area: Frame, size: Size, keep_clear: List<Point
 pub fn draw(tracing: Tracing, first: Int, notes: [Text], stage: Stage) -> Figure {
   mark_size = F64(stage.size) * 0.6
   drawn = List.filled_by(notes.size, i => stroke_of(tracing, first + i, stage.camera, mark_size))
-  var letters =
-    Lettering(stage.area, drawn.flat_map(stroke => stroke.arc.points(16)) + stage.keep_clear)
+  ink = drawn.flat_map(stroke => stroke.arc.points(16) + blot(stroke.tip, mark_size / 3.0))
+  var letters = Lettering(stage.area, ink + stage.keep_clear)
   small = stage.size * 4 / 5
-  for i, stroke in drawn {
-    lines = [edge_label(stroke, stage.size), Label(:note, notes[i], small)]
-    letters.place(lines, beside_lobe(stroke.arc, mark_size))
-  }
 
+  // Turns go first, since a turn's name has to be at its joint, and an edge has a whole lobe to
+  // use.
   for stroke in drawn {
     label = turn_label(tracing, stroke, small) else continue
     letters.place([label], round_joint(stroke.arc, mark_size))
+  }
+
+  for i, stroke in drawn {
+    lines = [edge_label(stroke, stage.size), Label(:note, notes[i], small)]
+    letters.place(lines, beside_lobe(stroke.arc, mark_size))
   }
 
   Figure { strokes: drawn, labels: letters.placed }
@@ -48,8 +51,8 @@ fn turn_label(tracing: Tracing, stroke: Stroke, size: Size) -> Label? {
 
 fn beside_lobe(arc: Arc, gap: F64) -> List<Berth> {
   var berths = List<Berth>()
-  for distance in [0.5 * gap, 1.5 * gap] {
-    for part in [0.5, 0.3, 0.7] {
+  for distance in [0.6 * gap, 1.5 * gap] {
+    for part in [0.5, 0.4, 0.6, 0.25, 0.75] {
       for angle in [arc.inward(part) + 180.0, arc.inward(part)] {
         berths.push(Berth { anchor: arc.point(part).moved(angle, distance), angle })
       }
@@ -61,7 +64,7 @@ fn beside_lobe(arc: Arc, gap: F64) -> List<Berth> {
 
 fn round_joint(arc: Arc, gap: F64) -> List<Berth> {
   var berths = List<Berth>()
-  for distance in [1.5 * gap, 2.5 * gap, 3.5 * gap] {
+  for distance in [0.9 * gap, 1.7 * gap, 2.6 * gap] {
     for offset in [180.0, 0.0, 150.0, 210.0, 30.0, -30.0, 120.0, 240.0, 60.0, -60.0] {
       angle = arc.inward(0.0) + offset
       berths.push(Berth { anchor: arc.from.moved(angle, distance), angle })

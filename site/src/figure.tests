@@ -11,7 +11,7 @@ test "each lobe gets its edge and its note, and each turn but a sound step gets 
   drawn = straight([(:step, "LFO"), (:three, "LBI"), (:step, "RBO"), (:step, "RBO")])
   figure = draw(drawn, 0, ["a", "b", "c", "d"], stage)
   expect figure.labels.map(label => label.text)
-    == ["LFO", "a", "LBI", "b", "RBO", "c", "RBO", "d", "three", "✗ step"]
+    == ["three", "✗ step", "LFO", "a", "LBI", "b", "RBO", "c", "RBO", "d"]
   expect not any_overlap(figure.labels)
 }
 

@@ -15,5 +15,5 @@ text { fill: var(--ink); font-family: var(--font-typed); white-space: pre; text-
 .right_edge { fill: var(--right-foot); font-weight: 700 }
 .turn { font-style: italic }
 .broken_turn { fill: var(--red-pen); font-weight: 700 }
-.note { fill: var(--faint-ink) }
+.note { fill: #414757 }
 .heading { font-weight: 700 }

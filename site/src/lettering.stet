@@ -2,6 +2,8 @@
 import ./labels { Frame, Label }
 import ./point { Point }
 
+const word_gap = 16
+
 // A place that a label could go: from `anchor`, it stretches away toward `angle`.
 pub data Berth { anchor: Point, angle: F64 }
 
@@ -28,12 +30,15 @@ fn Lettering.best_frame(self, berths: [Berth], width: Size, height: Size) -> Fra
   frames.min_by(frame => @cost(frame)) else panic("a label needs at least one berth")
 }
 
-// It's far worse to cover another label than to touch a line.
+// It's far worse to cover another label than to touch a line. Two labels that are side by side
+// also need a gap, or they're read as one.
 fn Lettering.cost(self, frame: Frame) -> Int {
+  spaced = Frame { ..frame, left: frame.left - word_gap, width: frame.width + 2 * word_gap }
+  crowded = @placed.count(label => label.frame.overlaps(spaced))
   (left, right) = (F64(frame.left), F64(frame.right()))
   (top, bottom) = (F64(frame.top), F64(frame.bottom()))
   touched = @ink.count(point => left <= point.x <= right and top <= point.y <= bottom)
-  touched + 1000 * @placed.count(label => label.frame.overlaps(frame))
+  touched + crowded + 1000 * @placed.count(label => label.frame.overlaps(frame))
 }
 
 fn Berth.frame(self, width: Size, height: Size) -> Frame {
@@ -41,4 +46,9 @@ fn Berth.frame(self, width: Size, height: Size) -> Frame {
   away = Point.toward(@angle)
   corner = @anchor.moved(@angle, away.x.abs() * half.x + away.y.abs() * half.y).minus(half)
   Frame { left: corner.x.to_int_clamped(), top: corner.y.to_int_clamped(), width, height }
+}
+
+// Points that cover a disc, to keep labels off something that's drawn there.
+pub fn blot(middle: Point, radius: F64) -> List<Point> {
+  List.filled_by(8, i => middle.moved(45.0 * F64(i), radius)) + [middle]
 }

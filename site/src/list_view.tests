@@ -18,6 +18,7 @@ test "a new phrase starts the count again, and one that's too long runs on" {
   tab.click("Begin a phrase at step 2")
   expect tab.texts(css(".spoken"))[..4] == ["on 1–2", "on 1–4", "on 5–6", "on 1–3"]
   expect tab.texts(css(".panel-number")) == ["1", "2", "3", "4", "5"]
+  expect tab.texts(css(".flag")) == ["1", "2", "3", "4", "5"]
   tab.click("Begin a phrase at step 2")
   tab.click("Begin a phrase at step 4")
   expect tab.is_visible("runs on to a new panel")

@@ -5,7 +5,8 @@ import ./turns { Turn }
 test "the sample divides where it's marked, and is counted from one in each phrase" {
   drawn = samples.serpentine().tracing
   found = phrases_of(drawn)
-  expect found.map(phrase => phrase.name(drawn)) == ["Opening", "Center ice", "Judges", "Finish"]
+  expect found.map(phrase => phrase.name(drawn))
+    == ["Opening", "Center ice", "To the judges", "Finish"]
   expect found[1] == Phrase { first: 3, end: 6 }
   expect found[1].counts(drawn) == ["1–3", "4–7", "8"]
 }

@@ -1,12 +1,16 @@
 // The rink plan that the coach draws on.
+import ./arc { arc_of }
 import ./camera { Camera }
 import ./desk
 import ./figure { Stage }
 import ./ink_view { Boards, Ink, JudgesTable, Labels }
 import ./labels { Frame }
+import ./lettering { blot }
 import ./pen { Pointer }
+import ./phrases { phrases_of }
 import ./point { Point }
 import ./rink { Judges, half_width }
+import ./sketch
 import ./tracing { Tracing }
 
 const stage = Stage {
@@ -25,9 +29,25 @@ fn pointer_of(event: PointerEvent) -> Pointer {
   }
 }
 
+// A phrase's number stands just inside the start of its first lobe.
+fn flag_for(drawn: Tracing, first: Int) -> Point {
+  lobe = stage.camera.show_arc(arc_of(drawn, first))
+  lobe.from.moved(lobe.inward(0.0), 36.0)
+}
+
+// Points all the way round the boards, for labels to stay off.
+fn boards_of(shown: Stage) -> List<Point> {
+  List.filled_by(
+    180,
+    i => shown.camera.show(Point.at(sketch.spot_near(Point.toward(2.0 * F64(i)).times(340.0)))),
+  )
+}
+
 pub view Plan() {
   live numbers = List.filled_by(pen.shown.lobes.size, i => "step {i + 1}")
-  live drawn = figure.draw(pen.shown, 0, @numbers, stage)
+  live flags = phrases_of(pen.shown).map(phrase => flag_for(pen.shown, phrase.first))
+  live in_the_way = boards_of(stage) + @flags.flat_map(flag => blot(flag, 15.0))
+  live drawn = figure.draw(pen.shown, 0, @numbers, Stage { ..stage, keep_clear: @in_the_way })
 
   <svg
     class="plan"
@@ -50,6 +70,12 @@ pub view Plan() {
     <Joints/>
     for stroke in @drawn.strokes { <Ink stroke={stroke}/> }
     <Labels labels={@drawn.labels}/>
+    for at, flag in @flags key at {
+      <g class="flag" transform="translate({flag.svg()})">
+        <rect x="-12" y="-12" width="24" height="24"/>
+        <text>{at + 1}</text>
+      </g>
+    }
     if pen.preview is some(longer) { <NextLobe longer={longer}/> }
   </svg>
 }

@@ -16,7 +16,7 @@ pub fn serpentine() -> Sequence {
     step(:choctaw, -72, -43, 110, counts: 3, phrase: "Center ice", reminder: "bend, then rise"),
     step(:rocker, 8, -14, 140, counts: 4, reminder: "look right, hold it"),
     step(:crossover, -17, 40, 50, counts: 1),
-    step(:edge_change, 17, 112, 150, counts: 3, phrase: "Judges"),
+    step(:edge_change, 17, 112, 150, counts: 3, phrase: "To the judges"),
     step(:mohawk, 74, 64, 60, reminder: "chin up and smile"),
     step(:counter, 159, 57, 130, counts: 3),
     step(:choctaw, 244, 50, 130, phrase: "Finish"),

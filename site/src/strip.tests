@@ -5,7 +5,7 @@ fn name_of(panel: Panel) -> Text { panel.labels[min(1, panel.labels.size - 1)].t
 
 test "a strip has a cover and its phrases, and a page for notes if that keeps them face up" {
   expect panels_of(samples.serpentine()).map(name_of)
-    == ["Serpentine steps", "Opening", "Center ice", "Judges", "Finish"]
+    == ["Serpentine steps", "Opening", "Center ice", "To the judges", "Finish"]
   expect panels_of(Sequence { tracing: helpers.straight([(:step, "LFO")]) }).map(name_of)
     == ["", "Phrase 1", "LESSON NOTES"]
 }

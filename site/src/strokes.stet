@@ -14,6 +14,8 @@ pub data Stroke {
   line: Text,
   arrow: Text,
   mark: Text,
+  // The point of the mark that's furthest from the line.
+  tip: Point,
   is_broken: Bool,
 }
 
@@ -22,19 +24,16 @@ pub fn stroke_of(tracing: Tracing, index: Int, camera: Camera, size: F64) -> Str
   lobe = tracing.lobes[index]
   arc = camera.show_arc(arc_of(tracing, index))
   line = line_of(tracing, index, camera, size)
-  mark = if index == 0 {
-    ""
-  } else {
-    mark_of(lobe.turn, line_of(tracing, index - 1, camera, size), arc.from, line, size)
-  }
-
+  entry = line_of(tracing, max(index - 1, 0), camera, size)
+  height = size * height_of(lobe.turn)
   Stroke {
     index,
     edge: lobe.edge,
     arc,
     line: line.svg(),
     arrow: arrowhead(arc.point(0.5), arc.heading(0.5), size * 0.6),
-    mark,
+    mark: if index == 0 { "" } else { mark_of(lobe.turn, entry, arc.from, line, height) },
+    tip: arc.from.moved(entry.inward(1.0), height),
     is_broken: tracing.is_broken_at(index),
   }
 }
@@ -50,15 +49,23 @@ fn room_at(tracing: Tracing, joint: Int) -> F64 {
   if tracing.lobes[joint].turn.foot == :changes { 0.35 } else { 1.0 }
 }
 
-fn mark_of(turn: Turn, entry: Arc, joint: Point, exit: Arc, size: F64) -> Text {
+// How far a turn's mark reaches into the circle of the lobe before it.
+table height_of(turn: Turn) -> F64 {
+  :three or :rocker    => 1.2
+  :bracket or :counter => -1.2
+  :loop_turn           => 1.5
+  :twizzle             => 1.0
+  else                 => 0.4
+}
+
+fn mark_of(turn: Turn, entry: Arc, joint: Point, exit: Arc, height: F64) -> Text {
   (from, to, inward) = (entry.to, exit.from, entry.inward(1.0))
   match turn {
-    :three | :rocker => cusp(from, joint, joint.moved(inward, size * 1.2), to)
-    :bracket | :counter => cusp(from, joint, joint.moved(inward, -size * 1.2), to)
+    :three | :rocker | :bracket | :counter => cusp(from, joint, joint.moved(inward, height), to)
     :edge_change => "M {from.svg()} Q {joint.svg()} {to.svg()}"
-    :loop_turn => curl(from, to, inward, size * 1.5)
-    :twizzle => "{curl(from, joint, inward, size)} {curl(joint, to, inward, size)}"
-    :step | :crossover | :chasse | :cross_roll | :mohawk | :choctaw => tick(exit, size * 0.4)
+    :loop_turn => curl(from, to, inward, height)
+    :twizzle => "{curl(from, joint, inward, height)} {curl(joint, to, inward, height)}"
+    :step | :crossover | :chasse | :cross_roll | :mohawk | :choctaw => tick(exit, height)
   }
 }
 
