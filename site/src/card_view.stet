@@ -1,6 +1,9 @@
 // The part of the form where the card is sized, looked over and printed.
 import icons { Icon }
+import ./checks { Finding }
 import ./desk
+import ./pen
+import ./printing
 import ./sequence { least_wrist, most_wrist }
 import ./sheet_view { Sheet }
 import ./strip { panels_of, pieces_of, sheets_of }
@@ -9,12 +12,11 @@ pub view Card() {
   live sheets = sheets_of(pieces_of(panels_of(desk.current)))
 
   <div class="boxes controls">
+    <Checks/>
     <WristSize/>
     <div class="box">
       <span class="caption">"A4 or Letter, on its side, at 100%"</span>
-      <button class="primary" on.click={Window.print()}>
-        <Icon name={icons.printer}/>"Print the card"
-      </button>
+      <PrintButton label="Print the card"/>
     </div>
   </div>
   <div class="sheets">
@@ -22,6 +24,44 @@ pub view Card() {
       <Sheet sequence={desk.current} pieces={pieces} number={at + 1} count={@sheets.size}/>
     }
   </div>
+}
+
+pub view PrintButton(label: Str) {
+  <button
+    class="primary"
+    disabled={desk.current.tracing.lobes.is_empty()}
+    on.click={printing.print_card()}
+  >
+    <Icon name={icons.printer}/>{label}
+  </button>
+}
+
+view Checks() {
+  live faults = checks.faults(desk.current.tracing)
+  live cautions = checks.cautions(desk.current)
+
+  <div class="box checks">
+    <span class="caption">"Checked before printing"</span>
+    <ul>
+      if desk.current.tracing.lobes.is_empty() {
+        <li>"There's nothing to print until you draw a lobe."</li>
+      } else if @faults.is_empty() {
+        <li class="passed">"✓ Every turn joins its neighbors."</li>
+      }
+      for i, finding in @faults key i { <li class="fault"><Remark finding={finding}/></li> }
+      for i, finding in @cautions key i { <li><Remark finding={finding}/></li> }
+    </ul>
+  </div>
+}
+
+view Remark(finding: Finding) {
+  fn show() {
+    pen.select(finding.index)
+    Window.scroll_into_view("selected-step")
+  }
+
+  <button class="link" on.click={show()}>"Step {finding.index + 1}"</button>
+  ": {finding.text}"
 }
 
 view WristSize() {

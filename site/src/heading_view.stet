@@ -1,5 +1,6 @@
 // The top of the form: its name, its tools, and who the sequence is for.
 import icons { Icon }
+import ./card_view { PrintButton }
 import ./desk
 import ./form_view { TextBox, Ticks }
 import ./rink { Judges }
@@ -19,6 +20,7 @@ pub view Masthead() {
       <button class="ghost" disabled={not desk.can_redo} on.click={desk.redo_change()}>
         <Icon name={icons.redo_2}/>"Redo"
       </button>
+      <PrintButton label="Print"/>
     </div>
   </header>
 }

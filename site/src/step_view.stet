@@ -9,7 +9,7 @@ import ./tracing { Lobe, least_sweep, most_sweep }
 import ./turns { Turn }
 
 pub view SelectedStep() {
-  <div class="step">
+  <div class="step" id="selected-step">
     if pen.selected is some(index) and desk.current.tracing.lobes.get(index) is some(lobe) {
       <Title index={index} lobe={lobe}/>
       <div class="boxes"><Choices index={index} lobe={lobe}/></div>

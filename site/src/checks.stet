@@ -1,0 +1,51 @@
+// What a coach should know before she prints.
+import ./arc { arc_of }
+import ./faces { phrase_panel }
+import ./labels { any_overlap }
+import ./phrases { phrases_of }
+import ./point { normal_angle }
+import ./sequence { Sequence }
+import ./sketch { is_on_ice }
+import ./tracing { Tracing }
+
+// Diagrams often have corners at their turns, but nobody can skate one of more degrees than this.
+const sharpest_corner = 120.0
+
+// `index` is the lobe to look at.
+pub data Finding { index: Int, text: Text }
+
+pub fn faults(drawn: Tracing) -> List<Finding> {
+  drawn.broken_turns().map(index => {
+    lobe = drawn.lobes[index]
+    Finding { index, text: lobe.turn.objection(drawn.lobes[index - 1].edge, lobe.edge) }
+  })
+}
+
+// These are worth a look, but the card may still be just what she wants.
+pub fn cautions(sequence: Sequence) -> List<Finding> {
+  var found = List<Finding>()
+  for index in 0..sequence.tracing.lobes.size {
+    if not arc_of(sequence.tracing, index).points(32).all(is_on_ice) {
+      found.push(Finding { index, text: "This lobe runs into the boards." })
+    }
+
+    if index > 0 and corner_at(sequence.tracing, index) > sharpest_corner {
+      found.push(Finding { index, text: "This lobe doubles back on the one before." })
+    }
+  }
+
+  for at, phrase in phrases_of(sequence.tracing) {
+    if any_overlap(phrase_panel(sequence, phrase, at + 1).labels) {
+      found.push(Finding {
+        index: phrase.first,
+        text: "Labels overlap on panel {at + 1}. Try a shorter phrase.",
+      })
+    }
+  }
+
+  found
+}
+
+fn corner_at(drawn: Tracing, index: Int) -> F64 {
+  normal_angle(arc_of(drawn, index).heading(0.0) - arc_of(drawn, index - 1).heading(1.0)).abs()
+}
