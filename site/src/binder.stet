@@ -12,3 +12,21 @@ pub fn Binder.new(take first: Sequence) -> Binder { Binder { sequences: [first],
 pub fn Binder.current(self) -> Sequence { @sequences[@open_at] }
 
 pub fn Binder.set_current(edit self, take changed: Sequence) { @sequences[@open_at] = changed }
+
+pub fn Binder.open(edit self, index: Int) {
+  require 0 <= index < @sequences.size
+
+  @open_at = index
+}
+
+pub fn Binder.add(edit self, take added: Sequence) {
+  @sequences.push(added)
+  @open_at = @sequences.size - 1
+}
+
+// Removing the only sequence leaves a blank one.
+pub fn Binder.remove_current(edit self) {
+  _ = @sequences.remove(@open_at)
+  if @sequences.is_empty() { @sequences.push(Sequence.blank()) }
+  @open_at = max(@open_at - 1, 0)
+}

@@ -16,6 +16,8 @@ var last_field: Text? = none
 live saved =
   storage.slot("wrist-cards", Binder(samples.serpentine()), on.outside_change: forget_history())
 
+pub live sequences = @saved.value.sequences
+pub live open_at = @saved.value.open_at
 pub live current = @saved.value.current()
 pub live can_undo = @history.can_undo()
 pub live can_redo = @history.can_redo()
@@ -54,6 +56,16 @@ pub fn change_lobe(index: Int, make_change: fn(edit Lobe), field: Text? = none) 
 }
 
 pub fn mirror() { change(it => it = it.mirrored()) }
+
+pub fn add(added: Sequence) { change_binder(it => it.add(added)) }
+
+pub fn remove_current() { change_binder(it => it.remove_current()) }
+
+// Opening a sequence isn't a step to undo.
+pub fn open(index: Int) {
+  @saved.change(it => it.open(index))
+  @last_field = none
+}
 
 pub fn undo_change() {
   var restored = copy @saved.value

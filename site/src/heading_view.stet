@@ -1,5 +1,6 @@
 // The top of the form: its name, its tools, and who the sequence is for.
 import icons { Icon }
+import ./binder_view { BinderMenus }
 import ./card_view { PrintButton }
 import ./desk
 import ./form_view { TextBox, Ticks }
@@ -14,6 +15,7 @@ pub view Masthead() {
       </p>
     </hgroup>
     <div class="tools">
+      <BinderMenus/>
       <button class="ghost" disabled={not desk.can_undo} on.click={desk.undo_change()}>
         <Icon name={icons.undo_2}/>"Undo"
       </button>

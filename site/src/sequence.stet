@@ -1,4 +1,5 @@
 // One filled-in form: a tracing, and who it's for.
+import json { Json }
 import ./rink { Judges, Spot }
 import ./tracing { Tracing }
 
@@ -18,7 +19,15 @@ pub data Sequence {
   tracing: Tracing,
 }
 
+Sequence is Json { is_saved = true }
+
 pub fn Sequence.blank() -> Sequence { Sequence { tracing: Tracing(Spot { x: -250, y: 0 }) } }
+
+// What it's called in the menu, and as a file.
+pub fn Sequence.name(self) -> Text {
+  title = if @title.is_blank() { "Untitled" } else { @title.trim() }
+  if @skater.is_blank() { title } else { "{title} for {@skater.trim()}" }
+}
 
 pub fn Sequence.mirrored(self) -> Sequence {
   claim result.tracing == @tracing.mirrored() and result.judges == @judges

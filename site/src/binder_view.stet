@@ -1,0 +1,81 @@
+// The menus for starting, opening, keeping and deleting sequences.
+import browser
+import icons { Icon }
+import json
+import widgets/menus
+import widgets/toasts
+import ./desk
+import ./pen
+import ./samples
+import ./sequence { Sequence }
+
+var files_read = 0
+
+fn start(sequence: Sequence) {
+  desk.add(sequence)
+  pen.select(0)
+}
+
+fn delete() {
+  toasts.show("Deleted “{desk.current.name()}”. Undo brings it back.")
+  desk.remove_current()
+}
+
+fn save_file() {
+  Files.download(File([json.encode(desk.current)], "{desk.current.name()}.json"))
+}
+
+action open_file(file: File) {
+  queue if running
+
+  if await Files.read_text(file) is some(text) and json.try_decode<Sequence>(text) is some(found) {
+    start(found)
+  } else {
+    toasts.show("That file isn't a sequence from this page.", kind: :error)
+  }
+
+  // A new key replaces the field, so that the same file can be chosen again.
+  @files_read += 1
+}
+
+pub view BinderMenus() {
+  <menus.Menu class="ghost">
+    view label() { <Icon name={icons.plus}/>"New" }
+    <menus.MenuItem on.click={start(Sequence { ..Sequence.blank(), coach: desk.current.coach })}>
+      "Blank rink"
+    </menus.MenuItem>
+    <menus.MenuItem on.click={start(Sequence { ..desk.current, skater: "" })}>
+      "Copy for another skater"
+    </menus.MenuItem>
+    <hr/>
+    for sample in samples.all() key sample.title {
+      <menus.MenuItem on.click={start(Sequence { ..sample, coach: desk.current.coach })}>
+        "Sample: {sample.title}"
+      </menus.MenuItem>
+    }
+  </menus.Menu>
+  <menus.Menu class="ghost">
+    view label() { <Icon name={icons.folder_open}/>"My sequences" }
+    for at, sequence in desk.sequences key at {
+      <menus.RadioItem checked={at == desk.open_at} on.click={desk.open(at)}>
+        {sequence.name()}
+      </menus.RadioItem>
+    }
+    <hr/>
+    <menus.MenuItem on.click={save_file()}>"Save this one to a file"</menus.MenuItem>
+    <menus.MenuItem on.click={Window.click_match("#sequence-file", 0)}>
+      "Open a file…"
+    </menus.MenuItem>
+    <menus.MenuItem on.click={delete()}>"Delete this one"</menus.MenuItem>
+  </menus.Menu>
+  <input
+    type="file"
+    id="sequence-file"
+    class="sr-only"
+    tabindex="-1"
+    aria-label="Sequence file"
+    accept=".json"
+    key={@files_read}
+    on.change={for file in event.files { open_file(file) }}
+  />
+}

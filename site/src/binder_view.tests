@@ -1,0 +1,58 @@
+import test_tabs { BrowserTab, open_tab, role }
+import ./reading { mirrored_edges, plan_edges, sample_edges }
+
+with test_tabs
+
+fn pick(tab: BrowserTab, menu: Str, item: Str) {
+  tab.click(menu)
+  tab.click(item)
+}
+
+test "a copy can be mirrored for another skater, leaving the first as it was" {
+  tab = open_tab("/")
+  tab.type("Skater", "Mina")
+  pick(tab, "New", "Copy for another skater")
+  tab.type("Skater", "Theo")
+  tab.click("Mirror everything")
+  pick(tab, "My sequences", "Serpentine steps for Mina")
+  expect plan_edges(tab) == sample_edges
+  pick(tab, "My sequences", "Serpentine steps for Theo")
+  expect plan_edges(tab) == mirrored_edges
+}
+
+test "a blank rink has nothing to print, and a sample opens beside it" {
+  tab = open_tab("/")
+  pick(tab, "New", "Blank rink")
+  expect tab.is_disabled("Print")
+    and tab.is_visible("There's nothing to print until you draw a lobe.")
+  pick(tab, "New", "Sample: Waltz eight")
+  expect plan_edges(tab) == "RFO RBI LBO RFO LFO LBI RBO LFO"
+  tab.click("My sequences")
+  expect tab.texts(role(:menuitemradio)) == ["Serpentine steps", "Untitled", "Waltz eight"]
+}
+
+test "deleting the only sequence leaves a blank rink, and Undo brings it back" {
+  tab = open_tab("/")
+  pick(tab, "My sequences", "Delete this one")
+  expect plan_edges(tab) == ""
+  tab.click("Undo")
+  expect plan_edges(tab) == sample_edges
+}
+
+test "a saved file opens on another device, and a damaged one is refused" {
+  tab = open_tab("/")
+  tab.click("Mirror everything")
+  pick(tab, "My sequences", "Save this one to a file")
+  saved = tab.downloads()[0]
+  expect saved.name == "Serpentine steps.json"
+  other = open_tab("/", browser: "tablet")
+
+  // This moves the end of the first lobe onto its start.
+  damaged = saved.text().replace(`"x":257,"y":5`, `"x":250,"y":85`)
+  other.add_file("damaged.json", "application/json", damaged)
+  other.type("Sequence file", "damaged.json")
+  expect other.is_visible("That file isn't a sequence from this page.")
+  other.add_file("whole.json", "application/json", saved.body)
+  other.type("Sequence file", "whole.json")
+  expect plan_edges(other) == mirrored_edges
+}
