@@ -4,6 +4,7 @@ import ./card_view { Card }
 import ./drawing_view { Drawing }
 import ./form_view { Part }
 import ./heading_view { Masthead, Particulars }
+import ./keys
 import ./list_view { Phrasing }
 import ./printing
 
@@ -13,7 +14,7 @@ claim before Window.print() {
 }
 
 view Page() {
-  <main class="form light">
+  <main class="form light" on.keydown={keys.press(event)}>
     <Masthead/>
     <Particulars/>
     <Part letter="A" title="Tracing"><Drawing/></Part>

@@ -4,6 +4,7 @@ import ./binder_view { BinderMenus }
 import ./card_view { PrintButton }
 import ./desk
 import ./form_view { TextBox, Ticks }
+import ./keys { KeysButton }
 import ./rink { Judges }
 
 pub view Masthead() {
@@ -22,6 +23,7 @@ pub view Masthead() {
       <button class="ghost" disabled={not desk.can_redo} on.click={desk.redo_change()}>
         <Icon name={icons.redo_2}/>"Redo"
       </button>
+      <KeysButton/>
       <PrintButton label="Print"/>
     </div>
   </header>

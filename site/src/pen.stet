@@ -91,6 +91,19 @@ pub fn let_go() {
   @pointer = none
 }
 
+pub fn add_ahead() { add(@saved.with_added(sketch.lobe_ahead(@saved, @turn))) }
+
+pub fn remove_selected() {
+  if @selected is some(index) { desk.redraw(@saved.without(index)) }
+}
+
+// Moves the end of the selected lobe.
+pub fn nudge(offset: Point) {
+  end = (@selected else return) + 1
+  spot = sketch.spot_near(Point.at(@saved.joint(end)).plus(offset))
+  desk.redraw(@saved.with_joint(end, spot), field: "joint {end}")
+}
+
 fn add(longer: Tracing?) {
   desk.redraw(longer)
   if longer is some(drawn) { select(drawn.lobes.size - 1) }

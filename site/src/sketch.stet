@@ -7,6 +7,7 @@ import ./tracing { Lobe, Sweep, Tracing, least_sweep, most_sweep }
 import ./turns { Turn }
 
 const usual_sweep = 80
+const usual_length = 70.0
 
 pub type Grip = joint(Int) | lobe(Int) | open_ice
 
@@ -49,6 +50,19 @@ pub fn next_lobe(tracing: Tracing, turn: Turn, end: Spot) -> Lobe {
   (curve, sweep) = bend_of(entry.to.angle_to(Point.at(end)) - entry.heading(1.0))
   edge = turn.exit(last.edge, curve)
   Lobe { turn, edge, end, sweep: if edge.curve == curve { sweep } else { usual_sweep } }
+}
+
+// A lobe for someone who isn't pointing anywhere. Given the choice, it curves toward center ice.
+pub fn lobe_ahead(tracing: Tracing, turn: Turn) -> Lobe {
+  from = Point.at(tracing.joint(tracing.lobes.size))
+  var angle = from.angle_to(Point(0.0, 0.0))
+  if tracing.lobes.last() is some(last) {
+    heading = arc_of(tracing, tracing.lobes.size - 1).heading(1.0)
+    curve = turn.exit(last.edge, bend_of(angle - heading).0).curve
+    angle = heading + F64(if curve == :clockwise { usual_sweep } else { -usual_sweep }) / 2.0
+  }
+
+  next_lobe(tracing, turn, spot_near(from.moved(angle, usual_length)))
 }
 
 // Cuts a lobe in two, with a step onto the other foot. The halves share its counts.

@@ -20,9 +20,7 @@ pub view SelectedStep() {
         <button class="small" on.click={desk.redraw(sketch.split(desk.current.tracing, index))}>
           "Split in two"
         </button>
-        <button class="small" on.click={desk.redraw(desk.current.tracing.without(index))}>
-          "Remove step"
-        </button>
+        <button class="small" on.click={pen.remove_selected()}>"Remove step"</button>
       </div>
     } else {
       <p class="nothing">

@@ -1,0 +1,53 @@
+// Keyboard shortcuts, with which a sequence can be drawn without a pointer.
+import icons { Icon }
+import widgets/dialog
+import widgets/shortcuts { Command }
+import ./desk
+import ./pen
+import ./point { Point }
+
+type Deed = add | remove | select(Int) | nudge(F64) | let_go | undo | redo
+
+const commands: List<Command<Deed>> = [
+  Command { id: :add, label: "Add a lobe, by the chosen turn", keys: "a" },
+  Command { id: :remove, label: "Remove the selected step", keys: "delete" },
+  Command { id: :select(-1), label: "Select the previous step", keys: "p" },
+  Command { id: :select(1), label: "Select the next step", keys: "n" },
+  Command { id: :nudge(180.0), label: "Move its end left", keys: "shift+left" },
+  Command { id: :nudge(0.0), label: "Move its end right", keys: "shift+right" },
+  Command { id: :nudge(-90.0), label: "Move its end up", keys: "shift+up" },
+  Command { id: :nudge(90.0), label: "Move its end down", keys: "shift+down" },
+  Command { id: :let_go, label: "Cancel a drag", keys: "escape" },
+  Command { id: :undo, label: "Undo", keys: "mod+z" },
+  Command { id: :redo, label: "Redo", keys: "mod+shift+z" },
+]
+
+var listener = shortcuts.Listener()
+
+pub fn press(event: KeyEvent) {
+  deed = @listener.press(event, commands) else return
+  match deed {
+    :add => pen.add_ahead()
+    :remove => pen.remove_selected()
+    :select(offset) => if pen.selected is some(index) { pen.select(index + offset) }
+    :nudge(angle) => pen.nudge(Point.toward(angle).times(5.0))
+    :let_go => pen.let_go()
+    :undo => desk.undo_change()
+    :redo => desk.redo_change()
+  }
+}
+
+pub view KeysButton() {
+  var is_open = false
+
+  <button class="ghost wide-only" on.click={@is_open = true}>
+    <Icon name={icons.keyboard}/>"Keys"
+  </button>
+  if @is_open {
+    <dialog.Dialog aria-label="Keyboard shortcuts" on.close={@is_open = false}>
+      <h2>"Keyboard shortcuts"</h2>
+      <shortcuts.Sheet commands={commands}/>
+      <footer><button on.click={@is_open = false}>"Close"</button></footer>
+    </dialog.Dialog>
+  }
+}
