@@ -21,6 +21,7 @@
   display: flex;
   flex-wrap: wrap;
   gap: 0.2rem 1rem;
+  align-items: center;
   margin: 0;
   padding: 0.35rem 0.7rem;
   border-top: 1px solid var(--rule);

@@ -1,8 +1,10 @@
 // The part of the form where the tracing is drawn.
+import icons { Icon }
 import ./desk
 import ./pen
 import ./plan_view { Plan }
 import ./step_view { SelectedStep }
+import ./playback
 import ./turns { Turn }
 
 pub view Drawing() {
@@ -37,12 +39,21 @@ view TurnPalette() {
 
 view Legend() {
   <p class="legend">
+    <button
+      class="small"
+      disabled={desk.current.tracing.lobes.is_empty()}
+      on.click={playback.toggle()}
+    >
+      if playback.is_playing {
+        <Icon name={icons.square}/>"Stop"
+      } else {
+        <Icon name={icons.play}/>"Skate it through"
+      }
+    </button>
     <span class="line left">"Left foot"</span>
     <span class="line right">"Right foot"</span>
     <span class="line">"Forward"</span>
     <span class="line backward">"Backward"</span>
-    <span class="hint">
-      "Drag a joint to move it. Drag a lobe to bend it, or right across to change its edge."
-    </span>
+    <span class="hint">"Drag a joint to move it, or a lobe to bend it either way."</span>
   </p>
 }

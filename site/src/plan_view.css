@@ -26,5 +26,5 @@
 .joint.broken { fill: #c8102e1a; stroke: var(--red-pen); stroke-width: 2.5 }
 .joint.gripped { stroke: var(--ink); stroke-width: 2 }
 
-.flag rect { fill: var(--ink) }
-.flag text { fill: white; font: 700 17px var(--font-sans); text-anchor: middle; dominant-baseline: central }
+.flag, .skater { fill: var(--ink) }
+:is(.flag, .skater) text { fill: white; font: 700 17px var(--font-sans); text-anchor: middle; dominant-baseline: central }

@@ -8,6 +8,7 @@ import ./labels { Frame }
 import ./lettering { blot }
 import ./pen { Pointer }
 import ./phrases { phrases_of }
+import ./playback
 import ./point { Point }
 import ./rink { Judges, half_width }
 import ./sketch
@@ -77,6 +78,7 @@ pub view Plan() {
       </g>
     }
     if pen.preview is some(longer) { <NextLobe longer={longer}/> }
+    <Skater/>
   </svg>
 }
 
@@ -102,6 +104,17 @@ view NextLobe(longer: Tracing) {
   <g class="preview">
     for stroke in @drawn.strokes { <Ink stroke={stroke}/> }
     <Labels labels={@drawn.labels}/>
+  </g>
+}
+
+// The skater's nose points the way that she faces, and she carries the count.
+view Skater() {
+  pose = playback.pose else return
+
+  <g class="skater" transform="translate({stage.camera.show(pose.at).svg()})">
+    <path d="M 10 -17 L 34 0 L 10 17 Z" transform="rotate({pose.facing + stage.camera.angle})"/>
+    <circle r="20"/>
+    <text>{pose.count}</text>
   </g>
 }
 
