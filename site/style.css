@@ -125,6 +125,10 @@ input.typed, select.typed {
 @media screen and (max-width: 45rem) {
   .form { margin: 0; padding: 0.75rem 0.5rem }
   .masthead h1 { font-size: 1.2rem }
+  .tools { flex: 1; gap: 0; justify-content: space-between }
+  .tools > button { padding-inline: 0.55rem }
+  .tools > button svg { display: none }
+  .particulars > :first-child { flex-basis: 100% }
 }
 
 /* Only the sheets are printed. Anything wider beside them would make the browser shrink the page. */

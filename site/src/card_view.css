@@ -1,7 +1,8 @@
 .controls { border-bottom: 1px solid var(--ink) }
 .controls .primary { margin-top: 0.3rem }
 .measure { font-family: var(--font-typed) }
-.controls > .checks { flex: 2.5 1 18rem }
+.controls > .box { flex: 1 1 19rem }
+.controls > .checks { flex-grow: 6 }
 .checks ul { margin: 0; padding: 0.3rem 0 0; font-size: 0.9rem; list-style: none }
 .passed { color: var(--green-pen); font-weight: 700 }
 .fault { color: var(--red-pen); font-weight: 700 }

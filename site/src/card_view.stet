@@ -68,7 +68,7 @@ view WristSize() {
   wrist = desk.current.wrist
 
   <label class="box">
-    <span class="caption">"Wrist, measured over the glove"</span>
+    <span class="caption">"Wrist, over the glove"</span>
     <span class="measure">"{wrist} mm ({(F64(wrist) / 25.4).to_fixed(1)} in)"</span>
     <input
       type="range"

@@ -7,6 +7,7 @@
 
 .keys button {
   flex: 1 1 auto;
+  max-width: 8rem;
   width: auto;
   padding: 0.3rem 0.4rem;
   border: 1px solid var(--rule);

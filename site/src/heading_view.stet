@@ -5,6 +5,7 @@ import ./card_view { PrintButton }
 import ./desk
 import ./form_view { TextBox, Ticks }
 import ./keys { KeysButton }
+import ./plan
 import ./rink { Judges }
 
 pub view Masthead() {
@@ -50,7 +51,7 @@ pub view Particulars() {
       caption="Judges sit on the"
       choices={Judges.all}
       chosen={desk.current.judges}
-      name={side => side.label}
+      name={side => side.label(plan.is_upright)}
       on.choose={desk.change(it => it.judges = value)}
     />
     <div class="box">

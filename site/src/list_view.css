@@ -34,3 +34,12 @@ figure p { margin: 0; color: var(--faint-ink); font-size: 0.75rem }
   .phrasing { grid-template-columns: minmax(0, 1fr) }
   .aside { border-left: 0 }
 }
+
+/* On a phone each step takes two lines, which leaves more room to write than the table's cards do. */
+@media (max-width: 45rem) {
+  .steps :global(:is(table, thead, tbody)) { display: block; width: 100%; min-width: 0 }
+  .steps :global(tr) { display: grid; grid-auto-flow: column; grid-template: auto auto / 50% 50%; border-bottom: 1px solid var(--rule) }
+  .steps :global(tr > :is(td, th):nth-child(n)) { display: block; height: auto; min-width: 0; padding: 0.2rem 0.3rem; border: 0; box-shadow: none; align-content: center }
+  .steps .opens-panel { border-top: 1px solid var(--ink) }
+  .cell input.typed { font-size: 0.8rem }
+}

@@ -69,6 +69,7 @@ view StepList() {
     table={@table}
     label="Steps"
     empty="Steps are listed here as you draw them."
+    cards={false}
     class="steps"
   >
     view row(index, row) {

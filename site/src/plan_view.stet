@@ -1,64 +1,31 @@
 // The rink plan that the coach draws on.
-import ./arc { arc_of }
-import ./camera { Camera }
 import ./desk
 import ./figure { Stage }
 import ./ink_view { Boards, Ink, JudgesTable, Labels }
-import ./labels { Frame }
 import ./lettering { blot }
-import ./pen { Pointer }
+import ./pen
 import ./phrases { phrases_of }
+import ./plan
 import ./playback
 import ./point { Point }
 import ./rink { Judges, half_width }
-import ./sketch
 import ./tracing { Tracing }
-
-const stage = Stage {
-  camera: Camera { scale: 2.0, center: Point(630.0, 345.0) },
-  area: Frame { left: 0, top: 0, width: 1260, height: 690 },
-  size: 25,
-}
-
-fn pointer_of(event: PointerEvent) -> Pointer {
-  per_pixel = F64(stage.area.width) / max(event.width, 1.0)
-  reach_pixels = if event.touch { 18.0 } else { 12.0 }
-  Pointer {
-    id: event.id,
-    at: stage.camera.locate(Point(event.x, event.y).times(per_pixel)),
-    reach: reach_pixels * per_pixel / stage.camera.scale,
-  }
-}
-
-// A phrase's number stands just inside the start of its first lobe.
-fn flag_for(drawn: Tracing, first: Int) -> Point {
-  lobe = stage.camera.show_arc(arc_of(drawn, first))
-  lobe.from.moved(lobe.inward(0.0), 36.0)
-}
-
-// Points all the way round the boards, for labels to stay off.
-fn boards_of(shown: Stage) -> List<Point> {
-  List.filled_by(
-    180,
-    i => shown.camera.show(Point.at(sketch.spot_near(Point.toward(2.0 * F64(i)).times(340.0)))),
-  )
-}
 
 pub view Plan() {
   live numbers = List.filled_by(pen.shown.lobes.size, i => "step {i + 1}")
-  live flags = phrases_of(pen.shown).map(phrase => flag_for(pen.shown, phrase.first))
-  live in_the_way = boards_of(stage) + @flags.flat_map(flag => blot(flag, 15.0))
-  live drawn = figure.draw(pen.shown, 0, @numbers, Stage { ..stage, keep_clear: @in_the_way })
+  live flags = phrases_of(pen.shown).map(phrase => plan.flag_for(pen.shown, phrase.first))
+  live in_the_way = plan.boards + @flags.flat_map(flag => blot(flag, 15.0))
+  live drawn = figure.draw(pen.shown, 0, @numbers, Stage { ..plan.stage, keep_clear: @in_the_way })
 
   <svg
     class="plan"
     class.can-grab={pen.grip != :open_ice}
-    viewBox="0 0 {stage.area.width} {stage.area.height}"
+    viewBox="0 0 {plan.stage.area.width} {plan.stage.area.height}"
     role="img"
     aria-label="Rink plan"
-    on.pointerdown={if event.button == 0 { pen.press(pointer_of(event)) }}
-    on.pointermove={pen.move(pointer_of(event))}
-    on.pointerup={pen.release(pointer_of(event))}
+    on.pointerdown={if event.button == 0 { pen.press(plan.pointer_of(event)) }}
+    on.pointermove={pen.move(plan.pointer_of(event))}
+    on.pointerup={pen.release(plan.pointer_of(event))}
     on.pointercancel={pen.let_go()}
     on.pointerleave={pen.let_go()}
     // A finger on open ice scrolls the page, but one on the tracing mustn't.
@@ -84,7 +51,7 @@ pub view Plan() {
 
 view Joints() {
   for index in 0..=pen.shown.lobes.size {
-    at = stage.camera.show(Point.at(pen.shown.joint(index)))
+    at = plan.stage.camera.show(Point.at(pen.shown.joint(index)))
     is_broken = index < pen.shown.lobes.size and pen.shown.is_broken_at(index)
     <circle
       class="joint"
@@ -99,7 +66,7 @@ view Joints() {
 }
 
 view NextLobe(longer: Tracing) {
-  live drawn = figure.draw(longer, longer.lobes.size - 1, ["add"], stage)
+  live drawn = figure.draw(longer, longer.lobes.size - 1, ["add"], plan.stage)
 
   <g class="preview">
     for stroke in @drawn.strokes { <Ink stroke={stroke}/> }
@@ -111,8 +78,11 @@ view NextLobe(longer: Tracing) {
 view Skater() {
   pose = playback.pose else return
 
-  <g class="skater" transform="translate({stage.camera.show(pose.at).svg()})">
-    <path d="M 10 -17 L 34 0 L 10 17 Z" transform="rotate({pose.facing + stage.camera.angle})"/>
+  <g class="skater" transform="translate({plan.stage.camera.show(pose.at).svg()})">
+    <path
+      d="M 10 -17 L 34 0 L 10 17 Z"
+      transform="rotate({pose.facing + plan.stage.camera.angle})"
+    />
     <circle r="20"/>
     <text>{pose.count}</text>
   </g>
@@ -120,7 +90,7 @@ view Skater() {
 
 // Skaters find their way by the hockey markings.
 view Ice(judges: Judges) {
-  <g transform={stage.camera.svg()} stroke-width="1.2">
+  <g transform={plan.stage.camera.svg()} stroke-width="1.2">
     <Boards/>
     <g class="markings">
       for x in [-72, 72] {
@@ -136,7 +106,9 @@ view Ice(judges: Judges) {
     <JudgesTable judges={judges} depth={13.0}/>
   </g>
 
-  middle = stage.camera.show(Point(0.0, judges.sign * 160.5))
+  middle = plan.stage.camera.show(Point(0.0, judges.sign * 160.5))
 
-  <text class="judges-name" x={middle.x} y={middle.y}>"JUDGES"</text>
+  <text class="judges-name" transform="translate({middle.svg()}) rotate({plan.stage.camera.angle})">
+    "JUDGES"
+  </text>
 }

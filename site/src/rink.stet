@@ -20,7 +20,15 @@ pub fn Spot.squared_distance(self, other: Spot) -> Int {
 }
 
 // The judges sit halfway along one of the long sides. `sign` is the sign of their y.
-pub table Judges | label: Str    | sign: F64 {
-  top            | "Top side"    | -1.0
-  bottom         | "Bottom side" | 1.0
+pub table Judges | sign: F64 {
+  top            | -1.0
+  bottom         | 1.0
+}
+
+// A phone shows the rink on its end, which puts the long sides at the left and right.
+pub fn Judges.label(self, is_upright: Bool) -> Str {
+  match self {
+    :top => if is_upright { "Left side" } else { "Top side" }
+    :bottom => if is_upright { "Right side" } else { "Bottom side" }
+  }
 }

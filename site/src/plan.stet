@@ -1,0 +1,54 @@
+// Where the rink plan sits on the screen. On a phone it stands on its end, to be twice the size.
+import ./arc { arc_of }
+import ./camera { Camera }
+import ./figure { Stage }
+import ./labels { Frame }
+import ./pen { Pointer }
+import ./point { Point }
+import ./sketch { spot_near }
+import ./tracing { Tracing }
+
+const lengthwise = Stage {
+  camera: Camera { scale: 2.0, center: Point(630.0, 345.0) },
+  area: Frame { left: 0, top: 0, width: 1260, height: 690 },
+  size: 25,
+}
+
+const upright = Stage {
+  camera: Camera { angle: -90.0, scale: 2.0, center: Point(345.0, 630.0) },
+  area: Frame { left: 0, top: 0, width: 690, height: 1260 },
+  size: 31,
+}
+
+pub var is_upright = is_narrow()
+pub live stage = if @is_upright { upright } else { lengthwise }
+
+// Points all the way round the boards, for labels to stay off.
+pub live boards = List.filled_by(180, i => @stage.camera.show(board_toward(2.0 * F64(i))))
+
+fn is_narrow() -> Bool { Window.size().0 < 600 }
+
+fn board_toward(angle: F64) -> Point { Point.at(spot_near(Point.toward(angle).times(340.0))) }
+
+task follow_window {
+  loop {
+    await Window.wait_for(["resize"])
+    @is_upright = is_narrow()
+  }
+}
+
+pub fn pointer_of(event: PointerEvent) -> Pointer {
+  per_pixel = F64(@stage.area.width) / max(event.width, 1.0)
+  reach_pixels = if event.touch { 18.0 } else { 12.0 }
+  Pointer {
+    id: event.id,
+    at: @stage.camera.locate(Point(event.x, event.y).times(per_pixel)),
+    reach: reach_pixels * per_pixel / @stage.camera.scale,
+  }
+}
+
+// A phrase's number stands just inside the start of its first lobe.
+pub fn flag_for(drawn: Tracing, first: Int) -> Point {
+  lobe = @stage.camera.show_arc(arc_of(drawn, first))
+  lobe.from.moved(lobe.inward(0.0), 36.0)
+}
