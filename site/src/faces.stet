@@ -93,7 +93,7 @@ pub fn cover_panel(sequence: Sequence, phrases: [Phrase]) -> Panel {
 
   for at, phrase in phrases {
     first = camera.show_arc(arc_of(sequence.tracing, phrase.first))
-    beside = first.from.moved(first.inward(0.0), -22.0)
+    beside = first.from.moved(first.inward(0.0), 24.0)
     lettering.push(Label(:heading, "{at + 1}", 36).centered_on(beside))
   }
 

@@ -8,7 +8,8 @@ import ./point { Point }
 import ./strokes { Stroke, stroke_of }
 import ./tracing { Tracing }
 
-pub data Figure { strokes: List<Stroke> = [], labels: List<Label> = [] }
+// For each stroke, `tags` has the frame round its edge's label and its note.
+pub data Figure { strokes: List<Stroke>, labels: List<Label>, tags: List<Frame> }
 
 // Where a figure is drawn, and the height of its edge labels, which everything else is sized by.
 pub data Stage { camera: Camera, area: Frame, size: Size, keep_clear: List<Point> = [] }
@@ -26,15 +27,19 @@ pub fn draw(tracing: Tracing, first: Int, notes: [Text], stage: Stage) -> Figure
   // use.
   for stroke in drawn {
     label = turn_label(tracing, stroke, small) else continue
-    letters.place([label], round_joint(stroke.arc, mark_size))
+    _ = letters.place([label], round_joint(stroke.arc, mark_size))
   }
 
+  var tags = List<Frame>()
   for i, stroke in drawn {
     lines = [edge_label(stroke, stage.size), Label(:note, notes[i], small)]
-    letters.place(lines, beside_lobe(stroke.arc, mark_size))
+    berths = beside_lobe(stroke.arc, mark_size).sorted_by(
+      berth => is_ambiguous(berth.anchor.moved(berth.angle, F64(stage.size)), stroke, drawn)
+    )
+    tags.push(letters.place(lines, berths))
   }
 
-  Figure { strokes: drawn, labels: letters.placed }
+  Figure { strokes: drawn, labels: letters.placed, tags }
 }
 
 fn edge_label(stroke: Stroke, size: Size) -> Label {
@@ -60,6 +65,12 @@ fn beside_lobe(arc: Arc, gap: F64) -> List<Berth> {
   }
 
   berths
+}
+
+// A label that's about as near to another lobe as to its own could be taken for that one's.
+fn is_ambiguous(middle: Point, own: Stroke, all: [Stroke]) -> Bool {
+  limit = own.arc.distance_to(middle) * 1.3
+  all.any(other => other.index != own.index and other.arc.distance_to(middle) < limit)
 }
 
 fn round_joint(arc: Arc, gap: F64) -> List<Berth> {

@@ -1,5 +1,6 @@
 import ./helpers { straight }
 import ./labels { any_overlap }
+import ./samples
 
 const stage = Stage {
   camera: Camera { scale: 2.0, center: Point(600.0, 300.0) },
@@ -19,4 +20,15 @@ test "an edge's label sits outside the middle of its lobe" {
   // The lobe runs from (100, 300) to (200, 300), and sags to y = 321.
   frame = draw(straight([(:step, "LFO")]), 0, ["a"], stage).labels[0].frame
   expect frame.left < 150 < frame.right() and 321 < frame.top < 340
+}
+
+test "on every sample, an edge's label is nearer to its own lobe than to any other" {
+  for sample in samples.all() {
+    figure = draw(sample.tracing, 0, List.filled(sample.tracing.lobes.size, "step 1"), stage)
+    for i, tag in figure.tags {
+      middle = Point(F64(tag.left + tag.width / 2), F64(tag.top + tag.height / 2))
+      own = figure.strokes[i].arc.distance_to(middle)
+      expect figure.strokes.all(stroke => stroke.arc.distance_to(middle) >= own)
+    }
+  }
 }

@@ -22,6 +22,10 @@ pub fn Frame.overlaps(self, other: Frame) -> Bool {
     and other.top < @bottom()
 }
 
+pub fn Frame.covers(self, point: Point) -> Bool {
+  F64(@left) <= point.x <= F64(@right()) and F64(@top) <= point.y <= F64(@bottom())
+}
+
 // Slides the frame into an area, and squeezes it if it's too large.
 pub fn Frame.fitted_in(self, area: Frame) -> Frame {
   claim area.contains(result)

@@ -12,9 +12,10 @@ pub type Lettering { area: Frame, ink: List<Point>, pub readonly placed: List<La
 // `ink` has points along the lines that labels should stay off.
 pub fn Lettering.new(area: Frame, take ink: List<Point>) -> Lettering { Lettering { area, ink } }
 
-// Stacks the lines in the first berth that's clear, or else in the one that hides least.
-pub fn Lettering.place(edit self, lines: [Label], berths: [Berth]) {
-  width = lines.map(line => line.frame.width).max() else return
+// Stacks the lines in the first berth that's clear, or else in the one that hides least. Returns
+// the frame round them all.
+pub fn Lettering.place(edit self, lines: [Label], berths: [Berth]) -> Frame {
+  width = lines.map(line => line.frame.width).max() else 0
   block = @best_frame(berths, width, lines.sum(line => line.frame.height))
   var top = block.top
   for line in lines {
@@ -22,6 +23,8 @@ pub fn Lettering.place(edit self, lines: [Label], berths: [Berth]) {
     @placed.push(Label { ..line, frame: Frame { ..line.frame, left, top } })
     top += line.frame.height
   }
+
+  block
 }
 
 fn Lettering.best_frame(self, berths: [Berth], width: Size, height: Size) -> Frame {
@@ -35,9 +38,7 @@ fn Lettering.best_frame(self, berths: [Berth], width: Size, height: Size) -> Fra
 fn Lettering.cost(self, frame: Frame) -> Int {
   spaced = Frame { ..frame, left: frame.left - word_gap, width: frame.width + 2 * word_gap }
   crowded = @placed.count(label => label.frame.overlaps(spaced))
-  (left, right) = (F64(frame.left), F64(frame.right()))
-  (top, bottom) = (F64(frame.top), F64(frame.bottom()))
-  touched = @ink.count(point => left <= point.x <= right and top <= point.y <= bottom)
+  touched = @ink.count(point => frame.covers(point))
   touched + crowded + 1000 * @placed.count(label => label.frame.overlaps(frame))
 }
 

@@ -6,8 +6,9 @@ import ./sketch { Grip }
 import ./tracing { Tracing }
 import ./turns { Turn }
 
-// A pointer over the rink. `reach` is how near it has to be to take hold of something.
-pub data Pointer { id: Int, at: Point, reach: F64 }
+// A pointer over the rink. `reach` is how near it has to be to take hold of something, and `label`
+// is the step whose label it's over.
+pub data Pointer { id: Int, at: Point, reach: F64, label: Int? }
 
 data Hold { grip: Grip, pressed: Pointer, tracing: Tracing, has_moved: Bool = false }
 
@@ -31,10 +32,10 @@ live held: Hold? = if @hold?.tracing == @saved { @hold } else { none }
 pub live grip: Grip? = if @held is some(held) {
   held.grip
 } else {
-  @pointer.map(now => sketch.grip_at(@saved, now.at, now.reach))
+  @pointer.map(now => grip_of(now))
 }
 
-pub live is_reshaping = @held is not none and @grip != :open_ice
+pub live is_reshaping = @held is some(held) and held.grip is :joint(_) | :lobe(_)
 
 // The tracing as it should be shown just now.
 pub live shown = if @is_reshaping and @held?.has_moved == true {
@@ -46,6 +47,11 @@ pub live shown = if @is_reshaping and @held?.has_moved == true {
 // The tracing with the lobe that a click would add.
 pub live preview: Tracing? = if @grip == :open_ice and is_over_ice() { draft() } else { none }
 
+fn grip_of(now: Pointer) -> Grip {
+  found = sketch.grip_at(@saved, now.at, now.reach)
+  if found == :open_ice and now.label is some(index) { :label(index) } else { found }
+}
+
 fn draft() -> Tracing? { sketch.pulled(@saved, try @grip, (try @pointer).at, @turn) }
 
 fn is_over_ice() -> Bool { @pointer is some(now) and sketch.is_on_ice(now.at) }
@@ -55,10 +61,10 @@ pub fn select(index: Int) { @chosen = max(index, 0) }
 pub fn choose_turn(next: Turn) { @turn = next }
 
 pub fn press(pressed: Pointer) {
-  taken = sketch.grip_at(@saved, pressed.at, pressed.reach)
+  taken = grip_of(pressed)
   @pointer = pressed
   @hold = Hold { grip: taken, pressed, tracing: @saved }
-  if taken is :joint(index) | :lobe(index) { select(index) }
+  if taken is :joint(index) | :lobe(index) | :label(index) { select(index) }
 }
 
 pub fn move(now: Pointer) {

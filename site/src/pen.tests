@@ -69,3 +69,9 @@ test "a touch that the browser takes over draws nothing, though a tap does" {
   tab.finger_up()
   expect tab.count(css(".plan .lobe")) == 13
 }
+
+test "clicking an edge's label selects its step, and doesn't draw" {
+  tab = open_tab("/")
+  click_at(tab, -112.0, -8.0)
+  expect tab.is_visible("Step 4 of 12") and tab.is_disabled("Undo")
+}

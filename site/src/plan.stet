@@ -37,13 +37,15 @@ task follow_window {
   }
 }
 
-pub fn pointer_of(event: PointerEvent) -> Pointer {
+pub fn pointer_of(event: PointerEvent, tags: [Frame]) -> Pointer {
   per_pixel = F64(@stage.area.width) / max(event.width, 1.0)
   reach_pixels = if event.touch { 18.0 } else { 12.0 }
+  shown = Point(event.x, event.y).times(per_pixel)
   Pointer {
     id: event.id,
-    at: @stage.camera.locate(Point(event.x, event.y).times(per_pixel)),
+    at: @stage.camera.locate(shown),
     reach: reach_pixels * per_pixel / @stage.camera.scale,
+    label: tags.find_where(tag => tag.covers(shown)),
   }
 }
 

@@ -23,9 +23,9 @@ pub view Plan() {
     viewBox="0 0 {plan.stage.area.width} {plan.stage.area.height}"
     role="img"
     aria-label="Rink plan"
-    on.pointerdown={if event.button == 0 { pen.press(plan.pointer_of(event)) }}
-    on.pointermove={pen.move(plan.pointer_of(event))}
-    on.pointerup={pen.release(plan.pointer_of(event))}
+    on.pointerdown={if event.button == 0 { pen.press(plan.pointer_of(event, @drawn.tags)) }}
+    on.pointermove={pen.move(plan.pointer_of(event, @drawn.tags))}
+    on.pointerup={pen.release(plan.pointer_of(event, @drawn.tags))}
     on.pointercancel={pen.let_go()}
     on.pointerleave={pen.let_go()}
     // A finger on open ice scrolls the page, but one on the tracing mustn't.

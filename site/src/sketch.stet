@@ -9,7 +9,7 @@ import ./turns { Turn }
 const usual_sweep = 80
 const usual_length = 70.0
 
-pub type Grip = joint(Int) | lobe(Int) | open_ice
+pub type Grip = joint(Int) | lobe(Int) | label(Int) | open_ice
 
 // Finds what's within `reach` of a point. Joints come first, since each lies on a lobe.
 pub fn grip_at(tracing: Tracing, point: Point, reach: F64) -> Grip {
@@ -34,6 +34,7 @@ pub fn pulled(tracing: Tracing, grip: Grip, point: Point, turn: Turn) -> Tracing
   match grip {
     :joint(index) => tracing.with_joint(index, spot_near(point))
     :lobe(index) => tracing.with_lobe(index, bent_through(tracing, index, point))
+    :label(_) => tracing
     :open_ice => tracing.with_added(next_lobe(tracing, turn, spot_near(point)))
   }
 }
