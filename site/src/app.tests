@@ -46,3 +46,8 @@ test "Undo can't erase what was done in another tab" {
   expect first.value("Coach") == "Irina" and second.value("Skater") == "Mina"
   expect first.is_disabled("Undo")
 }
+
+test "clicking and typing at random breaks nothing" {
+  set_time_limit(120s)
+  open_tab("/").run_random_steps(60)
+}

@@ -1,0 +1,72 @@
+// These hold the drawings to the page's rules, by reading the SVG that the browser is given.
+import json
+import test_tabs { BrowserTab, css, open_blank_tab, open_tab }
+import ./binder { Binder }
+import ./edges { Curve }
+import ./helpers { chained, curve_of, straight }
+import ./reading { edges_in }
+import ./rink { Spot }
+import ./sequence { Sequence }
+import ./tracing { Lobe, Tracing }
+
+with test_tabs
+
+fn open_with(drawn: Tracing) -> BrowserTab {
+  tab = open_blank_tab()
+  tab.store(:local, "wrist-cards", json.encode(Binder(Sequence { tracing: drawn })))
+  tab.visit("/")
+  tab
+}
+
+// SVG draws an arc clockwise if the second of its flags is 1.
+fn curves_in(tab: BrowserTab, drawing: Str) -> List<Curve> {
+  List.filled_by(tab.count(css("{drawing} > .ink")), i => {
+    // The first group in each drawing is its rink.
+    path = tab.attribute(css("{drawing} > g:nth-of-type({i + 2}) .lobe"), "d") else panic("no path")
+    if path.words().list()[8] == "1" { Curve.clockwise } else { Curve.counterclockwise }
+  })
+}
+
+fn expect_labels_to_agree(tab: BrowserTab) {
+  panels = tab.count(css(".panel"))
+  var drawings = List.filled_by(panels, i => ".panel:nth-of-type({i + 1})")
+  drawings.push(".plan")
+  for drawing in drawings {
+    expect edges_in(tab, drawing).words().list().map(curve_of) == curves_in(tab, drawing)
+  }
+
+  expect edges_in(tab, ".panel") == edges_in(tab, ".plan")
+  expect tab.texts(css(".panel .broken_turn")) == tab.texts(css(".plan .broken_turn"))
+}
+
+test "any tracing's labels agree with its curves, on the rink and on the card" (
+  start: Spot,
+  lobes: [Lobe; 4],
+) {
+  set_time_limit(120s)
+  drawn = chained(start, lobes)
+  tab = open_with(drawn)
+  expect curves_in(tab, ".plan").size == drawn.lobes.size
+  expect tab.count(css(".plan .broken_turn")) == drawn.broken_turns().size
+  expect_labels_to_agree(tab)
+  tab.click("Mirror everything")
+  expect_labels_to_agree(tab)
+}
+
+test "in a real browser, an LFO that heads right sags, and so does its mirror image" {
+  tab = open_with(straight([(:step, "LFO")]))
+  for _ in 0..2 {
+    start = tab.bounding_box(css(".joint.start"))
+    lobe = tab.bounding_box(css(".plan .lobe"))
+    expect lobe.y > start.y and lobe.y + lobe.height > start.y + start.height
+    tab.click("Mirror everything")
+  }
+}
+
+test "mirrored lettering on the card is never turned or reflected" {
+  tab = open_tab("/")
+  tab.click("Mirror everything")
+  turned = `.sheet :is([transform*="scale"], [transform*="rotate"])`
+  expect tab.count(css(turned)) == 5
+  expect tab.count(css("{turned} text, .sheet text[transform]")) == 0
+}
