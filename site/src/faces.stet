@@ -1,10 +1,10 @@
 // What's printed on each kind of panel.
 import ./arc { Arc, arc_of }
 import ./camera { Camera }
-import ./figure { Stage }
+import ./figure { Figure, Stage }
 import ./framing { camera_for }
-import ./labels { Frame, Label }
-import ./lettering { blot }
+import ./labels { Frame, Label, any_overlap }
+import ./lettering { Berth, Lettering, blot }
 import ./panel { Art, Inset, Panel, safe_area }
 import ./phrases { Phrase }
 import ./point { Point }
@@ -13,6 +13,8 @@ import ./tracing { Tracing }
 
 const heading_bottom = 160
 const reminder_height = 34
+const largest_type = 42
+const smallest_type = 30
 
 pub fn phrase_panel(sequence: Sequence, phrase: Phrase, number: Int) -> Panel {
   reminders = reminders_of(sequence.tracing, phrase)
@@ -22,8 +24,8 @@ pub fn phrase_panel(sequence: Sequence, phrase: Phrase, number: Int) -> Panel {
   camera = camera_for(arcs, room_for_lines(area))
   entry = camera.show(arcs[0].from)
   way_in = Point(entry.x, F64(floor - 20))
-  stage = Stage { camera, area, size: 42, keep_clear: blot(way_in, 20.0) }
-  drawn = figure.draw(sequence.tracing, phrase.first, phrase.counts(sequence.tracing), stage)
+  stage = Stage { camera, area, size: largest_type, keep_clear: blot(way_in, 20.0) }
+  drawn = legible_figure(sequence.tracing, phrase, stage)
 
   // The tiny rink is turned with the phrase, so the judges are where the skater will find them.
   inset = inset_of(sequence, phrase, Camera { ..camera, scale: 0.19, center: Point(410.0, 90.0) })
@@ -35,6 +37,13 @@ pub fn phrase_panel(sequence: Sequence, phrase: Phrase, number: Int) -> Panel {
       + drawn.labels
       + reminders,
   )
+}
+
+// A busy phrase is lettered in smaller type, if its labels would overlap.
+fn legible_figure(tracing: Tracing, phrase: Phrase, stage: Stage) -> Figure {
+  drawn = figure.draw(tracing, phrase.first, phrase.counts(tracing), stage)
+  if stage.size <= smallest_type or not any_overlap(drawn.labels) { return drawn }
+  legible_figure(tracing, phrase, Stage { ..stage, size: stage.size - 4 })
 }
 
 // Leaves room at the sides for labels, and underneath for the arrow that shows the way in.
@@ -81,7 +90,7 @@ pub fn cover_panel(sequence: Sequence, phrases: [Phrase]) -> Panel {
   camera = Camera { scale: 0.72, center: Point(250.0, 410.0) }
   inset = inset_of(sequence, all_of(sequence.tracing), camera)
   steps = sequence.tracing.lobes.size.with_noun("step", "steps")
-  var lettering: List<Label> = [
+  particulars: List<Label> = [
     Label(:note, "SEQUENCE", 24, top: 28),
     Label(:heading, sequence.title.trim(), 50, top: 56),
     Label(:note, "SKATER", 24, top: 126),
@@ -91,14 +100,24 @@ pub fn cover_panel(sequence: Sequence, phrases: [Phrase]) -> Panel {
     Label(:note, "dashed lines go backward", 28, top: 646),
   ]
 
+  starts = phrases.map(phrase => camera.show(Point.at(sequence.tracing.joint(phrase.first))))
+  Panel(
+    Art { rules: [116, 210, 606], inset: Inset { ..inset, entries: starts } },
+    particulars + phrase_numbers(sequence.tracing, phrases, camera),
+  )
+}
+
+fn phrase_numbers(tracing: Tracing, phrases: [Phrase], camera: Camera) -> List<Label> {
+  arcs = arcs_of(tracing, all_of(tracing)).map(arc => camera.show_arc(arc))
+  var letters = Lettering(safe_area, arcs.flat_map(arc => arc.points(8)))
   for at, phrase in phrases {
-    first = camera.show_arc(arc_of(sequence.tracing, phrase.first))
-    beside = first.from.moved(first.inward(0.0), 24.0)
-    lettering.push(Label(:heading, "{at + 1}", 36).centered_on(beside))
+    first = arcs[phrase.first]
+    angles = [0.0, 180.0, 60.0, -60.0, 120.0, -120.0].map(offset => first.inward(0.0) + offset)
+    berths = angles.map(angle => Berth { anchor: first.from.moved(angle, 10.0), angle })
+    _ = letters.place([Label(:heading, "{at + 1}", 36)], berths)
   }
 
-  starts = phrases.map(phrase => camera.show(Point.at(sequence.tracing.joint(phrase.first))))
-  Panel(Art { rules: [116, 210, 606], inset: Inset { ..inset, entries: starts } }, lettering)
+  letters.placed
 }
 
 pub fn notes_panel() -> Panel {

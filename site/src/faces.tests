@@ -1,6 +1,7 @@
 import ./labels { any_overlap }
 import ./phrases { phrases_of }
 import ./samples
+import ./words { Words }
 
 test "no two labels overlap on any sample's panel, mirrored or not" {
   for sample in samples.all().flat_map(plain => [plain, plain.mirrored()]) {
@@ -27,4 +28,18 @@ test "skating from left to right, judges at the bottom of the plan are on the sk
   expect judges_side(rolls) == "right"
   expect judges_side(rolls.mirrored()) == "left"
   expect judges_side(Sequence { ..rolls, judges: :top }) == "left"
+}
+
+test "five steps with five reminders still fit one panel, with nothing overlapping" {
+  sample = samples.serpentine()
+  lobes =
+    sample.tracing.lobes.map(lobe => tracing.Lobe { ..lobe, reminder: Words("bend the knee") })
+  full = Sequence {
+    ..sample,
+    tracing: Tracing.of(sample.tracing.start, lobes) else panic("refused"),
+  }
+
+  first = each(0..=7)
+  shown = phrase_panel(full, Phrase { first, end: first + 5 }, 1)
+  expect shown.labels.count(label => label.role == :plain) == 5 and not any_overlap(shown.labels)
 }

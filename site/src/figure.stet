@@ -56,7 +56,7 @@ fn turn_label(tracing: Tracing, stroke: Stroke, size: Size) -> Label? {
 
 fn beside_lobe(arc: Arc, gap: F64) -> List<Berth> {
   var berths = List<Berth>()
-  for distance in [0.6 * gap, 1.5 * gap] {
+  for distance in [0.6 * gap, 1.5 * gap, 2.8 * gap] {
     for part in [0.5, 0.4, 0.6, 0.25, 0.75] {
       for angle in [arc.inward(part) + 180.0, arc.inward(part)] {
         berths.push(Berth { anchor: arc.point(part).moved(angle, distance), angle })
