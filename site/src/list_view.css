@@ -27,7 +27,7 @@
 .phrasing { display: grid; grid-template-columns: minmax(0, 1fr) 19rem }
 .aside { border-left: 1px solid var(--ink) }
 figure { position: sticky; top: 0; max-width: 19rem; margin: 0 auto; padding: 0.45rem 1rem 1rem }
-figure p { margin: 0; color: var(--faint-ink); font-size: 0.75rem }
+figure p { margin: 0 0 0.4rem; color: var(--faint-ink); font-size: 0.75rem }
 .close-up { display: block; width: 100%; margin-block: 0.45rem; border: 1px solid var(--ink); background: white }
 
 @media (max-width: 70rem) {

@@ -58,6 +58,9 @@ view SelectedPanel() {
       <Face panel={phrase_panel(desk.current, all[at], at + 1)}/>
     </svg>
     <p>"The skater enters at the arrow. J on the tiny rink shows where the judges sit."</p>
+    if desk.current.is_mirrored {
+      <p>"Mirroring swaps “left” and “right” in reminders too, so read them over."</p>
+    }
   </figure>
 }
 

@@ -25,14 +25,17 @@ const opposites = [
   ("lbi", "rbi"),
 ]
 
-// In these, "right" isn't a side.
-const idioms = ["right away", "right after", "right before", "right on"]
+// In an idiom, "right" isn't a side, unless it follows a word that points somewhere.
+const idioms = ["right away", "right after", "right before", "right on the beat", "right on time"]
+const pointing_words = ["look ", "lean ", "face ", "head ", "eyes ", "the "]
 
 fn swap_sides(text: Str) -> Text {
   var swapped = "", at = 0
   while at < text.size {
     rest = text[at..]
-    piece = rest[..piece_size(rest)]
+    is_pointing = pointing_words.any(word => text[..at].lower_ascii().ends_with(word))
+    idiom = idioms.first_where(words => not is_pointing and begins_with_word(rest, words))
+    piece = rest[..(idiom?.size else piece_size(rest))]
     swapped.add(opposite(piece) else piece)
     at += piece.size
   }
@@ -40,12 +43,8 @@ fn swap_sides(text: Str) -> Text {
   swapped
 }
 
-// A piece is an idiom, a word that has an opposite, any other word, or the gap between two words.
+// A piece is a word, which may have a hyphen if it has an opposite, or the gap between two words.
 fn piece_size(text: Str) -> Int {
-  for idiom in idioms {
-    if begins_with_word(text, idiom) { return idiom.size }
-  }
-
   for (_, word) in opposites {
     if begins_with_word(text, word) { return word.size }
   }

@@ -5,6 +5,8 @@ test "sides, rotations and edges are swapped, in the case that they were typed i
   expect flipped("hold the LFO—L hip down") == "hold the RFO—R hip down"
   expect flipped("clockwise, then counter-clockwise") == "counterclockwise, then clockwise"
   expect flipped("left-right-left") == "right-left-right"
+  expect flipped("look right after the turn") == "look left after the turn"
+  expect flipped("arms right on 3") == "arms left on 3"
 }
 
 test "other words are left alone" {
