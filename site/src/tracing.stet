@@ -140,6 +140,17 @@ pub fn Tracing.mirrored(self) -> Tracing {
       and result.lobes[i].edge.side() == lobe.edge.side()
   }
 
+  // The shape is reflected from end to end, with the same turns and counts.
+  claim result.start.x == -@start.x and result.start.y == @start.y
+  claim every i, lobe in @lobes {
+    result.lobes[i].end.x == -lobe.end.x
+      and result.lobes[i].end.y == lobe.end.y
+      and result.lobes[i].edge.curve != lobe.edge.curve
+      and result.lobes[i].sweep == lobe.sweep
+      and result.lobes[i].turn == lobe.turn
+      and result.lobes[i].counts == lobe.counts
+  }
+
   // A pupil who turns the other way is never given a turn that can't be skated.
   claim every i in 0..@lobes.size { result.is_broken_at(i) == @is_broken_at(i) }
 
