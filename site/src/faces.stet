@@ -13,7 +13,6 @@ import ./tracing { Tracing }
 
 const heading_bottom = 160
 const reminder_height = 34
-const largest_type = 42
 const smallest_type = 30
 
 pub fn phrase_panel(sequence: Sequence, phrase: Phrase, number: Int) -> Panel {
@@ -24,7 +23,7 @@ pub fn phrase_panel(sequence: Sequence, phrase: Phrase, number: Int) -> Panel {
   camera = camera_for(arcs, room_for_lines(area))
   entry = camera.show(arcs[0].from)
   way_in = Point(entry.x, F64(floor - 20))
-  stage = Stage { camera, area, size: largest_type, keep_clear: blot(way_in, 20.0) }
+  stage = Stage { camera, area, size: type_size(arcs.size), keep_clear: blot(way_in, 20.0) }
   drawn = legible_figure(sequence.tracing, phrase, stage)
 
   // The tiny rink is turned with the phrase, so the judges are where the skater will find them.
@@ -39,10 +38,19 @@ pub fn phrase_panel(sequence: Sequence, phrase: Phrase, number: Int) -> Panel {
   )
 }
 
-// A busy phrase is lettered in smaller type, if its labels would overlap.
-fn legible_figure(tracing: Tracing, phrase: Phrase, stage: Stage) -> Figure {
-  drawn = figure.draw(tracing, phrase.first, phrase.counts(tracing), stage)
-  if stage.size <= smallest_type or not any_overlap(drawn.labels) { return drawn }
+table type_size(steps: Int) -> Size {
+  1..=3 => 42
+  4     => 38
+  else  => 34
+}
+
+// If labels would overlap, this tries placing them in another order, and then in smaller type.
+fn legible_figure(tracing: Tracing, phrase: Phrase, take stage: Stage) -> Figure {
+  counts = phrase.counts(tracing)
+  usual = figure.draw(tracing, phrase.first, counts, stage)
+  if not any_overlap(usual.labels) { return usual }
+  other = figure.draw(tracing, phrase.first, counts, stage, turns_first: false)
+  if not any_overlap(other.labels) or stage.size <= smallest_type { return other }
   legible_figure(tracing, phrase, Stage { ..stage, size: stage.size - 4 })
 }
 

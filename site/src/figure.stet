@@ -14,32 +14,52 @@ pub data Figure { strokes: List<Stroke>, labels: List<Label>, tags: List<Frame> 
 // Where a figure is drawn, and the height of its edge labels, which everything else is sized by.
 pub data Stage { camera: Camera, area: Frame, size: Size, keep_clear: List<Point> = [] }
 
+fn Stage.mark_size(self) -> F64 { F64(@size) * 0.6 }
+
+fn Stage.small_size(self) -> Size { @size * 4 / 5 }
+
 // Draws a lobe for each of `notes`, beginning with lobe `first`. A note goes under the edge's
-// label.
-pub fn draw(tracing: Tracing, first: Int, notes: [Text], stage: Stage) -> Figure {
-  mark_size = F64(stage.size) * 0.6
+// label. Turns usually get first choice of room, since a turn's name has to be at its joint.
+pub fn draw(
+  tracing: Tracing,
+  first: Int,
+  notes: [Text],
+  stage: Stage,
+  turns_first: Bool = true,
+) -> Figure {
+  mark_size = stage.mark_size()
   drawn = List.filled_by(notes.size, i => stroke_of(tracing, first + i, stage.camera, mark_size))
   ink = drawn.flat_map(stroke => stroke.arc.points(16) + blot(stroke.tip, mark_size / 3.0))
   var letters = Lettering(stage.area, ink + stage.keep_clear)
-  small = stage.size * 4 / 5
+  if turns_first { letter_turns(edit letters, tracing, drawn, stage) }
+  tags = letter_edges(edit letters, drawn, notes, stage)
+  if not turns_first { letter_turns(edit letters, tracing, drawn, stage) }
+  Figure { strokes: drawn, labels: letters.placed, tags }
+}
 
-  // Turns go first, since a turn's name has to be at its joint, and an edge has a whole lobe to
-  // use.
+fn letter_turns(edit letters: Lettering, tracing: Tracing, drawn: [Stroke], stage: Stage) {
   for stroke in drawn {
-    label = turn_label(tracing, stroke, small) else continue
-    _ = letters.place([label], round_joint(stroke.arc, mark_size))
+    label = turn_label(tracing, stroke, stage.small_size()) else continue
+    _ = letters.place([label], round_joint(stroke.arc, stage.mark_size()))
   }
+}
 
+fn letter_edges(
+  edit letters: Lettering,
+  drawn: [Stroke],
+  notes: [Text],
+  stage: Stage,
+) -> List<Frame> {
   var tags = List<Frame>()
   for i, stroke in drawn {
-    lines = [edge_label(stroke, stage.size), Label(:note, notes[i], small)]
-    berths = beside_lobe(stroke.arc, mark_size).sorted_by(
+    lines = [edge_label(stroke, stage.size), Label(:note, notes[i], stage.small_size())]
+    berths = beside_lobe(stroke.arc, stage.mark_size()).sorted_by(
       berth => is_ambiguous(berth.anchor.moved(berth.angle, F64(stage.size)), stroke, drawn)
     )
     tags.push(letters.place(lines, berths))
   }
 
-  Figure { strokes: drawn, labels: letters.placed, tags }
+  tags
 }
 
 fn edge_label(stroke: Stroke, size: Size) -> Label {
