@@ -22,7 +22,7 @@ test "a new phrase starts the count again, and one that's too long runs on" {
   tab.click("Begin a phrase at step 2")
   tab.click("Begin a phrase at step 4")
   expect tab.is_visible("runs on to a new panel")
-  expect tab.texts(css(".spoken"))[3..6] == ["on 9–11", "on 12–15", "on 1"]
+  expect tab.texts(css(".spoken"))[3..6] == ["on 9–11", "on 12–15", "on 16"]
 }
 
 test "reminders are mirrored, including one that's written while the switch is on" {

@@ -51,13 +51,19 @@ pub fn Phrase.name(self, tracing: Tracing) -> Text {
   }
 }
 
-// What's counted aloud on each step, such as "1–2", "3" and "4–6". Each panel starts again at one.
+// What's counted aloud on each step, such as "1–2", "3" and "4–6".
 pub fn Phrase.counts(self, tracing: Tracing) -> List<Text> {
-  var spoken = List<Text>(), done = 0
+  var spoken = List<Text>(), done = @counts_before(tracing)
   for lobe in tracing.lobes[@first..@end] {
     spoken.push(if lobe.counts == 1 { "{done + 1}" } else { "{done + 1}–{done + lobe.counts}" })
     done += lobe.counts
   }
 
   spoken
+}
+
+// The count starts again at each of the coach's marks, but not where a phrase only runs on.
+pub fn Phrase.counts_before(self, tracing: Tracing) -> Int {
+  mark = tracing.lobes[..@first + 1].find_last_where(lobe => lobe.begins_phrase) else 0
+  tracing.lobes[mark..@first].sum(lobe => lobe.counts)
 }

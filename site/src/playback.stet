@@ -44,7 +44,7 @@ task skate {
 fn pose_after(drawn: Tracing, counts: F64) -> Pose? {
   var lobe_start = 0
   for phrase in phrases_of(drawn) {
-    phrase_start = lobe_start
+    phrase_start = lobe_start - phrase.counts_before(drawn)
     for index in phrase.first..phrase.end {
       lobe = drawn.lobes[index]
       part = (counts - F64(lobe_start)) / F64(lobe.counts)
