@@ -1,4 +1,5 @@
-import test_tabs { BrowserTab, css, open_tab }
+import test_tabs { BoundingBox, BrowserTab, css, open_tab }
+import ./point { Point, normal_angle }
 import ./reading { edges_in, mirrored_edges, sample_edges }
 
 with test_tabs
@@ -48,5 +49,29 @@ test "as the browser sets them, even the widest words stay clear of the folds" {
   folds = tab.bounding_boxes(css(".fold"))
   lettering = tab.bounding_boxes(css(".sheet text"))
   expect folds.size == 4 and lettering.size > 60
-  for fold in folds { expect not lettering.any(text => text.overlaps(fold)) }
+  for fold in folds {
+    // A line has no width, and so overlaps nothing. This gives it a millimeter on each side.
+    crease = BoundingBox { ..fold, x: fold.x - 3.8, width: 7.6 }
+    expect not lettering.any(text => text.overlaps(crease))
+  }
+}
+
+test "the first fold is a mountain, which leaves the title facing out" {
+  tab = open_tab("/")
+  expect tab.count(css(".fold.mountain")) == 2
+  expect tab.count(css(`.fold.mountain:is([x1="500"], [x1="1500"])`)) == 2
+}
+
+fn middle_of(box: BoundingBox) -> Point { Point(box.x + box.width / 2.0, box.y + box.height / 2.0) }
+
+test "each tiny rink has its judges' table on the same side as its J" {
+  tab = open_tab("/")
+  tab.click(each("Top side", "Bottom side"))
+  for slot in 2..=5 {
+    panel = ".panel:nth-of-type({slot})"
+    ice = middle_of(tab.bounding_box(css("{panel} .boards")))
+    bench = middle_of(tab.bounding_box(css("{panel} .judges")))
+    letter = middle_of(tab.bounding_box(css("{panel} .heading", text: "J")))
+    expect normal_angle(ice.angle_to(bench) - ice.angle_to(letter)).abs() < 10.0
+  }
 }
