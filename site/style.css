@@ -60,7 +60,13 @@ html, body { background: #d5dde3 }
   text-transform: uppercase;
 }
 
-.part > h2 span { flex: 0 0 1.8rem; background: var(--ink); color: white; letter-spacing: 0; text-align: center }
+.part > h2 span {
+  flex: 0 0 1.8rem;
+  background: var(--ink);
+  color: white;
+  letter-spacing: 0;
+  text-align: center;
+}
 
 .tools { display: flex; flex-wrap: wrap; gap: 0.25rem; align-items: center }
 button.small { border: 1px solid var(--ink); background: var(--paper) }
@@ -108,7 +114,15 @@ input.typed, select.typed {
 .edge-code.right { color: var(--right-foot) }
 
 .ticks { display: flex; flex-wrap: wrap; gap: 0 0.9rem }
-.tick { display: flex; gap: 0.4rem; align-items: center; width: auto; min-height: 1.9rem; font-size: 0.875rem }
+
+.tick {
+  display: flex;
+  gap: 0.4rem;
+  align-items: center;
+  width: auto;
+  min-height: 1.9rem;
+  font-size: 0.875rem;
+}
 
 .tick::before {
   content: "";

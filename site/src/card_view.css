@@ -8,7 +8,13 @@
 .fault { color: var(--red-pen); font-weight: 700 }
 
 @media screen {
-  .sheets { display: grid; gap: 1.25rem; padding: 1.25rem min(3rem, 3%); overflow-x: auto; background: var(--shade) }
+  .sheets {
+    display: grid;
+    gap: 1.25rem;
+    padding: 1.25rem min(3rem, 3%);
+    overflow-x: auto;
+    background: var(--shade);
+  }
 }
 
 @media print {

@@ -29,7 +29,15 @@
   font-size: 0.75rem;
 }
 
-.line::before { content: ""; display: inline-block; width: 1.3rem; margin-right: 0.35rem; border-top: 3px solid; vertical-align: middle }
+.line::before {
+  content: "";
+  display: inline-block;
+  width: 1.3rem;
+  margin-right: 0.35rem;
+  border-top: 3px solid;
+  vertical-align: middle;
+}
+
 .line.left { color: var(--left-foot) }
 .line.right { color: var(--right-foot) }
 .line.backward::before { border-top-style: dashed }

@@ -1,5 +1,12 @@
 /* A drawing may set --line, the width of a lobe in its own units. */
-.ink { fill: none; stroke: currentColor; stroke-width: var(--line); stroke-linecap: round; stroke-linejoin: round }
+.ink {
+  fill: none;
+  stroke: currentColor;
+  stroke-width: var(--line);
+  stroke-linecap: round;
+  stroke-linejoin: round;
+}
+
 .left { color: var(--left-foot) }
 .right { color: var(--right-foot) }
 .backward .lobe { stroke-dasharray: calc(var(--line) * 2) calc(var(--line) * 2.2) }
@@ -10,7 +17,14 @@
 .boards { fill: var(--ice); stroke: var(--ink) }
 .judges { fill: var(--ink) }
 
-text { fill: var(--ink); font-family: var(--font-typed); white-space: pre; text-rendering: geometricPrecision; pointer-events: none }
+text {
+  fill: var(--ink);
+  font-family: var(--font-typed);
+  white-space: pre;
+  text-rendering: geometricPrecision;
+  pointer-events: none;
+}
+
 .left_edge { fill: var(--left-foot); font-weight: 700 }
 .right_edge { fill: var(--right-foot); font-weight: 700 }
 .turn { font-style: italic }

@@ -75,3 +75,14 @@ test "clicking an edge's label selects its step, and doesn't draw" {
   click_at(tab, -112.0, -8.0)
   expect tab.is_visible("Step 4 of 12") and tab.is_disabled("Undo")
 }
+
+test "a joint that's dragged right off the plan stops at the boards" {
+  tab = open_tab("/")
+  point_at(tab, -250.0, 85.0)
+  tab.pointer_down()
+  point_at(tab, -150.0, -200.0)
+  tab.pointer_up()
+
+  // That's 147 decimeters up from center ice.
+  expect tab.attribute(css(".joint.start"), "cy") == "51"
+}

@@ -27,4 +27,10 @@
 .joint.gripped { stroke: var(--ink); stroke-width: 2 }
 
 .flag, .skater { fill: var(--ink) }
-:is(.flag, .skater) text { fill: white; font: 700 17px var(--font-sans); text-anchor: middle; dominant-baseline: central }
+
+:is(.flag, .skater) text {
+  fill: white;
+  font: 700 17px var(--font-sans);
+  text-anchor: middle;
+  dominant-baseline: central;
+}

@@ -3,7 +3,14 @@
 
 /* On paper, a sheet has the width and height in millimeters that it gives itself. */
 @media screen {
-  .sheet { width: 100%; min-width: 40rem; height: auto; padding: 3%; background: white; box-shadow: 0 1px 6px #1b213040 }
+  .sheet {
+    width: 100%;
+    min-width: 40rem;
+    height: auto;
+    padding: 3%;
+    background: white;
+    box-shadow: 0 1px 6px #1b213040;
+  }
 }
 
 text { fill: var(--ink) }

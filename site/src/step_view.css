@@ -10,7 +10,14 @@ header strong { font-size: 2.4rem; line-height: 1.1 }
 .actions button { flex: 1 }
 
 .objection { background: #c8102e12; box-shadow: inset 4px 0 var(--red-pen) }
-.objection p { width: 100%; margin: 0; color: var(--red-pen); font-size: 0.875rem; font-weight: 700 }
+
+.objection p {
+  width: 100%;
+  margin: 0;
+  color: var(--red-pen);
+  font-size: 0.875rem;
+  font-weight: 700;
+}
 
 .nothing { margin: auto; padding: 1.5rem; color: var(--faint-ink); text-align: center }
 
