@@ -44,14 +44,22 @@ table type_size(steps: Int) -> Size {
   else  => 34
 }
 
-// If labels would overlap, this tries placing them in another order, and then in smaller type.
+// If labels would overlap or go astray, this tries placing them in another order, and then in
+// smaller type. If no try is faultless, it takes the first of those that come nearest.
 fn legible_figure(tracing: Tracing, phrase: Phrase, take stage: Stage) -> Figure {
   counts = phrase.counts(tracing)
-  usual = figure.draw(tracing, phrase.first, counts, stage)
-  if not any_overlap(usual.labels) { return usual }
-  other = figure.draw(tracing, phrase.first, counts, stage, turns_first: false)
-  if not any_overlap(other.labels) or stage.size <= smallest_type { return other }
-  legible_figure(tracing, phrase, Stage { ..stage, size: stage.size - 4 })
+  var tries = List<Figure>()
+  while stage.size >= smallest_type {
+    for turns_first in [true, false] {
+      drawn = figure.draw(tracing, phrase.first, counts, stage, turns_first: turns_first)
+      if drawn.strays == 0 and not any_overlap(drawn.labels) { return drawn }
+      tries.push(drawn)
+    }
+
+    stage.size -= 4
+  }
+
+  tries.min_by(drawn => (any_overlap(drawn.labels), drawn.strays)) else panic("nothing was tried")
 }
 
 // Leaves room at the sides for labels, and underneath for the arrow that shows the way in.
@@ -122,7 +130,7 @@ fn phrase_numbers(tracing: Tracing, phrases: [Phrase], camera: Camera) -> List<L
     first = arcs[phrase.first]
     angles = [0.0, 180.0, 60.0, -60.0, 120.0, -120.0].map(offset => first.inward(0.0) + offset)
     berths = angles.map(angle => Berth { anchor: first.from.moved(angle, 10.0), angle })
-    _ = letters.place([Label(:heading, "{at + 1}", 36)], berths)
+    _ = letters.place([Label(:heading, "{at + 1}", 36)], berths, _ => :clear)
   }
 
   letters.placed

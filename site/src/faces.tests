@@ -1,3 +1,4 @@
+import ./helpers { flowing, hook }
 import ./labels { any_overlap }
 import ./phrases { phrases_of }
 import ./samples
@@ -42,4 +43,44 @@ test "five steps with five reminders still fit one panel, with nothing overlappi
   first = each(0..=7)
   shown = phrase_panel(full, Phrase { first, end: first + 5 }, 1)
   expect shown.labels.count(label => label.role == :plain) == 5 and not any_overlap(shown.labels)
+}
+
+// Whether a pupil, who takes each edge's label to name the line nearest to it, reads them all
+// rightly. This measures to points along the lines, and not as the page does.
+fn reads_rightly(shown: Panel) -> Bool {
+  edges = shown.labels.filter(label => label.role is :left_edge | :right_edge)
+  nearest = edges.filter_map(label => {
+    Frame { left, top, width, height } = label.frame
+    middle = Point(F64(2 * left + width) / 2.0, F64(2 * top + height) / 2.0)
+    shown.art.strokes.min_by(stroke => gap_between(middle, stroke.arc))?.index
+  })
+
+  nearest == shown.art.strokes.map(stroke => stroke.index)
+}
+
+fn gap_between(point: Point, line: Arc) -> F64 {
+  line.points(400).map(other => other.distance_to(point)).min() else panic("it has no points")
+}
+
+fn panels_for(drawn: Tracing) -> List<Panel> {
+  sequence = Sequence { tracing: drawn }
+  phrases_of(drawn).map(phrase => phrase_panel(sequence, phrase, 1))
+}
+
+test "where five steps curl round, each edge's label is still nearest its own lobe" {
+  [shown] = panels_for(each(hook(), hook().mirrored())) else panic("it's one phrase")
+  expect shown.art.strokes.size == 5 and reads_rightly(shown) and not any_overlap(shown.labels)
+}
+
+test "on every sample's panels, each edge's label is nearest its own lobe" {
+  for sample in samples.all().flat_map(plain => [plain, plain.mirrored()]) {
+    expect panels_for(sample.tracing).all(reads_rightly)
+  }
+}
+
+test "all but one in fifty panels of flowing steps have room for every label beside its lobe" {
+  panels = List.filled_by(150, seed => flowing(seed, 12)).flat_map(panels_for)
+  expect panels.size > 500
+  expect panels.count(shown => not reads_rightly(shown)) * 50 <= panels.size
+  expect not panels.any(shown => any_overlap(shown.labels))
 }

@@ -3,13 +3,14 @@
 import ./arc { Arc }
 import ./camera { Camera }
 import ./labels { Frame, Label }
-import ./lettering { Berth, Lettering, blot }
+import ./lettering { Berth, Lettering, Standing, blot }
 import ./point { Point }
 import ./strokes { Stroke, stroke_of }
 import ./tracing { Tracing }
 
-// For each stroke, `tags` has the frame round its edge's label and its note.
-pub data Figure { strokes: List<Stroke>, labels: List<Label>, tags: List<Frame> }
+// For each stroke, `tags` has the frame round its edge's label and its note. `strays` counts
+// the labels that found no room nearer to their own lobe or joint than to another.
+pub data Figure { strokes: List<Stroke>, labels: List<Label>, tags: List<Frame>, strays: Int }
 
 // Where a figure is drawn, and the height of its edge labels, which everything else is sized by.
 pub data Stage { camera: Camera, area: Frame, size: Size, keep_clear: List<Point> = [] }
@@ -34,14 +35,25 @@ pub fn draw(
   if turns_first { letter_turns(edit letters, tracing, drawn, stage) }
   tags = letter_edges(edit letters, drawn, notes, stage)
   if not turns_first { letter_turns(edit letters, tracing, drawn, stage) }
-  Figure { strokes: drawn, labels: letters.placed, tags }
+  Figure { strokes: drawn, labels: letters.placed, tags, strays: letters.strays }
 }
 
 fn letter_turns(edit letters: Lettering, tracing: Tracing, drawn: [Stroke], stage: Stage) {
   for stroke in drawn {
     label = turn_label(tracing, stroke, stage.small_size()) else continue
-    _ = letters.place([label], round_joint(stroke.arc, stage.mark_size()))
+    berths = round_joint(stroke.arc, stage.mark_size())
+    _ = letters.place([label], berths, middle => standing_by_joint(middle, stroke, drawn))
   }
+}
+
+// The tracing's start has no turn, so a turn's name can't be taken for it.
+fn standing_by_joint(middle: Point, own: Stroke, all: [Stroke]) -> Standing {
+  others = all.filter_map(other => {
+    if other.index == own.index or other.index == 0 { return none }
+    other.arc.from.distance_to(middle)
+  })
+
+  Standing(own.arc.from.distance_to(middle), others.min())
 }
 
 fn letter_edges(
@@ -53,13 +65,20 @@ fn letter_edges(
   var tags = List<Frame>()
   for i, stroke in drawn {
     lines = [edge_label(stroke, stage.size), Label(:note, notes[i], stage.small_size())]
-    berths = beside_lobe(stroke.arc, stage.mark_size()).sorted_by(
-      berth => is_ambiguous(berth.anchor.moved(berth.angle, F64(stage.size)), stroke, drawn)
-    )
-    tags.push(letters.place(lines, berths))
+    berths = beside_lobe(stroke.arc, stage.mark_size())
+    tags.push(letters.place(lines, berths, middle => standing_by_lobe(middle, stroke, drawn)))
   }
 
   tags
+}
+
+fn standing_by_lobe(middle: Point, own: Stroke, all: [Stroke]) -> Standing {
+  others = all.filter_map(other => {
+    if other.index == own.index { return none }
+    other.arc.distance_to(middle)
+  })
+
+  Standing(own.arc.distance_to(middle), others.min())
 }
 
 fn edge_label(stroke: Stroke, size: Size) -> Label {
@@ -85,12 +104,6 @@ fn beside_lobe(arc: Arc, gap: F64) -> List<Berth> {
   }
 
   berths
-}
-
-// A label that's about as near to another lobe as to its own could be taken for that one's.
-fn is_ambiguous(middle: Point, own: Stroke, all: [Stroke]) -> Bool {
-  limit = own.arc.distance_to(middle) * 1.3
-  all.any(other => other.index != own.index and other.arc.distance_to(middle) < limit)
 }
 
 fn round_joint(arc: Arc, gap: F64) -> List<Berth> {

@@ -1,7 +1,12 @@
+import random
+import ./arc { arc_of }
 import ./edges { Curve, Direction, Edge, Foot }
-import ./rink { Spot }
-import ./tracing { Lobe, Tracing }
+import ./point { Point }
+import ./rink { Across, Along, Spot }
+import ./sketch
+import ./tracing { Counts, Lobe, Sweep, Tracing }
 import ./turns { Turn }
+import ./words { Words }
 
 // The edge that has a label such as "LFO".
 pub fn edge_of(code: Str) -> Edge {
@@ -36,4 +41,47 @@ pub fn chained(start: Spot, lobes: [Lobe]) -> Tracing {
   var drawn = Tracing(start)
   for lobe in lobes { drawn = drawn.with_added(lobe) else continue }
   drawn
+}
+
+// A tracing such as a coach would draw. Each lobe flows on from the last, and is 3 to 9 m across.
+pub fn flowing(seed: Int, steps: Int) -> Tracing {
+  var rng = random.new(seed)
+  var drawn = Tracing(Spot { x: rng.between(-150, 150), y: rng.between(-70, 70) })
+  var edge = edge_of("LBO"), heading = 360.0 * rng.float()
+  for _ in 0..steps {
+    turn = Turn.all[rng.below(Turn.all.size)]
+    next = turn.exit(edge, Curve.all[rng.below(2)])
+    sweep = rng.between(40, 170)
+    veer = F64(if next.curve == :clockwise { sweep } else { -sweep }) / 2.0
+    from = Point.at(drawn.joint(drawn.lobes.size))
+    lobe = Lobe {
+      turn,
+      edge: next,
+      end: sketch.spot_near(from.moved(heading + veer, F64(rng.between(30, 90)))),
+      sweep,
+      counts: rng.between(1, 4),
+      reminder: Words(if rng.chance(0.3) { "left arm up" } else { "" }),
+      begins_phrase: rng.chance(0.15),
+    }
+
+    drawn = drawn.with_added(lobe) else continue
+    (edge, heading) = (next, arc_of(drawn, drawn.lobes.size - 1).heading(1.0))
+  }
+
+  drawn
+}
+
+// Five steps that curl round, from a report that "LFO" was printed beside the first lobe.
+pub fn hook() -> Tracing {
+  chained(Spot { x: -2, y: 54 }, [
+    Lobe { ..lobe_to(68, 51, :step, "LBO", 117, 2), reminder: Words("bend") },
+    Lobe { ..lobe_to(73, 89, :step, "RBI", 53, 1), reminder: Words("rise") },
+    lobe_to(28, 92, :chasse, "LBO", 136, 2),
+    lobe_to(-11, 90, :counter, "LFO", 124, 1),
+    lobe_to(-75, 69, :rocker, "LBO", 155, 1),
+  ])
+}
+
+fn lobe_to(x: Along, y: Across, turn: Turn, code: Str, sweep: Sweep, counts: Counts) -> Lobe {
+  Lobe { turn, edge: edge_of(code), end: Spot { x, y }, sweep, counts }
 }

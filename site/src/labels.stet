@@ -8,6 +8,10 @@ pub fn Frame.right(self) -> Int { @left + @width }
 
 pub fn Frame.bottom(self) -> Int { @top + @height }
 
+pub fn Frame.middle(self) -> Point {
+  Point(F64(@left) + F64(@width) / 2.0, F64(@top) + F64(@height) / 2.0)
+}
+
 pub fn Frame.contains(self, other: Frame) -> Bool {
   @left <= other.left
     and other.right() <= @right()

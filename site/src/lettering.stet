@@ -7,19 +7,44 @@ const word_gap = 16
 // A place that a label could go: from `anchor`, it stretches away toward `angle`.
 pub data Berth { anchor: Point, angle: F64 }
 
-pub type Lettering { area: Frame, ink: List<Point>, pub readonly placed: List<Label> = [] }
+// A reader takes a label to name whatever it's nearest. So a label is `clear` if that's plainly its
+// own lobe or joint, and `astray` if it's another. The costs are on the scale of `Lettering.cost`.
+pub table Standing | cost: Int {
+  clear            | 0
+  doubtful         | 2
+  astray           | 100
+}
+
+// Takes a label's distance from what it names, and from the nearest other thing of that kind.
+pub fn Standing.new(own: F64, other: F64?) -> Standing {
+  rival = other else return :clear
+  if rival >= own * 1.3 { :clear } else if rival > own { :doubtful } else { :astray }
+}
+
+pub type Lettering {
+  area: Frame,
+  ink: List<Point>,
+  pub readonly placed: List<Label> = [],
+  // How many labels had to be left astray.
+  pub readonly strays: Int = 0,
+}
 
 // `ink` has points along the lines that labels should stay off.
 pub fn Lettering.new(area: Frame, take ink: List<Point>) -> Lettering { Lettering { area, ink } }
 
-// Stacks the lines in the first berth that's clear, or else in the one that hides least. Returns
-// the frame round them all.
-pub fn Lettering.place(edit self, lines: [Label], berths: [Berth]) -> Frame {
-  width = lines.map(line => line.frame.width).max() else 0
-  block = @best_frame(berths, width, lines.sum(line => line.frame.height))
+// Stacks the lines in the first berth that's clear, or else in the one that does least harm, and
+// returns the frame round them all. `standing_at` judges where the first line's middle would be.
+pub fn Lettering.place(
+  edit self,
+  lines: [Label],
+  berths: [Berth],
+  standing_at: fn(Point) -> Standing,
+) -> Frame {
+  (block, standing) = @best_frame(lines, berths, standing_at)
+  if standing == :astray { @strays += 1 }
   var top = block.top
   for line in lines {
-    left = block.left + (width - line.frame.width) / 2
+    left = block.left + (block.width - line.frame.width) / 2
     @placed.push(Label { ..line, frame: Frame { ..line.frame, left, top } })
     top += line.frame.height
   }
@@ -27,10 +52,27 @@ pub fn Lettering.place(edit self, lines: [Label], berths: [Berth]) -> Frame {
   block
 }
 
-fn Lettering.best_frame(self, berths: [Berth], width: Size, height: Size) -> Frame {
-  frames = berths.map(berth => berth.frame(width, height).fitted_in(@area))
-  if frames.first_where(frame => @cost(frame) == 0) is some(clear) { return clear }
-  frames.min_by(frame => @cost(frame)) else panic("a label needs at least one berth")
+// A berth is judged by where its frame ends up, since the area's edge can push that a long way.
+fn Lettering.best_frame(
+  self,
+  lines: [Label],
+  berths: [Berth],
+  standing_at: fn(Point) -> Standing,
+) -> (Frame, Standing) {
+  width = lines.map(line => line.frame.width).max() else 0
+  height = lines.sum(line => line.frame.height)
+  var best: (Frame, Standing)? = none, least = Int.max_value()
+  for berth in berths {
+    block = berth.frame(width, height).fitted_in(@area)
+    left = block.left + (block.width - lines[0].frame.width) / 2
+    standing = standing_at(Frame { ..lines[0].frame, left, top: block.top }.middle())
+    if standing.cost >= least { continue }
+    cost = standing.cost + @cost(block)
+    if cost < least { (best, least) = ((block, standing), cost) }
+    if cost == 0 { break }
+  }
+
+  best else panic("a label needs at least one berth")
 }
 
 // It's far worse to cover another label than to touch a line. Two labels that are side by side
