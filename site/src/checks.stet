@@ -2,6 +2,7 @@
 import ./arc { arc_of }
 import ./faces { phrase_panel }
 import ./labels { any_overlap }
+import ./panel { Panel }
 import ./phrases { phrases_of }
 import ./point { normal_angle }
 import ./sequence { Sequence }
@@ -35,15 +36,18 @@ pub fn cautions(sequence: Sequence) -> List<Finding> {
   }
 
   for at, phrase in phrases_of(sequence.tracing) {
-    if any_overlap(phrase_panel(sequence, phrase, at + 1).labels) {
-      found.push(Finding {
-        index: phrase.first,
-        text: "Labels overlap on panel {at + 1}. Try a shorter phrase.",
-      })
-    }
+    trouble = crowding_of(phrase_panel(sequence, phrase, at + 1)) else continue
+    text = "{trouble} on panel {at + 1}. Try a shorter phrase."
+    found.push(Finding { index: phrase.first, text })
   }
 
   found
+}
+
+fn crowding_of(shown: Panel) -> Text? {
+  if any_overlap(shown.labels) { return "Labels overlap" }
+  if not shown.art.leaders.is_empty() { return "A label has no room beside its step" }
+  none
 }
 
 fn corner_at(drawn: Tracing, index: Int) -> F64 {

@@ -1,4 +1,5 @@
-import ./helpers { straight }
+import ./helpers { flowing, hook, retraced, straight }
+import ./pupil { misread_edges }
 import ./rink { Spot }
 import ./samples
 import ./turns { Turn }
@@ -32,4 +33,25 @@ test "one long lobe leaves four short ones too little room for their labels" {
   }
 
   expect cautions_for(drawn) == [(0, "Labels overlap on panel 1. Try a shorter phrase.")]
+}
+
+test "a label that can't stand nearest its own lobe gets a caution" {
+  expect cautions_for(retraced())
+    == [(0, "A label has no room beside its step on panel 1. Try a shorter phrase.")]
+  expect cautions_for(hook()) == []
+}
+
+test "no panel has an edge's label nearer another lobe without a caution" {
+  var misleading = 0
+  for seed in 0..150 {
+    sequence = Sequence { tracing: flowing(seed, 12) }
+    for at, phrase in phrases_of(sequence.tracing) {
+      shown = phrase_panel(sequence, phrase, at + 1)
+      if misread_edges(shown.art.strokes, shown.labels).is_empty() { continue }
+      misleading += 1
+      expect cautions(sequence).any(finding => finding.text.contains("on panel {at + 1}."))
+    }
+  }
+
+  expect misleading > 0
 }

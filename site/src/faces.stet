@@ -30,7 +30,7 @@ pub fn phrase_panel(sequence: Sequence, phrase: Phrase, number: Int) -> Panel {
   inset = inset_of(sequence, phrase, Camera { ..camera, scale: 0.19, center: Point(410.0, 90.0) })
   rules: List<Int> = if reminders.is_empty() { [heading_bottom] } else { [heading_bottom, floor] }
   Panel(
-    Art { rules, strokes: drawn.strokes, inset, way_in: (way_in, entry) },
+    Art { rules, strokes: drawn.strokes, leaders: drawn.leaders, inset, way_in: (way_in, entry) },
     heading_of(sequence.tracing, phrase, number)
       + [judges_label(inset, "J")]
       + drawn.labels
@@ -52,15 +52,18 @@ fn legible_figure(tracing: Tracing, phrase: Phrase, take stage: Stage) -> Figure
   while stage.size >= smallest_type {
     for turns_first in [true, false] {
       drawn = figure.draw(tracing, phrase.first, counts, stage, turns_first: turns_first)
-      if drawn.strays == 0 and not any_overlap(drawn.labels) { return drawn }
+      if faults_of(drawn) == (false, 0) { return drawn }
       tries.push(drawn)
     }
 
     stage.size -= 4
   }
 
-  tries.min_by(drawn => (any_overlap(drawn.labels), drawn.strays)) else panic("nothing was tried")
+  tries.min_by(faults_of) else panic("nothing was tried")
 }
+
+// Overlapping is worse than any number of labels astray.
+fn faults_of(drawn: Figure) -> (Bool, Int) { (any_overlap(drawn.labels), drawn.leaders.size) }
 
 // Leaves room at the sides for labels, and underneath for the arrow that shows the way in.
 fn room_for_lines(area: Frame) -> Frame {
@@ -129,7 +132,7 @@ fn phrase_numbers(tracing: Tracing, phrases: [Phrase], camera: Camera) -> List<L
   for at, phrase in phrases {
     first = arcs[phrase.first]
     angles = [0.0, 180.0, 60.0, -60.0, 120.0, -120.0].map(offset => first.inward(0.0) + offset)
-    berths = angles.map(angle => Berth { anchor: first.from.moved(angle, 10.0), angle })
+    berths = angles.map(angle => Berth { subject: first.from, angle, gap: 10.0 })
     _ = letters.place([Label(:heading, "{at + 1}", 36)], berths, _ => :clear)
   }
 

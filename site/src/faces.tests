@@ -1,6 +1,8 @@
-import ./helpers { flowing, hook }
+import ./helpers { chained, flowing, hook }
 import ./labels { any_overlap }
 import ./phrases { phrases_of }
+import ./pupil { misread_edges, misread_turns }
+import ./rink { Spot }
 import ./samples
 import ./words { Words }
 
@@ -45,22 +47,7 @@ test "five steps with five reminders still fit one panel, with nothing overlappi
   expect shown.labels.count(label => label.role == :plain) == 5 and not any_overlap(shown.labels)
 }
 
-// Whether a pupil, who takes each edge's label to name the line nearest to it, reads them all
-// rightly. This measures to points along the lines, and not as the page does.
-fn reads_rightly(shown: Panel) -> Bool {
-  edges = shown.labels.filter(label => label.role is :left_edge | :right_edge)
-  nearest = edges.filter_map(label => {
-    Frame { left, top, width, height } = label.frame
-    middle = Point(F64(2 * left + width) / 2.0, F64(2 * top + height) / 2.0)
-    shown.art.strokes.min_by(stroke => gap_between(middle, stroke.arc))?.index
-  })
-
-  nearest == shown.art.strokes.map(stroke => stroke.index)
-}
-
-fn gap_between(point: Point, line: Arc) -> F64 {
-  line.points(400).map(other => other.distance_to(point)).min() else panic("it has no points")
-}
+fn reads_rightly(shown: Panel) -> Bool { misread_edges(shown.art.strokes, shown.labels).is_empty() }
 
 fn panels_for(drawn: Tracing) -> List<Panel> {
   sequence = Sequence { tracing: drawn }
@@ -82,5 +69,25 @@ test "all but one in fifty panels of flowing steps have room for every label bes
   panels = List.filled_by(150, seed => flowing(seed, 12)).flat_map(panels_for)
   expect panels.size > 500
   expect panels.count(shown => not reads_rightly(shown)) * 50 <= panels.size
+  expect panels.count(shown => not shown.art.leaders.is_empty()) * 50 <= panels.size
   expect not panels.any(shown => any_overlap(shown.labels))
+}
+
+fn expect_no_misreading(drawn: Tracing) {
+  for shown in panels_for(drawn) {
+    (lines, leaders) = (shown.art.strokes, shown.art.leaders)
+    expect misread_edges(lines, shown.labels, leaders: leaders) == []
+    expect misread_turns(drawn, lines, shown.labels, leaders) == []
+  }
+}
+
+test "in flowing steps, each label is nearest what it names, or has a line to it" {
+  for seed in 0..150 { expect_no_misreading(flowing(seed, 12)) }
+}
+
+test "in any tangle, each label is nearest what it names, or has a line to it" (
+  start: Spot,
+  lobes: [tracing.Lobe; 7],
+) {
+  expect_no_misreading(chained(start, lobes))
 }

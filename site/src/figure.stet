@@ -2,15 +2,19 @@
 // A lobe's line and its label are made here from the same edge.
 import ./arc { Arc }
 import ./camera { Camera }
-import ./labels { Frame, Label }
+import ./labels { Frame, Label, Leader }
 import ./lettering { Berth, Lettering, Standing, blot }
 import ./point { Point }
 import ./strokes { Stroke, stroke_of }
 import ./tracing { Tracing }
 
-// For each stroke, `tags` has the frame round its edge's label and its note. `strays` counts
-// the labels that found no room nearer to their own lobe or joint than to another.
-pub data Figure { strokes: List<Stroke>, labels: List<Label>, tags: List<Frame>, strays: Int }
+// For each stroke, `tags` has the frame round its edge's label and its note.
+pub data Figure {
+  strokes: List<Stroke>,
+  labels: List<Label>,
+  leaders: List<Leader>,
+  tags: List<Frame>,
+}
 
 // Where a figure is drawn, and the height of its edge labels, which everything else is sized by.
 pub data Stage { camera: Camera, area: Frame, size: Size, keep_clear: List<Point> = [] }
@@ -35,7 +39,7 @@ pub fn draw(
   if turns_first { letter_turns(edit letters, tracing, drawn, stage) }
   tags = letter_edges(edit letters, drawn, notes, stage)
   if not turns_first { letter_turns(edit letters, tracing, drawn, stage) }
-  Figure { strokes: drawn, labels: letters.placed, tags, strays: letters.strays }
+  Figure { strokes: drawn, labels: letters.placed, leaders: letters.leaders, tags }
 }
 
 fn letter_turns(edit letters: Lettering, tracing: Tracing, drawn: [Stroke], stage: Stage) {
@@ -98,7 +102,7 @@ fn beside_lobe(arc: Arc, gap: F64) -> List<Berth> {
   for distance in [0.6 * gap, 1.5 * gap, 2.8 * gap] {
     for part in [0.5, 0.4, 0.6, 0.25, 0.75] {
       for angle in [arc.inward(part) + 180.0, arc.inward(part)] {
-        berths.push(Berth { anchor: arc.point(part).moved(angle, distance), angle })
+        berths.push(Berth { subject: arc.point(part), angle, gap: distance })
       }
     }
   }
@@ -111,7 +115,7 @@ fn round_joint(arc: Arc, gap: F64) -> List<Berth> {
   for distance in [0.9 * gap, 1.7 * gap, 2.6 * gap] {
     for offset in [180.0, 0.0, 150.0, 210.0, 30.0, -30.0, 120.0, 240.0, 60.0, -60.0] {
       angle = arc.inward(0.0) + offset
-      berths.push(Berth { anchor: arc.from.moved(angle, distance), angle })
+      berths.push(Berth { subject: arc.from, angle, gap: distance })
     }
   }
 

@@ -1,5 +1,7 @@
-import ./helpers { straight }
+import ./helpers { chained, flowing, straight }
 import ./labels { any_overlap }
+import ./pupil { misread_edges, misread_turns }
+import ./rink { Spot }
 import ./samples
 
 const stage = Stage {
@@ -30,5 +32,18 @@ test "on every sample, an edge's label is nearer to its own lobe than to any oth
       own = figure.strokes[i].arc.distance_to(middle)
       expect figure.strokes.all(stroke => stroke.arc.distance_to(middle) >= own)
     }
+  }
+}
+
+test "on the rink, each label is nearest what it names, or has a line to it" (
+  seed: u32,
+  start: Spot,
+  lobes: [tracing.Lobe; 7],
+) {
+  for drawn in [flowing(seed, 16), chained(start, lobes)] {
+    Figure { strokes: lines, labels: all, leaders, .. } =
+      draw(drawn, 0, List.filled(drawn.lobes.size, "step 1"), stage)
+    expect misread_edges(lines, all, leaders: leaders) == []
+    expect misread_turns(drawn, lines, all, leaders) == []
   }
 }

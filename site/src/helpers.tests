@@ -85,3 +85,12 @@ pub fn hook() -> Tracing {
 fn lobe_to(x: Along, y: Across, turn: Turn, code: Str, sweep: Sweep, counts: Counts) -> Lobe {
   Lobe { turn, edge: edge_of(code), end: Spot { x, y }, sweep, counts }
 }
+
+// The third lobe retraces the first, so no label can be nearer to one of them than to the other.
+pub fn retraced() -> Tracing {
+  chained(Spot { x: 0, y: 0 }, [
+    lobe_to(60, 0, :step, "LFO", 180, 2),
+    lobe_to(0, 0, :step, "RFI", 180, 2),
+    lobe_to(60, 0, :three, "RBO", 180, 2),
+  ])
+}

@@ -14,6 +14,11 @@
 .mark { stroke-width: calc(var(--line) * 0.8) }
 .mark.broken { stroke: var(--red-pen) }
 
+.leader, .leader-end { fill: none; stroke: var(--ink); stroke-width: calc(var(--line) / 3) }
+.for-left_edge { stroke: var(--left-foot) }
+.for-right_edge { stroke: var(--right-foot) }
+.for-broken_turn { stroke: var(--red-pen) }
+
 .boards { fill: var(--ice); stroke: var(--ink) }
 .judges { fill: var(--ink) }
 

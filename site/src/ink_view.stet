@@ -1,5 +1,5 @@
 // What the rink plan and the printed panels both draw.
-import ./labels { Label }
+import ./labels { Label, Leader }
 import ./rink { Judges, corner_radius, half_length, half_width }
 import ./strokes { Stroke }
 
@@ -26,6 +26,14 @@ pub view Labels(labels: [Label]) {
     >
       {label.text}
     </text>
+  }
+}
+
+pub view Leaders(leaders: [Leader]) {
+  for i, leader in leaders key i {
+    (from, to) = (leader.from, leader.to)
+    <line class="leader for-{leader.role.name}" x1={from.x} y1={from.y} x2={to.x} y2={to.y}/>
+    <circle class="leader-end for-{leader.role.name}" cx={to.x} cy={to.y} r="6"/>
   }
 }
 

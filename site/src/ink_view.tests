@@ -3,7 +3,7 @@ import json
 import test_tabs { BrowserTab, css, open_blank_tab, open_tab }
 import ./binder { Binder }
 import ./edges { Curve }
-import ./helpers { chained, curve_of, straight }
+import ./helpers { chained, curve_of, retraced, straight }
 import ./reading { edges_in }
 import ./rink { Spot }
 import ./sequence { Sequence }
@@ -69,4 +69,13 @@ test "mirrored lettering on the card is never turned or reflected" {
   turned = `.sheet :is([transform*="scale"], [transform*="rotate"])`
   expect tab.count(css(turned)) == 5
   expect tab.count(css("{turned} text, .sheet text[transform]")) == 0
+}
+
+test "a label that could be either lobe's has a line to its own, wherever it's drawn" {
+  expect open_tab("/", browser: "sample").count(css(".leader")) == 0
+  tab = open_with(retraced())
+  for drawing in [".plan", ".close-up", ".panel"] {
+    expect tab.count(css("{drawing} > .leader.for-left_edge")) == 1
+    expect tab.count(css("{drawing} > .leader.for-right_edge")) == 1
+  }
 }

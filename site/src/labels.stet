@@ -30,6 +30,10 @@ pub fn Frame.covers(self, point: Point) -> Bool {
   F64(@left) <= point.x <= F64(@right()) and F64(@top) <= point.y <= F64(@bottom())
 }
 
+pub fn Frame.nearest_to(self, point: Point) -> Point {
+  Point(point.x.clamp(F64(@left), F64(@right())), point.y.clamp(F64(@top), F64(@bottom())))
+}
+
 // Slides the frame into an area, and squeezes it if it's too large.
 pub fn Frame.fitted_in(self, area: Frame) -> Frame {
   claim area.contains(result)
@@ -44,6 +48,9 @@ pub fn Frame.fitted_in(self, area: Frame) -> Frame {
     height,
   }
 }
+
+// A thin line from a label to what it names, for a label that had to stand nearer something else.
+pub data Leader { role: Role, from: Point, to: Point }
 
 pub type Role = left_edge | right_edge | turn | broken_turn | note | heading | plain
 

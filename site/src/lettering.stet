@@ -1,11 +1,13 @@
 // Finds room for labels beside a tracing, clear of its lines and of each other.
-import ./labels { Frame, Label }
+import ./labels { Frame, Label, Leader }
 import ./point { Point }
 
 const word_gap = 16
 
-// A place that a label could go: from `anchor`, it stretches away toward `angle`.
-pub data Berth { anchor: Point, angle: F64 }
+// A place that a label could go. It stretches away from `subject` toward `angle`, after a gap.
+pub data Berth { subject: Point, angle: F64, gap: F64 }
+
+data Choice { berth: Berth, block: Frame, standing: Standing }
 
 // A reader takes a label to name whatever it's nearest. So a label is `clear` if that's plainly its
 // own lobe or joint, and `astray` if it's another. The costs are on the scale of `Lettering.cost`.
@@ -25,8 +27,8 @@ pub type Lettering {
   area: Frame,
   ink: List<Point>,
   pub readonly placed: List<Label> = [],
-  // How many labels had to be left astray.
-  pub readonly strays: Int = 0,
+  // There's one of these for each label that had to be left astray.
+  pub readonly leaders: List<Leader> = [],
 }
 
 // `ink` has points along the lines that labels should stay off.
@@ -40,8 +42,12 @@ pub fn Lettering.place(
   berths: [Berth],
   standing_at: fn(Point) -> Standing,
 ) -> Frame {
-  (block, standing) = @best_frame(lines, berths, standing_at)
-  if standing == :astray { @strays += 1 }
+  Choice { berth, block, standing } = @choose(lines, berths, standing_at)
+  if standing == :astray {
+    to = berth.subject
+    @leaders.push(Leader { role: lines[0].role, from: block.nearest_to(to), to })
+  }
+
   var top = block.top
   for line in lines {
     left = block.left + (block.width - line.frame.width) / 2
@@ -53,22 +59,22 @@ pub fn Lettering.place(
 }
 
 // A berth is judged by where its frame ends up, since the area's edge can push that a long way.
-fn Lettering.best_frame(
+fn Lettering.choose(
   self,
   lines: [Label],
   berths: [Berth],
   standing_at: fn(Point) -> Standing,
-) -> (Frame, Standing) {
+) -> Choice {
   width = lines.map(line => line.frame.width).max() else 0
   height = lines.sum(line => line.frame.height)
-  var best: (Frame, Standing)? = none, least = Int.max_value()
+  var best: Choice? = none, least = Int.max_value()
   for berth in berths {
     block = berth.frame(width, height).fitted_in(@area)
     left = block.left + (block.width - lines[0].frame.width) / 2
     standing = standing_at(Frame { ..lines[0].frame, left, top: block.top }.middle())
     if standing.cost >= least { continue }
     cost = standing.cost + @cost(block)
-    if cost < least { (best, least) = ((block, standing), cost) }
+    if cost < least { (best, least) = (Choice { berth, block, standing }, cost) }
     if cost == 0 { break }
   }
 
@@ -87,7 +93,7 @@ fn Lettering.cost(self, frame: Frame) -> Int {
 fn Berth.frame(self, width: Size, height: Size) -> Frame {
   half = Point(F64(width), F64(height)).times(0.5)
   away = Point.toward(@angle)
-  corner = @anchor.moved(@angle, away.x.abs() * half.x + away.y.abs() * half.y).minus(half)
+  corner = @subject.moved(@angle, @gap + away.x.abs() * half.x + away.y.abs() * half.y).minus(half)
   Frame { left: corner.x.to_int_clamped(), top: corner.y.to_int_clamped(), width, height }
 }
 

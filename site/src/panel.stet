@@ -1,6 +1,6 @@
 // One panel of the strip. Lengths on paper are in tenths of a millimeter.
 import ./camera { Camera }
-import ./labels { Frame, Label }
+import ./labels { Frame, Label, Leader }
 import ./point { Point }
 import ./rink { Judges }
 import ./strokes { Stroke }
@@ -24,6 +24,7 @@ pub data Inset { camera: Camera, judges: Judges, whole: Text, part: Text, entrie
 pub data Art {
   rules: List<Int> = [],
   strokes: List<Stroke> = [],
+  leaders: List<Leader> = [],
   inset: Inset? = none,
   way_in: (Point, Point)? = none,
 }

@@ -1,5 +1,5 @@
 // Draws one panel of the strip.
-import ./ink_view { Boards, Ink, JudgesTable, Labels }
+import ./ink_view { Boards, Ink, JudgesTable, Labels, Leaders }
 import ./panel { Inset, Panel, safe_area }
 import ./strokes { arrowhead }
 
@@ -13,6 +13,7 @@ pub view Face(panel: Panel) {
     <path class="way-in" d={arrowhead(from, -90.0, 17.0)}/>
   }
   for stroke in panel.art.strokes { <Ink stroke={stroke}/> }
+  <Leaders leaders={panel.art.leaders}/>
   <Labels labels={panel.labels}/>
 }
 

@@ -1,7 +1,7 @@
 // The rink plan that the coach draws on.
 import ./desk
 import ./figure { Stage }
-import ./ink_view { Boards, Ink, JudgesTable, Labels }
+import ./ink_view { Boards, Ink, JudgesTable, Labels, Leaders }
 import ./lettering { blot }
 import ./pen
 import ./phrases { phrases_of }
@@ -37,6 +37,7 @@ pub view Plan() {
     }
     <Joints/>
     for stroke in @drawn.strokes { <Ink stroke={stroke}/> }
+    <Leaders leaders={@drawn.leaders}/>
     <Labels labels={@drawn.labels}/>
     for at, flag in @flags key at {
       <g class="flag" transform="translate({flag.svg()})">

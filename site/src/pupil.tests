@@ -1,0 +1,89 @@
+// Reads a drawing as a pupil does, who pairs a label with whatever it stands nearest, unless a line
+// leads from it to something else. This shares none of the page's ways of measuring.
+import ./arc { Arc }
+import ./edges { Curve }
+import ./helpers { curve_of }
+import ./labels { Frame, Label, Leader }
+import ./point { Point }
+import ./strokes { Stroke }
+import ./tracing { Tracing }
+
+// A lobe is measured here as a chain of short straight lines, which can be out by this much.
+const slack = 0.1
+
+// The lobes whose label would be taken for another's, or names an edge that curves the other way.
+pub fn misread_edges(lines: [Stroke], all: [Label], leaders: [Leader] = []) -> List<Int> {
+  var misread = List<Int>(), done = 0
+  for at, label in all {
+    if label.role is not :left_edge | :right_edge { continue }
+    own = lines[done]
+    done += 1
+    middle = middle_of(label.frame)
+    gap = gap_between(middle, own.arc)
+    is_nearest = lines.all(other => gap <= gap_between(middle, other.arc) + slack)
+
+    // A leader may start from the counts, which are the next label.
+    is_led = leaders.any(leader => {
+      starts_at(leader, all[at..at + 2]) and gap_between(leader.to, own.arc) <= slack
+    })
+
+    if not (is_nearest or is_led) or curve_of(label.text) != bend_of(own.arc) {
+      misread.push(own.index)
+    }
+  }
+
+  expect done == lines.size
+  misread
+}
+
+// The turns whose name is wrong, or would be taken for another joint's. Only a sound step has none.
+pub fn misread_turns(drawn: Tracing, lines: [Stroke], all: [Label], leaders: [Leader]) -> List<Int> {
+  broken = drawn.broken_turns()
+  joints = lines.filter(line => line.index > 0)
+  named = joints.filter(line => broken.has(line.index) or drawn.lobes[line.index].turn != :step)
+  names = all.filter(label => label.role is :turn | :broken_turn)
+  expect names.size == named.size
+
+  var misread = List<Int>()
+  for at, own in named {
+    middle = middle_of(names[at].frame)
+    gap = own.arc.from.distance_to(middle)
+    is_nearest = joints.all(other => gap <= other.arc.from.distance_to(middle))
+    is_led = leaders.any(leader => starts_at(leader, [names[at]]) and leader.to == own.arc.from)
+    mark = if broken.has(own.index) { "✗ " } else { "" }
+    if not (is_nearest or is_led) or names[at].text != "{mark}{drawn.lobes[own.index].turn.short}" {
+      misread.push(own.index)
+    }
+  }
+
+  misread
+}
+
+fn starts_at(leader: Leader, stack: [Label]) -> Bool {
+  Point { x, y } = leader.from
+  (top, bottom) = (stack[0].frame.top, stack[stack.size - 1].frame.bottom())
+  F64(top) <= y <= F64(bottom)
+    and stack.any(label => F64(label.frame.left) <= x <= F64(label.frame.right()))
+}
+
+pub fn middle_of(frame: Frame) -> Point {
+  Point(F64(frame.left + frame.right()), F64(frame.top + frame.bottom())).times(0.5)
+}
+
+// Since y runs down, a line that keeps veering to its right has a positive cross product.
+fn bend_of(line: Arc) -> Curve {
+  (first, second) = (line.point(0.5).minus(line.from), line.to.minus(line.point(0.5)))
+  if first.x * second.y > first.y * second.x { :clockwise } else { :counterclockwise }
+}
+
+pub fn gap_between(point: Point, line: Arc) -> F64 {
+  chain = line.points(200)
+  var least = point.distance_to(line.from)
+  for i in 1..chain.size {
+    (link, offset) = (chain[i].minus(chain[i - 1]), point.minus(chain[i - 1]))
+    along = (link.x * offset.x + link.y * offset.y) / (link.x * link.x + link.y * link.y)
+    least = min(least, offset.distance_to(link.times(along.clamp(0.0, 1.0))))
+  }
+
+  least
+}
