@@ -22,3 +22,17 @@ test "a turn that can't join is listed, marked on the card, and asked about" {
   tab.click(css(".fault button"))
   expect tab.is_visible("Step 2 of 12") and tab.is_visible("Use choctaw")
 }
+
+test "the question counts every broken turn, including the last, and one that opens a panel" {
+  tab = open_tab("/")
+  for step in [4, 12] {
+    tab.focus("Reminder for step {step}")
+    tab.type("Turn into this step", "Loop")
+  }
+
+  expect tab.texts(css(".fault button")) == ["Step 4", "Step 12"]
+  marks = List.filled_by(5, i => tab.count(css(".panel:nth-of-type({i + 1}) .broken_turn")))
+  expect marks == [0, 0, 1, 0, 1] and tab.count(css(".panel .mark.broken")) == 2
+  tab.click("Print")
+  expect tab.has_text(role(:dialog), "Print with 2 turns that can't be skated?")
+}

@@ -37,7 +37,12 @@ pub fn misread_edges(lines: [Stroke], all: [Label], leaders: [Leader] = []) -> L
 }
 
 // The turns whose name is wrong, or would be taken for another joint's. Only a sound step has none.
-pub fn misread_turns(drawn: Tracing, lines: [Stroke], all: [Label], leaders: [Leader]) -> List<Int> {
+pub fn misread_turns(
+  drawn: Tracing,
+  lines: [Stroke],
+  all: [Label],
+  leaders: [Leader],
+) -> List<Int> {
   broken = drawn.broken_turns()
   joints = lines.filter(line => line.index > 0)
   named = joints.filter(line => broken.has(line.index) or drawn.lobes[line.index].turn != :step)
