@@ -6,10 +6,10 @@ import ./pen
 import ./printing
 import ./sequence { least_wrist, most_wrist }
 import ./sheet_view { Sheet }
-import ./strip { panels_of, pieces_of, sheets_of }
+import ./sheets { sheets_for }
 
 pub view Card() {
-  live sheets = sheets_of(pieces_of(panels_of(desk.current)))
+  live sheets = sheets_for(desk.current)
 
   <div class="boxes controls">
     <Checks/>

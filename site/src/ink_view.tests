@@ -1,22 +1,12 @@
 // These hold the drawings to the page's rules, by reading the SVG that the browser is given.
-import json
-import test_tabs { BrowserTab, css, open_blank_tab, open_tab }
-import ./binder { Binder }
+import test_tabs { BrowserTab, css, open_tab }
 import ./edges { Curve }
 import ./helpers { chained, curve_of, retraced, straight }
-import ./reading { edges_in }
+import ./reading { edges_in, open_with }
 import ./rink { Spot }
-import ./sequence { Sequence }
-import ./tracing { Lobe, Tracing }
+import ./tracing { Lobe }
 
 with test_tabs
-
-fn open_with(drawn: Tracing) -> BrowserTab {
-  tab = open_blank_tab()
-  tab.store(:local, "wrist-cards", json.encode(Binder(Sequence { tracing: drawn })))
-  tab.visit("/")
-  tab
-}
 
 // SVG draws an arc clockwise if the second of its flags is 1.
 fn curves_in(tab: BrowserTab, drawing: Str) -> List<Curve> {

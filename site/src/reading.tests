@@ -1,8 +1,19 @@
 // Helpers that work the page, and read back what it shows.
-import test_tabs { BrowserTab, css }
+import json
+import test_tabs { BrowserTab, css, open_blank_tab }
+import ./binder { Binder }
+import ./sequence { Sequence }
+import ./tracing { Tracing }
 
 pub const sample_edges = "LFO RFO RBI LFO LBO RBI RBO LFO LBO RFI RFI RBO"
 pub const mirrored_edges = "RFO LFO LBI RFO RBO LBI LBO RFO RBO LFI LFI LBO"
+
+pub fn open_with(drawn: Tracing) -> BrowserTab {
+  tab = open_blank_tab()
+  tab.store(:local, "wrist-cards", json.encode(Binder(Sequence { tracing: drawn })))
+  tab.visit("/")
+  tab
+}
 
 pub fn edges_in(tab: BrowserTab, drawing: Str) -> Text {
   tab.texts(css("{drawing} > .left_edge, {drawing} > .right_edge")).join(" ")

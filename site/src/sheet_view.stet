@@ -4,11 +4,8 @@ import ./labels { Frame, Label }
 import ./panel { panel_height, panel_width }
 import ./panel_view { Face }
 import ./sequence { Sequence, Wrist }
+import ./sheets { cuff_top, directions_top, full_width, inset, top_of }
 import ./strip { Piece, cuff_for, left_of, sheet_height, sheet_width, tab_width, units_per_mm }
-
-// The drawing starts a little way in from the sheet's edge, so that its outermost lines are whole.
-const inset = 5
-const full_width = sheet_width - 2 * inset
 
 const directions = [
   "1. Cut out the strip and the cuff along their solid outlines.",
@@ -28,11 +25,11 @@ pub view Sheet(sequence: Sequence, pieces: [Piece], number: Int, count: Int) {
   >
     <Heading sequence={sequence} number={number} count={count}/>
     for row, piece in pieces {
-      <g transform="translate(0 {280 + row * 800})"><StripPiece piece={piece}/></g>
+      <g transform="translate(0 {top_of(row)})"><StripPiece piece={piece}/></g>
     }
     if number == 1 {
-      <g transform="translate(0 1070)"><CuffPiece wrist={sequence.wrist}/></g>
-      <g transform="translate(0 1620)"><Directions/></g>
+      <g transform="translate(0 {cuff_top})"><CuffPiece wrist={sequence.wrist}/></g>
+      <g transform="translate(0 {directions_top})"><Directions/></g>
     }
   </svg>
 }

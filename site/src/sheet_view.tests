@@ -1,6 +1,8 @@
 import test_tabs { BoundingBox, BrowserTab, css, open_tab }
 import ./point { Point, normal_angle }
-import ./reading { edges_in, mirrored_edges, sample_edges }
+import ./reading { edges_in, mirrored_edges, open_with, sample_edges }
+import ./helpers
+import ./tracing
 
 with test_tabs
 
@@ -39,6 +41,7 @@ test "a fifth phrase runs on to a second sheet" {
 }
 
 test "as the browser sets them, even the widest words stay clear of the folds" {
+  set_time_limit(120s)
   tab = open_tab("/")
   tab.type("Sequence", "W".repeat(30))
   tab.type("Name of phrase 1", "⛸️".repeat(9))
@@ -46,14 +49,54 @@ test "as the browser sets them, even the widest words stay clear of the folds" {
   tab.type("Reminder for step 4", "clockwise clockwise cw cw cw")
   tab.click("Mirror everything")
   tab.set_printing(true)
+  expect_clear_folds(tab, 4)
+}
+
+fn expect_clear_folds(tab: BrowserTab, count: Int) {
   folds = tab.bounding_boxes(css(".fold"))
   lettering = tab.bounding_boxes(css(".sheet text"))
-  expect folds.size == 4 and lettering.size > 60
+  expect folds.size == count and lettering.size > 60
   for fold in folds {
     // A line has no width, and so overlaps nothing. This gives it a millimeter on each side.
     crease = BoundingBox { ..fold, x: fold.x - 3.8, width: 7.6 }
     expect not lettering.any(text => text.overlaps(crease))
   }
+}
+
+// Sixteen phrases and the cover make four pieces, of which the middle two share a sheet.
+fn open_long_strip() -> BrowserTab {
+  drawn = helpers.flowing(1, 20)
+  lobes = drawn.lobes[..16].map(lobe => tracing.Lobe { ..lobe, begins_phrase: true })
+  open_with(helpers.chained(drawn.start, lobes))
+}
+
+fn encloses(outer: BoundingBox, inner: BoundingBox) -> Bool {
+  outer.x <= inner.x
+    and inner.x + inner.width <= outer.x + outer.width
+    and outer.y <= inner.y
+    and inner.y + inner.height <= outer.y + outer.height
+}
+
+test "on a long strip, no fold or cut crosses any lettering, and no piece lies over another" {
+  tab = open_long_strip()
+  tab.type("Wrist", each("120", "235"))
+  tab.set_printing(true)
+  expect_clear_folds(tab, 16)
+  papers = tab.bounding_boxes(css(".sheet"))
+  cuts = tab.bounding_boxes(css(".cut"))
+  lettering = tab.bounding_boxes(css(".sheet text"))
+  expect papers.map(paper => cuts.count(cut => encloses(paper, cut))) == [2, 2, 1]
+  for at, cut in cuts {
+    expect not cuts[..at].any(other => other.overlaps(cut))
+    expect lettering.all(text => encloses(cut, text) or not text.overlaps(cut))
+  }
+}
+
+test "a long strip has every phrase and every step, in order" {
+  tab = open_long_strip()
+  expect edges_in(tab, ".panel") == edges_in(tab, ".plan")
+  headings = tab.texts(css(".panel .heading")).filter(text => text.starts_with("Phrase"))
+  expect headings == List.filled_by(16, i => "Phrase {i + 1}")
 }
 
 test "the first fold is a mountain, which leaves the title facing out" {

@@ -1,5 +1,4 @@
-// The accordion strip and its cuff, and how they're set out on paper. As on a panel, lengths are in
-// tenths of a millimeter.
+// The accordion strip and its cuff. As on a panel, lengths are in tenths of a millimeter.
 import ./faces { cover_panel, notes_panel, phrase_panel }
 import ./panel { Panel, panel_width }
 import ./phrases { phrases_of }
@@ -20,6 +19,13 @@ pub const cuff_overlap = 200
 pub fn panels_of(sequence: Sequence) -> List<Panel> {
   claim result.size % 2 == 1
 
+  // After the cover, each phrase has its panel, in order.
+  spec all = phrases_of(sequence.tracing)
+  claim all.size + 1 <= result.size <= all.size + 2
+  claim every at, phrase in all {
+    identical(result[at + 1], phrase_panel(sequence, phrase, at + 1))
+  }
+
   found = phrases_of(sequence.tracing)
   var panels: List<Panel> = [cover_panel(sequence, found)]
   for at, phrase in found { panels.push(phrase_panel(sequence, phrase, at + 1)) }
@@ -32,6 +38,12 @@ pub fn panels_of(sequence: Sequence) -> List<Panel> {
 pub data Piece { key index: Size, panels: List<Panel>, has_tab: Bool }
 
 pub fn pieces_of(panels: [Panel]) -> List<Piece> {
+  // No panel is lost, repeated or moved, and every piece but the last has a tab.
+  claim identical(result.flat_map(piece => piece.panels), panels)
+  claim every at, piece in result {
+    piece.index == at and 1 <= piece.panels.size <= 5 and piece.has_tab == (at + 1 < result.size)
+  }
+
   var pieces = List<Piece>()
   for first in 0..panels.size by panels_per_piece {
     end = min(first + panels_per_piece, panels.size)
@@ -52,6 +64,9 @@ pub data Fold { key x: Int, is_mountain: Bool }
 
 // There's a fold after each panel but the strip's last. They alternate, even from piece to piece.
 pub fn Piece.folds(self) -> List<Fold> {
+  claim result.size == max(@panels.size - if @has_tab { 0 } else { 1 }, 0)
+  claim every slot, fold in result { fold.x == 500 * (slot + 1) }
+
   count = if @has_tab { @panels.size } else { max(@panels.size - 1, 0) }
   List.filled_by(count, slot => Fold {
     x: left_of(slot + 1),
@@ -81,11 +96,4 @@ pub fn cuff_for(wrist: Wrist) -> Cuff {
   claim result.meets < result.length <= sheet_width - 10
 
   Cuff { meets: wrist * units_per_mm, length: wrist * units_per_mm + cuff_overlap }
-}
-
-// The pieces on each sheet. The first sheet has the cuff, and so has room for only one.
-pub fn sheets_of(pieces: [Piece]) -> List<List<Piece>> {
-  var sheets = List.filled(pieces.size / 2 + 1, List<Piece>())
-  for at, piece in pieces { sheets[(at + 1) / 2].push(piece) }
-  sheets
 }

@@ -1,5 +1,6 @@
 import ./helpers
 import ./samples
+import ./sheets { sheets_of }
 
 fn name_of(panel: Panel) -> Text { panel.labels[min(1, panel.labels.size - 1)].text }
 
