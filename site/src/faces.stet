@@ -16,6 +16,12 @@ const reminder_height = 34
 const smallest_type = 30
 
 pub fn phrase_panel(sequence: Sequence, phrase: Phrase, number: Int) -> Panel {
+  // Each of the phrase's steps is drawn, and a line leads from the arrow to the start of the first.
+  claim figure.shows(result.art.strokes, sequence.tracing, phrase.first, phrase.end)
+  claim result.art.way_in is some((arrow, start))
+    and identical(start, result.art.strokes[0].arc.from)
+    and identical(arrow.x, start.x)
+
   reminders = reminders_of(sequence.tracing, phrase)
   floor = safe_area.bottom() - reminders.size * reminder_height - 6
   area = Frame { ..safe_area, top: heading_bottom + 4, height: floor - heading_bottom - 8 }
@@ -47,10 +53,17 @@ table type_size(steps: Int) -> Size {
 // If labels would overlap or go astray, this tries placing them in another order, and then in
 // smaller type. If no try is faultless, it takes the first of those that come nearest.
 fn legible_figure(tracing: Tracing, phrase: Phrase, take stage: Stage) -> Figure {
+  spec camera = (old stage).camera
+  claim is_figure_of(result, tracing, phrase, camera)
+
   counts = phrase.counts(tracing)
   var tries = List<Figure>()
   while stage.size >= smallest_type {
+    invariant every tried in tries { is_figure_of(tried, tracing, phrase, camera) }
+
     for turns_first in [true, false] {
+      invariant every tried in tries { is_figure_of(tried, tracing, phrase, camera) }
+
       drawn = figure.draw(tracing, phrase.first, counts, stage, turns_first: turns_first)
       if faults_of(drawn) == (false, 0) { return drawn }
       tries.push(drawn)
@@ -60,6 +73,12 @@ fn legible_figure(tracing: Tracing, phrase: Phrase, take stage: Stage) -> Figure
   }
 
   tries.min_by(faults_of) else panic("nothing was tried")
+}
+
+spec fn is_figure_of(drawn: Figure, tracing: Tracing, phrase: Phrase, camera: Camera) -> Bool {
+  figure.shows(drawn.strokes, tracing, phrase.first, phrase.end) and every stroke in drawn.strokes {
+    identical(stroke.arc.from, camera.show(Point.at(tracing.joint(stroke.index))))
+  }
 }
 
 // Overlapping is worse than any number of labels astray.

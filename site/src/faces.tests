@@ -1,7 +1,7 @@
 import ./helpers { chained, flowing, hook }
 import ./labels { any_overlap }
 import ./phrases { phrases_of }
-import ./pupil { misread_edges, misread_turns }
+import ./pupil { middle_of, misread_edges, misread_turns }
 import ./rink { Spot }
 import ./samples
 import ./words { Words }
@@ -90,4 +90,44 @@ test "in any tangle, each label is nearest what it names, or has a line to it" (
   lobes: [tracing.Lobe; 7],
 ) {
   expect_no_misreading(chained(start, lobes))
+}
+
+test "on any panel, a line leads up to the start from an arrow that's below the whole phrase" (
+  seed: u32,
+  start: Spot,
+  lobes: [tracing.Lobe; 7],
+) {
+  for shown in [hook(), flowing(seed, 12), chained(start, lobes)].flat_map(panels_for) {
+    (arrow, entry) = shown.art.way_in else panic("there's no way in")
+    first = shown.art.strokes[0].arc
+    expect entry == first.from and arrow.x == entry.x and safe_area.covers(arrow)
+    expect first.point(0.01).y < entry.y
+    for point in shown.art.strokes.flat_map(stroke => stroke.arc.points(40)) {
+      expect F64(heading_bottom) < point.y < arrow.y - 17.0 and safe_area.covers(point)
+    }
+
+    for label in shown.labels {
+      if label.role == :plain { expect arrow.y + 17.0 < F64(label.frame.top) }
+    }
+  }
+}
+
+fn is_same_way(one: F64, other: F64) -> Bool { point.normal_angle(one - other).abs() < 2.0 }
+
+test "on any panel, the tiny rink and its J are turned just as the phrase is" (
+  seed: u32,
+  judges: rink.Judges,
+) {
+  drawn = flowing(seed, 12)
+  for phrase in phrases_of(drawn) {
+    shown = phrase_panel(Sequence { tracing: drawn, judges }, phrase, 1)
+    (on_ice, on_card) = (arc_of(drawn, phrase.first), shown.art.strokes[0].arc)
+    turned_by = on_card.from.angle_to(on_card.to) - on_ice.from.angle_to(on_ice.to)
+    inset = shown.art.inset else panic("there's no tiny rink")
+    letter = shown.labels.first_where(label => label.text == "J") else panic("there's no J")
+    toward_judges = turned_by + if judges == :top { -90.0 } else { 90.0 }
+    expect is_same_way(inset.camera.angle, turned_by) and inset.judges == judges
+    expect is_same_way(inset.camera.center.angle_to(middle_of(letter.frame)), toward_judges)
+    expect inset.entries == [inset.camera.show(on_ice.from)]
+  }
 }

@@ -32,6 +32,11 @@ pub fn draw(
   stage: Stage,
   turns_first: Bool = true,
 ) -> Figure {
+  claim shows(result.strokes, tracing, first, first + notes.size)
+  claim every stroke in result.strokes {
+    identical(stroke.arc.from, stage.camera.show(Point.at(tracing.joint(stroke.index))))
+  }
+
   mark_size = stage.mark_size()
   drawn = List.filled_by(notes.size, i => stroke_of(tracing, first + i, stage.camera, mark_size))
   ink = drawn.flat_map(stroke => stroke.arc.points(16) + blot(stroke.tip, mark_size / 3.0))
@@ -40,6 +45,17 @@ pub fn draw(
   tags = letter_edges(edit letters, drawn, notes, stage)
   if not turns_first { letter_turns(edit letters, tracing, drawn, stage) }
   Figure { strokes: drawn, labels: letters.placed, leaders: letters.leaders, tags }
+}
+
+// There's a stroke for each lobe from `first` up to `end`, in order. It has that lobe's edge and
+// curve, and is marked as broken just if its turn is.
+pub spec fn shows(drawn: [Stroke], tracing: Tracing, first: Int, end: Int) -> Bool {
+  drawn.size == end - first and every i, stroke in drawn {
+    stroke.index == first + i
+      and stroke.edge == tracing.lobes[stroke.index].edge
+      and stroke.arc.curve == stroke.edge.curve
+      and stroke.is_broken == tracing.is_broken_at(stroke.index)
+  }
 }
 
 fn letter_turns(edit letters: Lettering, tracing: Tracing, drawn: [Stroke], stage: Stage) {

@@ -53,6 +53,8 @@ pub fn Phrase.name(self, tracing: Tracing) -> Text {
 
 // What's counted aloud on each step, such as "1–2", "3" and "4–6".
 pub fn Phrase.counts(self, tracing: Tracing) -> List<Text> {
+  claim result.size == @end - @first
+
   var spoken = List<Text>(), done = @counts_before(tracing)
   for lobe in tracing.lobes[@first..@end] {
     spoken.push(if lobe.counts == 1 { "{done + 1}" } else { "{done + 1}–{done + lobe.counts}" })

@@ -1,0 +1,56 @@
+// The other tests and the claims are about a Panel. These see that a browser draws what it holds.
+import test_tabs { BrowserTab, css }
+import ./faces { phrase_panel }
+import ./helpers { hook, retraced }
+import ./phrases { phrases_of }
+import ./point { Point }
+import ./pupil { middle_of }
+import ./reading { open_with }
+import ./sequence { Sequence }
+import ./tracing { Tracing }
+
+with test_tabs
+
+fn first_panel(drawn: Tracing) -> Panel {
+  phrase_panel(Sequence { tracing: drawn }, phrases_of(drawn)[0], 1)
+}
+
+// The top left and bottom right of each match on the first phrase's printed panel. They're in
+// tenths of a millimeter, from the top of the fold where that panel begins.
+fn corners_of(tab: BrowserTab, selector: Str) -> List<(Point, Point)> {
+  fold = tab.bounding_boxes(css(".fold"))[0]
+  tab.bounding_boxes(css(".panel:nth-of-type(2) {selector}")).map(box => {
+    corner = Point(box.x - fold.x, box.y - fold.y).times(254.0 / 96.0)
+    (corner, corner.plus(Point(box.width, box.height).times(254.0 / 96.0)))
+  })
+}
+
+fn expect_middles(tab: BrowserTab, selector: Str, wanted: [Point], within: F64) {
+  found = corners_of(tab, selector)
+  expect found.size == wanted.size
+  for i, (low, high) in found {
+    expect low.plus(high).times(0.5).distance_to(wanted[i]) < within
+  }
+}
+
+test "where a phrase curls behind its start, a dotted line is printed from the arrow up to it" {
+  tab = open_with(hook())
+  tab.set_printing(true)
+  (top, bottom) = corners_of(tab, ".lead")[0]
+  expect top.distance_to(first_panel(hook()).art.strokes[0].arc.from) < 1.0
+  expect bottom.y - top.y > 100.0 and bottom.x.is_near(top.x, 1.0)
+  expect_middles(tab, ".way-in", [bottom.moved(-90.0, 2.0)], 1.0)
+  expect corners_of(tab, ".lobe").all(((_, lowest)) => lowest.y < bottom.y)
+}
+
+test "each label, arrow and leader is printed where its panel has it" {
+  drawn = each(hook(), retraced())
+  (tab, shown) = (open_with(drawn), first_panel(drawn))
+  tab.set_printing(true)
+  expect_middles(tab, "text", shown.labels.map(label => middle_of(label.frame)), 5.0)
+  expect_middles(tab, ".arrow", shown.art.strokes.map(stroke => stroke.arc.point(0.5)), 5.0)
+  if shown.art.leaders.is_empty() { return }
+  middles = shown.art.leaders.map(leader => leader.from.plus(leader.to).times(0.5))
+  expect_middles(tab, ".leader", middles, 1.0)
+  expect_middles(tab, ".leader-end", shown.art.leaders.map(leader => leader.to), 1.0)
+}
