@@ -60,7 +60,20 @@ pub proof fn side_agrees_with_curve(edge: Edge) {
 }
 
 // The label that skaters use, such as "LFO".
-pub fn Edge.code(self) -> Text { "{@foot.letter}{@direction.letter}{@side().letter}" }
+pub fn Edge.code(self) -> Text {
+  claim result == match (@foot, @direction, @curve) {
+    (:left, :forward, :counterclockwise) => "LFO"
+    (:left, :forward, :clockwise) => "LFI"
+    (:left, :backward, :clockwise) => "LBO"
+    (:left, :backward, :counterclockwise) => "LBI"
+    (:right, :forward, :clockwise) => "RFO"
+    (:right, :forward, :counterclockwise) => "RFI"
+    (:right, :backward, :counterclockwise) => "RBO"
+    (:right, :backward, :clockwise) => "RBI"
+  }
+
+  "{@foot.letter}{@direction.letter}{@side().letter}"
+}
 
 pub fn Edge.in_words(self) -> Text { "{@foot.label} {@direction.name} {@side().name}" }
 

@@ -131,3 +131,28 @@ test "on any panel, the tiny rink and its J are turned just as the phrase is" (
     expect inset.entries == [inset.camera.show(on_ice.from)]
   }
 }
+
+test "every step's counts stand under its edge, and again before its reminder" (seed: u32) {
+  drawn = flowing(seed, 12)
+  var counts = List<Text>(), reminders = List<Text>(), beat = 0
+  for lobe in drawn.lobes {
+    first = if lobe.begins_phrase { 1 } else { beat + 1 }
+    beat = first + lobe.counts - 1
+    spoken = if first == beat { "{beat}" } else { "{first}–{beat}" }
+    counts.push("{lobe.edge.code()} {spoken}")
+    if lobe.reminder.typed != "" { reminders.push("{spoken} {lobe.reminder.typed}") }
+  }
+
+  printed = panels_for(drawn).flat_map(shown => shown.labels)
+  var stacked = List<Text>()
+  for at, label in printed {
+    if label.role is not :left_edge | :right_edge { continue }
+    under = printed[at + 1]
+    expect under.frame.top == label.frame.bottom()
+    expect middle_of(under.frame).x.is_near(middle_of(label.frame).x, 1.0)
+    stacked.push("{label.text} {under.text}")
+  }
+
+  expect stacked == counts
+  expect printed.filter(label => label.role == :plain).map(label => label.text) == reminders
+}

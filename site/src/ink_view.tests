@@ -1,7 +1,7 @@
 // These hold the drawings to the page's rules, by reading the SVG that the browser is given.
 import test_tabs { BrowserTab, css, open_tab }
 import ./edges { Curve }
-import ./helpers { chained, curve_of, retraced, straight }
+import ./helpers { chained, curve_of, edge_of, retraced, straight }
 import ./reading { edges_in, open_with }
 import ./rink { Spot }
 import ./tracing { Lobe }
@@ -23,6 +23,12 @@ fn expect_labels_to_agree(tab: BrowserTab) {
   drawings.push(".plan")
   for drawing in drawings {
     expect edges_in(tab, drawing).words().list().map(curve_of) == curves_in(tab, drawing)
+
+    // A line's color and dashes have to agree with its label too.
+    for i, code in edges_in(tab, drawing).words().list() {
+      style = ".{edge_of(code).foot.name}.{edge_of(code).direction.name}"
+      expect tab.count(css("{drawing} > g:nth-of-type({i + 2}){style}")) == 1
+    }
   }
 
   expect edges_in(tab, ".panel") == edges_in(tab, ".plan")

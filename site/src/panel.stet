@@ -37,5 +37,10 @@ pub fn Panel.new(take art: Art, labels: [Label]) -> Panel {
   claim result.labels.size == labels.size
   claim every i, label in labels { result.labels[i].text == label.text }
 
+  // One that already fits stays beside whatever it names.
+  claim every i, label in labels {
+    if safe_area.contains(label.frame) { result.labels[i] == label }
+  }
+
   Panel { art, labels: labels.map(label => label.fitted_in(safe_area)) }
 }

@@ -32,6 +32,9 @@ pub fn Sequence.name(self) -> Text {
 pub fn Sequence.mirrored(self) -> Sequence {
   claim result.tracing == @tracing.mirrored() and result.judges == @judges
 
+  // The switch moves, and nothing else changes, such as the size of the cuff.
+  claim result == Sequence { ..self, is_mirrored: not @is_mirrored, tracing: result.tracing }
+
   Sequence { ..self, is_mirrored: not @is_mirrored, tracing: @tracing.mirrored() }
 }
 

@@ -14,12 +14,14 @@ test "the sheet carries the form's heading and every step, and is mirrored with 
   tab = open_tab("/")
   tab.type("Skater", "Mina")
   tab.type("Coach", "Irina")
+  tab.type("Name of phrase 2", "Left turns")
   expect edges_in(tab, ".panel") == sample_edges
   expect tab.texts(css(".filled-in text")) == ["Serpentine steps", "Mina", "Irina", "No"]
   tab.click("Mirror everything")
   expect edges_in(tab, ".panel") == mirrored_edges
   expect tab.texts(css(".filled-in text")).last() == "Yes"
   expect tab.texts(css(".panel .plain"))[..2] == ["Mina", "1–2 right arm leads"]
+  expect tab.texts(css(".panel .heading")).has("Right turns")
 }
 
 test "on paper there's only the sheet, and its cuff and ruler are at true size" {

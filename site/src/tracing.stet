@@ -40,6 +40,8 @@ pub fn Lobe.mirrored(self) -> Lobe {
 }
 
 pub fn are_apart(a: Spot, b: Spot) -> Bool {
+  claim result == ((a.x - b.x) * (a.x - b.x) + (a.y - b.y) * (a.y - b.y) >= 20 * 20)
+
   a.squared_distance(b) >= shortest_lobe * shortest_lobe
 }
 
@@ -56,6 +58,11 @@ pub fn Tracing.new(start: Spot) -> Tracing { Tracing { start, lobes: [] } }
 
 // Returns none if a lobe would be too short. So does each of the changes below.
 pub fn Tracing.of(start: Spot, take lobes: List<Lobe>) -> Tracing? {
+  claim match result {
+    some(made) => made.start == start and made.lobes == old lobes
+    none => any i, lobe in old lobes { not are_apart(start_of(start, old lobes, i), lobe.end) }
+  }
+
   for i, lobe in lobes {
     if not are_apart(start_of(start, lobes, i), lobe.end) { return none }
   }
@@ -149,6 +156,13 @@ pub fn Tracing.mirrored(self) -> Tracing {
       and result.lobes[i].sweep == lobe.sweep
       and result.lobes[i].turn == lobe.turn
       and result.lobes[i].counts == lobe.counts
+  }
+
+  // Phrases begin at the same steps, and what's written on each step is mirrored with it.
+  claim every i, lobe in @lobes {
+    result.lobes[i].begins_phrase == lobe.begins_phrase
+      and result.lobes[i].phrase_name == lobe.phrase_name.mirrored()
+      and result.lobes[i].reminder == lobe.reminder.mirrored()
   }
 
   // A pupil who turns the other way is never given a turn that can't be skated.
