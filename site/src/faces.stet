@@ -4,7 +4,7 @@ import ./camera { Camera }
 import ./figure { Figure, Stage }
 import ./framing { camera_for }
 import ./labels { Frame, Label, any_overlap }
-import ./lettering { Berth, Lettering, blot }
+import ./lettering { Berth, Lettering, Standing, blot }
 import ./panel { Art, Inset, Panel, safe_area }
 import ./phrases { Phrase }
 import ./point { Point }
@@ -139,23 +139,33 @@ pub fn cover_panel(sequence: Sequence, phrases: [Phrase]) -> Panel {
   ]
 
   starts = phrases.map(phrase => camera.show(Point.at(sequence.tracing.joint(phrase.first))))
+  numbers = phrase_numbers(sequence.tracing, phrases, camera)
   Panel(
-    Art { rules: [116, 210, 606], inset: Inset { ..inset, entries: starts } },
-    particulars + phrase_numbers(sequence.tracing, phrases, camera),
+    Art {
+      rules: [116, 210, 606],
+      leaders: numbers.leaders,
+      inset: Inset { ..inset, entries: starts },
+    },
+    particulars + numbers.placed,
   )
 }
 
-fn phrase_numbers(tracing: Tracing, phrases: [Phrase], camera: Camera) -> List<Label> {
+fn phrase_numbers(tracing: Tracing, phrases: [Phrase], camera: Camera) -> Lettering {
   arcs = arcs_of(tracing, all_of(tracing)).map(arc => camera.show_arc(arc))
   var letters = Lettering(safe_area, arcs.flat_map(arc => arc.points(8)))
   for at, phrase in phrases {
     first = arcs[phrase.first]
     angles = [0.0, 180.0, 60.0, -60.0, 120.0, -120.0].map(offset => first.inward(0.0) + offset)
     berths = angles.map(angle => Berth { subject: first.from, angle, gap: 10.0 })
-    _ = letters.place([Label(:heading, "{at + 1}", 36)], berths, _ => :clear)
+
+    // Phrases that start on the very same spot share a dot.
+    others = phrases.map(other => arcs[other.first].from).filter(dot => dot != first.from)
+    _ = letters.place([Label(:heading, "{at + 1}", 36)], berths, middle => {
+      Standing(first.from.distance_to(middle), others.map(dot => dot.distance_to(middle)).min())
+    })
   }
 
-  letters.placed
+  letters
 }
 
 pub fn notes_panel() -> Panel {

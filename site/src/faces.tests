@@ -156,3 +156,17 @@ test "every step's counts stand under its edge, and again before its reminder" (
   expect stacked == counts
   expect printed.filter(label => label.role == :plain).map(label => label.text) == reminders
 }
+
+test "on the cover, each phrase's number is nearest its own dot, or has a line to it" (seed: u32) {
+  drawn = flowing(seed, 24)
+  cover = cover_panel(Sequence { tracing: drawn }, phrases_of(drawn))
+  inset = cover.art.inset else panic("there's no rink")
+  for at, phrase in phrases_of(drawn) {
+    own = inset.camera.show(Point.at(drawn.joint(phrase.first)))
+    number = cover.labels.first_where(label => label.text == "{at + 1}") else panic("no number")
+    middle = middle_of(number.frame)
+    expect inset.entries[at] == own
+    expect inset.entries.all(dot => own.distance_to(middle) <= dot.distance_to(middle))
+      or cover.art.leaders.any(leader => number.frame.covers(leader.from) and leader.to == own)
+  }
+}
