@@ -16,9 +16,12 @@ window.print = () => prints.push({
 """
 
 
-def prints_after(tab, *presses):
-    for label in presses:
-        tab.click(label)
+def prints_after(tab, button, answer=None):
+    tab.click(button)
+    if answer:
+        tab.wait_for("document.querySelector('dialog[open]')")
+        assert tab.run("prints") == [], "it printed before the question was answered"
+        tab.click(answer)
     tab.wait_for("!document.querySelector('dialog[open]')")
     tab.settle()
     return tab.run("prints.splice(0)")

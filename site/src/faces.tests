@@ -129,6 +129,10 @@ test "on any panel, the tiny rink and its J are turned just as the phrase is" (
     expect is_same_way(inset.camera.angle, turned_by) and inset.judges == judges
     expect is_same_way(inset.camera.center.angle_to(middle_of(letter.frame)), toward_judges)
     expect inset.entries == [inset.camera.show(on_ice.from)]
+
+    // Just this phrase is picked out from the whole tracing.
+    expect inset.part.starts_with("M {inset.entries[0].svg()}") and inset.whole.contains(inset.part)
+    expect inset.part.words().list().count(word => word == "A") == phrase.end - phrase.first
   }
 }
 
@@ -158,7 +162,15 @@ test "every step's counts stand under its edge, and again before its reminder" (
 }
 
 test "on the cover, each phrase's number is nearest its own dot, or has a line to it" (seed: u32) {
-  drawn = flowing(seed, 24)
+  expect_numbers_by_their_dots(flowing(seed, 24))
+}
+
+test "the numbers keep to their dots on a cover where one used to stray, and on the samples" {
+  expect_numbers_by_their_dots(flowing(0, 24))
+  for sample in samples.all() { expect_numbers_by_their_dots(sample.tracing) }
+}
+
+fn expect_numbers_by_their_dots(drawn: Tracing) {
   cover = cover_panel(Sequence { tracing: drawn }, phrases_of(drawn))
   inset = cover.art.inset else panic("there's no rink")
   for at, phrase in phrases_of(drawn) {

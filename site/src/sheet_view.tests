@@ -17,9 +17,11 @@ test "the sheet carries the form's heading and every step, and is mirrored with 
   tab.type("Name of phrase 2", "Left turns")
   expect edges_in(tab, ".panel") == sample_edges
   expect tab.texts(css(".filled-in text")) == ["Serpentine steps", "Mina", "Irina", "No"]
+  expect tab.texts(css(".panel .note")).has("12 steps")
   tab.click("Mirror everything")
   expect edges_in(tab, ".panel") == mirrored_edges
   expect tab.texts(css(".filled-in text")).last() == "Yes"
+  expect tab.texts(css(".panel .note")).has("12 steps · MIRRORED")
   expect tab.texts(css(".panel .plain"))[..2] == ["Mina", "1–2 right arm leads"]
   expect tab.texts(css(".panel .heading")).has("Right turns")
 }
@@ -31,6 +33,7 @@ test "on paper there's only the sheet, and its cuff and ruler are at true size" 
   tab.resize(600, 800)
   tab.set_printing(true)
   expect width_in_mm(tab, ".band").is_near(F64(wrist), 0.05)
+  expect tab.has_text(css(".sheet"), "Cuff, {wrist} mm round.")
   expect width_in_mm(tab, ".ruler").is_near(100.0, 0.05)
   expect not tab.is_visible(css(".plan")) and not tab.is_visible("Print the card")
 }
@@ -118,5 +121,16 @@ test "each tiny rink has its judges' table on the same side as its J" {
     bench = middle_of(tab.bounding_box(css("{panel} .judges")))
     letter = middle_of(tab.bounding_box(css("{panel} .heading", text: "J")))
     expect normal_angle(ice.angle_to(bench) - ice.angle_to(letter)).abs() < 10.0
+  }
+}
+
+test "the judges sit on the side that's chosen, on the plan and on the cover" {
+  tab = open_tab("/")
+  side = each("Top side", "Bottom side")
+  tab.click(side)
+  for drawing in [".plan", ".panel:nth-of-type(1)"] {
+    ice = tab.bounding_box(css("{drawing} .boards"))
+    bench = tab.bounding_box(css("{drawing} .judges"))
+    expect not bench.overlaps(ice) and (bench.y < ice.y) == (side == "Top side")
   }
 }
