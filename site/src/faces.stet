@@ -62,8 +62,6 @@ fn legible_figure(tracing: Tracing, phrase: Phrase, take stage: Stage) -> Figure
     invariant every tried in tries { is_figure_of(tried, tracing, phrase, camera) }
 
     for turns_first in [true, false] {
-      invariant every tried in tries { is_figure_of(tried, tracing, phrase, camera) }
-
       drawn = figure.draw(tracing, phrase.first, counts, stage, turns_first: turns_first)
       if faults_of(drawn) == (false, 0) { return drawn }
       tries.push(drawn)
