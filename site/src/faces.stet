@@ -150,7 +150,10 @@ pub fn cover_panel(sequence: Sequence, phrases: [Phrase]) -> Panel {
 
 fn phrase_numbers(tracing: Tracing, phrases: [Phrase], camera: Camera) -> Lettering {
   arcs = arcs_of(tracing, all_of(tracing)).map(arc => camera.show_arc(arc))
-  var letters = Lettering(safe_area, arcs.flat_map(arc => arc.points(8)))
+
+  // Numbers stop short of the judges' table, which is solid black and would hide them.
+  beside_rink = Frame { ..safe_area, top: 296, height: 228 }
+  var letters = Lettering(beside_rink, arcs.flat_map(arc => arc.points(8)))
   for at, phrase in phrases {
     first = arcs[phrase.first]
     angles = [0.0, 180.0, 60.0, -60.0, 120.0, -120.0].map(offset => first.inward(0.0) + offset)
