@@ -15,6 +15,9 @@ pub const directions_top = 1620
 pub fn top_of(row: Int) -> Int { 280 + row * 800 }
 
 pub fn sheets_for(sequence: Sequence) -> List<List<Piece>> {
+  // The sheets hold the whole strip, in order, and have room for it.
+  spec printed = result.flat_map(sheet => sheet).flat_map(piece => piece.panels)
+  claim identical(printed, panels_of(sequence))
   claim every at, pieces in result {
     every row, piece in pieces { has_room(piece, row, at == 0) }
   }
