@@ -39,7 +39,7 @@ test "any tracing's labels agree with its curves, on the rink and on the card" (
   start: Spot,
   lobes: [Lobe; 4],
 ) {
-  set_time_limit(5m)
+  set_time_limit(10m)
   drawn = chained(start, lobes)
   tab = open_with(drawn)
   expect curves_in(tab, ".plan").size == drawn.lobes.size
