@@ -105,18 +105,33 @@ def start_chromium(profile):
 
 
 @contextlib.contextmanager
-def open_site():
+def new_device():
+    """Gives a function that opens the site in a new Chromium, with what the last one left on disk."""
     handler = functools.partial(QuietHandler, directory=os.environ["SITE"])
     server = http.server.ThreadingHTTPServer(("127.0.0.1", 0), handler)
     threading.Thread(target=server.serve_forever, daemon=True).start()
     with tempfile.TemporaryDirectory(ignore_cleanup_errors=True) as profile:
-        chromium = start_chromium(profile)
         try:
-            tab = Tab(chromium)
-            tab.call("Page.navigate", url=f"http://127.0.0.1:{server.server_port}/")
-            tab.wait_for("document.readyState === 'complete' && document.querySelector('.sheet')")
-            yield tab
+            yield lambda: visit(f"http://127.0.0.1:{server.server_port}/", profile)
         finally:
-            os.killpg(chromium.pid, signal.SIGKILL)
-            chromium.wait()
             server.shutdown()
+
+
+@contextlib.contextmanager
+def visit(address, profile):
+    """At the end, Chromium is killed without warning."""
+    chromium = start_chromium(profile)
+    try:
+        tab = Tab(chromium)
+        tab.call("Page.navigate", url=address)
+        tab.wait_for("document.readyState === 'complete' && document.querySelector('.sheet')")
+        yield tab
+    finally:
+        os.killpg(chromium.pid, signal.SIGKILL)
+        chromium.wait()
+
+
+@contextlib.contextmanager
+def open_site():
+    with new_device() as start_browser, start_browser() as tab:
+        yield tab
