@@ -1,4 +1,4 @@
-import test_tabs { css, open_tab }
+import test_tabs { css, open_blank_tab, open_tab, role }
 import ./reading { mirrored_edges, plan_edges, sample_edges }
 
 with test_tabs
@@ -24,6 +24,22 @@ test "the form is still filled in after a reload" {
   tab.reload()
   expect tab.value("Skater") == "Mina" and tab.is_checked("Mirror everything")
   expect plan_edges(tab) == mirrored_edges
+}
+
+test "every kind of change is kept in the storage that outlasts a crash" {
+  tab = open_tab("/")
+  for (field, text) in [("Skater", "Mina"), ("Reminder for step 2", "rise"), ("Wrist", "140")] {
+    tab.type(field, text)
+  }
+
+  tab.click(each("Split in two", "Mirror everything", "Begin a phrase at step 2", "Undo", "New"))
+  if tab.is_visible("Blank rink") { tab.click("Blank rink") }
+  restarted = open_blank_tab(browser: "restarted")
+  for key in tab.stored_keys(:unsent) { restarted.store(:unsent, key, tab.stored(:unsent, key)) }
+  restarted.visit("/")
+  expect restarted.texts(css(".sheet text")) == tab.texts(css(".sheet text"))
+  for either in [tab, restarted] { either.click("My sequences") }
+  expect restarted.texts(role(:menuitemradio)) == tab.texts(role(:menuitemradio))
 }
 
 test "a run of typing is undone in one step, and can be redone" {
