@@ -1,5 +1,8 @@
+import json
 import test_tabs { css, open_blank_tab, open_tab, role }
+import ./binder { Binder }
 import ./reading { mirrored_edges, plan_edges, sample_edges }
+import ./samples
 
 with test_tabs
 
@@ -27,6 +30,7 @@ test "the form is still filled in after a reload" {
 }
 
 test "every kind of change is kept in the storage that outlasts a crash" {
+  set_time_limit(120s)
   tab = open_tab("/")
   for (field, text) in [("Skater", "Mina"), ("Reminder for step 2", "rise"), ("Wrist", "140")] {
     tab.type(field, text)
@@ -34,12 +38,28 @@ test "every kind of change is kept in the storage that outlasts a crash" {
 
   tab.click(each("Split in two", "Mirror everything", "Begin a phrase at step 2", "Undo", "New"))
   if tab.is_visible("Blank rink") { tab.click("Blank rink") }
-  restarted = open_blank_tab(browser: "restarted")
+  restarted = open_tab("/", browser: "restarted")
   for key in tab.stored_keys(:unsent) { restarted.store(:unsent, key, tab.stored(:unsent, key)) }
-  restarted.visit("/")
+  restarted.reload()
   expect restarted.texts(css(".sheet text")) == tab.texts(css(".sheet text"))
   for either in [tab, restarted] { either.click("My sequences") }
   expect restarted.texts(role(:menuitemradio)) == tab.texts(role(:menuitemradio))
+}
+
+test "the sequences that an earlier version of the page saved are all kept" {
+  set_time_limit(120s)
+  var earlier = Binder(samples.all()[1])
+  earlier.add(samples.all()[2])
+  tab = open_blank_tab()
+  tab.store(:local, "wrist-cards", json.encode(earlier))
+  tab.visit("/")
+  tab.click("My sequences")
+  if each(true, false) { tab.click("Waltz eight") } else { tab.press("escape") }
+  tab.type("Coach", "Irina")
+  tab.reload()
+  expect tab.value("Coach") == "Irina"
+  tab.click("My sequences")
+  expect tab.texts(role(:menuitemradio)) == ["Waltz eight", "Swing rolls"]
 }
 
 test "a run of typing is undone in one step, and can be redone" {

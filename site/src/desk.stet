@@ -12,9 +12,13 @@ var history = undo.History<Binder>.new(max_steps: 200)
 // The field that made the latest change, if any. A run of typing in one field is one step to undo.
 var last_field: Text? = none
 
-// Undo would erase another tab's work, so a change from there ends this tab's history.
+// Earlier versions of the page saved here. This is only read, and stands in until the first change.
+live inherited = storage.slot("wrist-cards", Binder(samples.serpentine()))
+
+// Only `:unsent` outlasts a crash. Undo would erase another tab's work, so a change from there ends
+// this tab's history.
 live saved =
-  storage.slot("wrist-cards", Binder(samples.serpentine()), on.outside_change: forget_history())
+  storage.slot("wrist-cards", @inherited.value, area: :unsent, on.outside_change: forget_history())
 
 pub live sequences = @saved.value.sequences
 pub live open_at = @saved.value.open_at

@@ -8,6 +8,7 @@ import ./tracing { Tracing }
 pub const sample_edges = "LFO RFO RBI LFO LBO RBI RBO LFO LBO RFI RFI RBO"
 pub const mirrored_edges = "RFO LFO LBI RFO RBO LBI LBO RFO RBO LFI LFI LBO"
 
+// This stores it as an earlier version would have, since `:unsent` can't be filled before a visit.
 pub fn open_with(drawn: Tracing) -> BrowserTab {
   tab = open_blank_tab()
   tab.store(:local, "wrist-cards", json.encode(Binder(Sequence { tracing: drawn })))
