@@ -39,6 +39,16 @@ test "deleting the only sequence leaves a blank rink, and Undo brings it back" {
   expect plan_edges(tab) == sample_edges
 }
 
+test "Undo still brings back a deleted sequence after another tab has opened one" {
+  (tab, other) = (open_tab("/"), open_tab("/"))
+  pick(tab, "New", "Blank rink")
+  pick(tab, "New", "Sample: Waltz eight")
+  pick(tab, "My sequences", "Delete this one")
+  pick(other, "My sequences", "Serpentine steps")
+  tab.click("Undo")
+  expect tab.value("Sequence") == "Waltz eight"
+}
+
 test "a saved file opens on another device, and a damaged one is refused" {
   tab = open_tab("/")
   tab.click("Mirror everything")
