@@ -49,6 +49,32 @@ test "Undo still brings back a deleted sequence after another tab has opened one
   expect tab.value("Sequence") == "Waltz eight"
 }
 
+type Deed = look | keep_a_file | write | mirror | start | delete
+
+fn carry_out(tab: BrowserTab, deed: Deed) {
+  match deed {
+    :look => pick(tab, "My sequences", "Untitled for Mina")
+    :keep_a_file => pick(tab, "My sequences", "Save this one to a file")
+    :write => tab.type("Coach", "Irina")
+    :mirror => tab.click("Mirror everything")
+    :start => pick(tab, "New", "Blank rink")
+    :delete => pick(tab, "My sequences", "Delete this one")
+  }
+}
+
+test "another tab ends Undo and Redo just when it changes a sequence" {
+  set_time_limit(120s)
+  (tab, other) = (reading.open_with(Sequence.blank().tracing), open_tab("/"))
+  tab.type("Skater", "Mina")
+  pick(tab, "New", "Blank rink")
+  tab.type("Skater", "Theo")
+  tab.click("Undo")
+  deed = Deed.all[each(0..Deed.all.size)]
+  carry_out(other, deed)
+  is_change = deed is not :look | :keep_a_file
+  expect tab.is_disabled("Undo") == is_change and tab.is_disabled("Redo") == is_change
+}
+
 test "a saved file opens on another device, and a damaged one is refused" {
   tab = open_tab("/")
   tab.click("Mirror everything")
