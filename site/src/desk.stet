@@ -12,13 +12,15 @@ var history = undo.History<Binder>.new(max_steps: 200)
 // The field that made the latest change, if any. A run of typing in one field is one step to undo.
 var last_field: Text? = none
 
+// The sequences as this tab last saved them, which is what its history leads back from.
+var last_saved: List<Sequence> = []
+
 // Earlier versions of the page saved here. This is only read, and stands in until the first change.
 live inherited = storage.slot("wrist-cards", Binder(samples.serpentine()))
 
-// Only `:unsent` outlasts a crash. Undo would erase another tab's work, so a change from there ends
-// this tab's history.
+// Only `:unsent` outlasts a crash.
 live saved =
-  storage.slot("wrist-cards", @inherited.value, area: :unsent, on.outside_change: forget_history())
+  storage.slot("wrist-cards", @inherited.value, area: :unsent, on.outside_change: hear_other_tab())
 
 pub live sequences = @saved.value.sequences
 pub live open_at = @saved.value.open_at
@@ -26,9 +28,17 @@ pub live current = @saved.value.current()
 pub live can_undo = @history.can_undo()
 pub live can_redo = @history.can_redo()
 
-fn forget_history() {
-  @history.clear()
+// Undo would erase another tab's work, so that ends this tab's history. Just opening a sequence
+// there doesn't.
+fn hear_other_tab() {
+  if @sequences != @last_saved { @history.clear() }
   @last_field = none
+}
+
+fn save(changed: Binder, field: Text? = none) {
+  @last_saved = changed.sequences
+  @last_field = field
+  @saved.set(changed)
 }
 
 fn change_binder(make_change: fn(edit Binder), field: Text? = none) {
@@ -36,8 +46,7 @@ fn change_binder(make_change: fn(edit Binder), field: Text? = none) {
   make_change(edit changed)
   if changed == @saved.value { return }
   if field is none or field != @last_field { @history.record(@saved.value) }
-  @last_field = field
-  @saved.set(changed)
+  save(changed, field: field)
 }
 
 pub fn change(make_change: fn(edit Sequence), field: Text? = none) {
@@ -73,12 +82,10 @@ pub fn open(index: Int) {
 
 pub fn undo_change() {
   var restored = copy @saved.value
-  if @history.undo(edit restored) { @saved.set(restored) }
-  @last_field = none
+  if @history.undo(edit restored) { save(restored) }
 }
 
 pub fn redo_change() {
   var restored = copy @saved.value
-  if @history.redo(edit restored) { @saved.set(restored) }
-  @last_field = none
+  if @history.redo(edit restored) { save(restored) }
 }
