@@ -92,3 +92,10 @@ test "a saved file opens on another device, and a damaged one is refused" {
   other.type("Sequence file", "whole.json")
   expect plan_edges(other) == mirrored_edges
 }
+
+test "the page says so if it can't read what was saved" {
+  tab = open_tab("/")
+  tab.store(:unsent, "wrist-cards", `{"sequences":[`)
+  tab.reload()
+  expect tab.texts(role(:alert)).any(notice => notice.contains("can't be read"))
+}
