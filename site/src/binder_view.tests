@@ -1,4 +1,6 @@
+import json
 import test_tabs { BrowserTab, open_tab, role }
+import ./binder { Binder }
 import ./reading { mirrored_edges, plan_edges, sample_edges }
 
 with test_tabs
@@ -98,4 +100,25 @@ test "the page says so if it can't read what was saved" {
   tab.store(:unsent, "wrist-cards", `{"sequences":[`)
   tab.reload()
   expect tab.texts(role(:alert)).any(notice => notice.contains("can't be read"))
+}
+
+test "whatever was saved, in either area, is shown or else offered whole as a file" {
+  whole = json.encode(Binder(samples.all()[1]))
+  text = each(
+    whole,
+    whole[..200],
+    whole.replace(`"mohawk"`, `"walley"`),
+    whole.replace(`"wrist":170`, `"wrist":999`),
+    whole.replace(`"open_at":0`, `"open_at":1`),
+  )
+
+  tab = open_tab("/")
+  tab.store(each(:unsent, :local), "wrist-cards", text)
+  tab.reload()
+  if text == whole {
+    expect tab.value("Sequence") == "Waltz eight" and not tab.is_visible("Save them to a file")
+  } else {
+    tab.click("Save them to a file")
+    expect tab.downloads()[0].text() == text
+  }
 }
