@@ -46,6 +46,8 @@ html, body { background: #d5dde3 }
 .masthead h1 { font-size: 1.6rem; letter-spacing: 0.04em; text-transform: uppercase }
 .masthead p { margin: 0; color: var(--faint-ink); font-size: 0.875rem }
 
+.unreadable { margin: 0.9rem 0 0; padding: 0.5rem 0.7rem; border: 1.5px solid; color: var(--red-pen) }
+
 .part { margin-top: 0.9rem; border: 1.5px solid var(--ink) }
 
 .part > h2 {

@@ -1,5 +1,6 @@
 import widgets/dialog
 import widgets/toasts
+import ./binder_view { UnreadableNotice }
 import ./card_view { Card }
 import ./drawing_view { Drawing }
 import ./form_view { Part }
@@ -16,6 +17,7 @@ claim before Window.print() {
 view Page() {
   <main class="form light" on.keydown={keys.press(event)}>
     <Masthead/>
+    <UnreadableNotice/>
     <Particulars/>
     <Part letter="A" title="Tracing"><Drawing/></Part>
     <Part letter="B" title="Phrases, counts and reminders"><Phrasing/></Part>

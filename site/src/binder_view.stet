@@ -38,6 +38,19 @@ action open_file(file: File) {
   @files_read += 1
 }
 
+fn save_unreadable() {
+  if desk.saved_text() is some(text) { Files.download(File([text], "Unread wrist cards.json")) }
+}
+
+pub view UnreadableNotice() {
+  if not desk.is_unreadable { return }
+
+  <p class="unreadable" role="alert">
+    "The sequences that this browser last saved can't be read. Keep a copy to have repaired, before you change anything here. "
+    <button class="small" on.click={save_unreadable()}>"Save them to a file"</button>
+  </p>
+}
+
 pub view BinderMenus() {
   <menus.Menu class="ghost">
     view label() { <Icon name={icons.plus}/>"New" }

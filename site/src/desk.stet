@@ -7,6 +7,8 @@ import ./samples
 import ./sequence { Sequence }
 import ./tracing { Lobe, Tracing }
 
+const slot_name = "wrist-cards"
+
 var history = undo.History<Binder>.new(max_steps: 200)
 
 // The field that made the latest change, if any. A run of typing in one field is one step to undo.
@@ -16,17 +18,21 @@ var last_field: Text? = none
 var last_saved: List<Sequence> = []
 
 // Earlier versions of the page saved here. This is only read, and stands in until the first change.
-live inherited = storage.slot("wrist-cards", Binder(samples.serpentine()))
+live inherited = storage.slot(slot_name, Binder(samples.serpentine()))
 
 // Only `:unsent` outlasts a crash.
 live saved =
-  storage.slot("wrist-cards", @inherited.value, area: :unsent, on.outside_change: hear_other_tab())
+  storage.slot(slot_name, @inherited.value, area: :unsent, on.outside_change: hear_other_tab())
 
 pub live sequences = @saved.value.sequences
 pub live open_at = @saved.value.open_at
 pub live current = @saved.value.current()
 pub live can_undo = @history.can_undo()
 pub live can_redo = @history.can_redo()
+
+pub live is_unreadable = @saved.is_unreadable or (@saved.found is none and @inherited.is_unreadable)
+
+pub fn saved_text() -> Text? { Storage.get(:unsent, slot_name) else Storage.get(:local, slot_name) }
 
 // Undo would erase another tab's work, so that ends this tab's history. Just opening a sequence
 // there doesn't.
