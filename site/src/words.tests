@@ -14,6 +14,17 @@ test "other words are left alone" {
   expect flipped(text) == text
 }
 
+test "a side is swapped however it's spelled" {
+  expect flipped("spin counter clockwise") == "spin clockwise"
+  expect flipped("LFO×2") == "RFO×2"
+  expect flipped("LFOI, then push off RF") == "RFOI, then push off LF"
+}
+
+test "a word that only looks like a side is left alone" {
+  text = each("arms in L position", "feet at right angles", "breathe right after", "lève l'épaule")
+  expect flipped(text) == text
+}
+
 test "any text can be mirrored, and comes back as it was typed" (text: Text) {
   expect flipped(text).is_empty() == text.is_empty()
   expect Words(text).mirrored().mirrored().shown() == text
