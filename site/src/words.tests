@@ -25,6 +25,54 @@ test "a word that only looks like a side is left alone" {
   expect flipped(text) == text
 }
 
+// Things that a coach writes, and what she'd write for a pupil who turns the other way.
+const cues = [
+  ("left arm up", "right arm up"),
+  ("lean right", "lean left"),
+  ("look right after", "look left after"),
+  ("R hip", "L hip"),
+  ("drift leftward", "drift rightward"),
+  ("rightwards", "leftwards"),
+  ("clockwise", "counterclockwise"),
+  ("counter clockwise", "clockwise"),
+  ("Anti clockwise", "Clockwise"),
+  ("anti-clockwise", "clockwise"),
+  ("ccw", "cw"),
+  ("ACW", "CW"),
+  ("LF", "RF"),
+  ("RB crossovers", "LB crossovers"),
+  ("LH on hip", "RH on hip"),
+  ("RFI3", "LFI3"),
+  ("XB-LBI", "XB-RBI"),
+  ("LFOI", "RFOI"),
+  ("RFIO", "LFIO"),
+  ("LBOI", "RBOI"),
+  ("RBIO", "LBIO"),
+  ("L-shaped arms", "L-shaped arms"),
+  ("the L position", "the L position"),
+  ("left foot at a right angle", "right foot at a right angle"),
+  ("breathe right after", "breathe right after"),
+  ("look ahead right away", "look ahead right away"),
+  ("upright", "upright"),
+  ("léger", "léger"),
+  ("2", "2"),
+]
+
+const joiners = [" ", ", ", "/", " + ", "×", "→", " then ", " (", "—"]
+
+test "any string of cues is mirrored cue by cue, in capitals too" (picks: [(u8, u8); 4]) {
+  var written = "", wanted = ""
+  for (which, how) in picks {
+    (cue, opposite_cue) = cues[Int(which) % cues.size]
+    joiner = joiners[Int(how) % joiners.size]
+    written.add("{cue}{joiner}")
+    wanted.add("{opposite_cue}{joiner}")
+  }
+
+  expect flipped(written) == wanted
+  expect flipped(written.upper_ascii()) == wanted.upper_ascii()
+}
+
 test "any text can be mirrored, and comes back as it was typed" (text: Text) {
   expect flipped(text).is_empty() == text.is_empty()
   expect Words(text).mirrored().mirrored().shown() == text
