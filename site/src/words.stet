@@ -13,37 +13,50 @@ pub fn Words.shown(self) -> Text {
 
 const opposites = [
   ("left", "right"),
-  ("l", "r"),
+  ("leftward", "rightward"),
+  ("leftwards", "rightwards"),
   ("clockwise", "counterclockwise"),
   ("clockwise", "anticlockwise"),
   ("clockwise", "counter-clockwise"),
   ("clockwise", "anti-clockwise"),
+  ("clockwise", "counter clockwise"),
+  ("clockwise", "anti clockwise"),
   ("cw", "ccw"),
-  ("lfo", "rfo"),
-  ("lfi", "rfi"),
-  ("lbo", "rbo"),
-  ("lbi", "rbi"),
+  ("cw", "acw"),
+]
+
+// What follows L or R in the shorthand for a side, a hand, a foot, an edge or a change of edge.
+const shorthand = ["", "h", "f", "b", "fo", "fi", "bo", "bi", "foi", "fio", "boi", "bio"]
+
+// Whatever begins like this isn't a side. The last two are French for "the".
+const look_alikes = [
+  "right angle", "right-angle", "l position", "l-position", "l shape", "l-shape", "l'", "l’",
 ]
 
 // In an idiom, "right" isn't a side, unless it follows a word that points somewhere.
 const idioms = ["right away", "right after", "right before", "right on the beat", "right on time"]
-const pointing_words = ["look ", "lean ", "face ", "head ", "eyes ", "the "]
+const pointing_words = ["look", "lean", "face", "head", "eyes", "the"]
 
 fn swap_sides(text: Str) -> Text {
-  var swapped = "", at = 0
+  var swapped = List<Text>(), at = 0
   while at < text.size {
     rest = text[at..]
-    is_pointing = pointing_words.any(word => text[..at].lower_ascii().ends_with(word))
-    idiom = idioms.first_where(words => not is_pointing and begins_with_word(rest, words))
-    piece = rest[..(idiom?.size else piece_size(rest))]
-    swapped.add(opposite(piece) else piece)
+    piece = rest[..piece_size(rest)]
+    swapped.push(if is_spared(swapped, rest) { piece } else { opposite(piece) else piece })
     at += piece.size
   }
 
-  swapped
+  swapped.join("")
 }
 
-// A piece is a word, which may have a hyphen if it has an opposite, or the gap between two words.
+// Whether the first word of `rest` stays as it is, when it follows these pieces.
+fn is_spared(before: [Text], rest: Str) -> Bool {
+  is_pointing = before is [.., word, " "] and pointing_words.has(word.lower_ascii())
+  look_alikes.any(start => rest.lower_ascii().starts_with(start))
+    or (not is_pointing and idioms.any(idiom => begins_with_word(rest, idiom)))
+}
+
+// A piece is a word, which may be in two parts if it has an opposite, or the gap between two words.
 fn piece_size(text: Str) -> Int {
   for (_, word) in opposites {
     if begins_with_word(text, word) { return word.size }
@@ -67,13 +80,20 @@ fn begins_with_letter(text: Str) -> Bool {
   false
 }
 
-fn is_letter(char: Char) -> Bool { char is 'a'..='z' | 'A'..='Z' | 'À'..='ž' }
+fn is_letter(char: Char) -> Bool {
+  char is 'a'..='z' | 'A'..='Z' | 'À'..='ž' and char is not '×' | '÷'
+}
 
 fn opposite(word: Str) -> Text? {
   lower = word.lower_ascii()
   for (one, other) in opposites {
     if lower == one { return in_case_of(word, other) }
     if lower == other { return in_case_of(word, one) }
+  }
+
+  for ending in shorthand {
+    if lower == "l{ending}" { return in_case_of(word, "r{ending}") }
+    if lower == "r{ending}" { return in_case_of(word, "l{ending}") }
   }
 
   none
