@@ -36,6 +36,17 @@ test "reminders are mirrored, including one that's written while the switch is o
   expect tab.value("Reminder for step 2") == "look right"
 }
 
+test "words that are touched up while mirrored come back with the sides that they had" {
+  tab = open_tab("/")
+  field = each("Reminder for step 2", "Name of phrase 1")
+  tab.type(field, "hip left after 3")
+  tab.click("Mirror everything")
+  tab.type(field, "hip right after 4")
+  tab.reload()
+  tab.click("Mirror everything")
+  expect tab.value(field) == "hip left after 4"
+}
+
 test "the panel for the step that's being written on is shown, with its counts and reminders" {
   tab = open_tab("/")
   tab.type("Reminder for step 6", "quick")
