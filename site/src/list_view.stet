@@ -8,7 +8,6 @@ import ./panel_view { Face }
 import ./pen
 import ./phrases { phrases_of }
 import ./tracing { Lobe, Tracing, most_counts }
-import ./words { Words }
 
 data Line { number: Int, panel: Int, is_first: Bool, spoken: Text }
 
@@ -133,7 +132,7 @@ view PhraseMark(index: Int, lobe: Lobe, line: Line) {
       placeholder="Name it"
       maxlength="18"
       value={lobe.phrase_name.shown()}
-      on.input={desk.change_lobe(index, it => it.phrase_name = Words(value), field: "phrase")}
+      on.input={desk.change_lobe(index, it => it.phrase_name = it.phrase_name.rewritten(value), field: "phrase")}
     />
   } else if line.is_first {
     <small>"runs on to a new panel"</small>
@@ -158,6 +157,6 @@ view Reminder(index: Int, lobe: Lobe) {
     aria-label="Reminder for step {index + 1}"
     maxlength="28"
     value={lobe.reminder.shown()}
-    on.input={desk.change_lobe(index, it => it.reminder = Words(value), field: "reminder")}
+    on.input={desk.change_lobe(index, it => it.reminder = it.reminder.rewritten(value), field: "reminder")}
   />
 }

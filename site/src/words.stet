@@ -7,6 +7,13 @@ pub fn Words.new(typed: Str) -> Words { Words { typed } }
 
 pub fn Words.mirrored(self) -> Words { Words { ..self, is_flipped: not @is_flipped } }
 
+// The words once she has changed what's shown to `written`.
+pub fn Words.rewritten(self, written: Str) -> Words {
+  claim result.shown() == written
+
+  Words(written)
+}
+
 pub fn Words.shown(self) -> Text {
   if @is_flipped { swap_sides(@typed) } else { @typed }
 }

@@ -77,3 +77,36 @@ test "any text can be mirrored, and comes back as it was typed" (text: Text) {
   expect flipped(text).is_empty() == text.is_empty()
   expect Words(text).mirrored().mirrored().shown() == text
 }
+
+// Types a letter at a time, first at the end and then at the start.
+fn typed_round(take words: Words, before: Str, after: Str) -> Words {
+  for char in after.chars { words = words.rewritten("{words.shown()}{char}") }
+  rest = words.shown()
+  var start = ""
+  for char in before.chars {
+    start.push_char(char)
+    words = words.rewritten("{start}{rest}")
+  }
+
+  words
+}
+
+test "whatever is typed round a mirrored cue, it comes back as it was, again and again" (
+  which: u8,
+  how: u8,
+) {
+  all = cues.map(cue => cue.0) + ["hip left after 3", "left before right", "step left on time"]
+  (cue, joiner) = (all[Int(which) % all.size], joiners[Int(how) % joiners.size])
+  once = typed_round(Words(cue).mirrored(), "bend{joiner}", "{joiner}hold").mirrored()
+  expect once.shown() == ["bend", cue, "hold"].join(joiner)
+  twice = typed_round(once, "", " it").mirrored()
+  expect twice.shown() == ["bend", flipped(cue), "hold it"].join(joiner)
+}
+
+test "words that are new while mirrored are read afresh" {
+  mirrored = Words("left arm up").mirrored()
+  expect typed_round(mirrored, "", " right away").mirrored().shown() == "left arm up right away"
+  expect typed_round(mirrored, "", ", look left").mirrored().shown() == "left arm up, look right"
+  expect typed_round(mirrored.rewritten("g"), "", "o right away").mirrored().shown()
+    == "go right away"
+}
