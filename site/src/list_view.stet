@@ -132,7 +132,11 @@ view PhraseMark(index: Int, lobe: Lobe, line: Line) {
       placeholder="Name it"
       maxlength="18"
       value={lobe.phrase_name.shown()}
-      on.input={desk.change_lobe(index, it => it.phrase_name = it.phrase_name.rewritten(value), field: "phrase")}
+      on.input={desk.change_lobe(
+        index,
+        it => it.phrase_name = it.phrase_name.rewritten(value),
+        field: "phrase",
+      )}
     />
   } else if line.is_first {
     <small>"runs on to a new panel"</small>
@@ -157,6 +161,10 @@ view Reminder(index: Int, lobe: Lobe) {
     aria-label="Reminder for step {index + 1}"
     maxlength="28"
     value={lobe.reminder.shown()}
-    on.input={desk.change_lobe(index, it => it.reminder = it.reminder.rewritten(value), field: "reminder")}
+    on.input={desk.change_lobe(
+      index,
+      it => it.reminder = it.reminder.rewritten(value),
+      field: "reminder",
+    )}
   />
 }

@@ -41,7 +41,8 @@ test "words that are touched up while mirrored come back with the sides that the
   field = each("Reminder for step 2", "Name of phrase 1")
   tab.type(field, "hip left after 3")
   tab.click("Mirror everything")
-  tab.type(field, "hip right after 4")
+  for key in ["end", "backspace", "4"] { tab.press_in(field, key) }
+  expect tab.value(field) == "hip right after 4"
   tab.reload()
   tab.click("Mirror everything")
   expect tab.value(field) == "hip left after 4"

@@ -1,7 +1,13 @@
 // What a coach writes, which is mirrored along with the tracing: "left arm up" becomes "right arm
 // up". What she typed is kept, so mirroring twice gives back her very words.
+import diff
 
-pub data Words { typed: Text = "", is_flipped: Bool = false }
+pub data Words {
+  typed: Text = "",
+  is_flipped: Bool = false,
+  // If she typed over mirrored words, this is how those read before they were mirrored.
+  original: Text? = none,
+}
 
 pub fn Words.new(typed: Str) -> Words { Words { typed } }
 
@@ -11,11 +17,28 @@ pub fn Words.mirrored(self) -> Words { Words { ..self, is_flipped: not @is_flipp
 pub fn Words.rewritten(self, written: Str) -> Words {
   claim result.shown() == written
 
-  Words(written)
+  // She has cleared the field, or typed over all of it.
+  if written.char_count() <= 1 { return Words(written) }
+  Words { typed: written, original: if @is_flipped { @typed } else { @original } }
 }
 
 pub fn Words.shown(self) -> Text {
-  if @is_flipped { swap_sides(@typed) } else { @typed }
+  if not @is_flipped { return @typed }
+  var pieces = pieces_of(@typed)
+  if @original is some(original) { restore_untouched(edit pieces, original) }
+  pieces.map(piece => piece.swapped).join("")
+}
+
+// A word, or the gap between two words, and how it reads in the mirror.
+data Piece { text: Text, swapped: Text }
+
+// Swapping a word twice doesn't always give it back, as when "left after" has become an idiom. So
+// each word that came from mirroring `original` goes back to what it was there.
+fn restore_untouched(edit pieces: [Piece], original: Str) {
+  words = pieces_of(original).filter(piece => begins_with_letter(piece.text))
+  for change in diff.items(words.map(word => word.swapped), pieces.map(piece => piece.text)) {
+    if change is :same(before, after) { pieces[after].swapped = words[before].text }
+  }
 }
 
 const opposites = [
@@ -44,26 +67,28 @@ const look_alikes = [
 const idioms = ["right away", "right after", "right before", "right on the beat", "right on time"]
 const pointing_words = ["look", "lean", "face", "head", "eyes", "the"]
 
-fn swap_sides(text: Str) -> Text {
-  var swapped = List<Text>(), at = 0
-  while at < text.size {
-    rest = text[at..]
-    piece = rest[..piece_size(rest)]
-    swapped.push(if is_spared(swapped, rest) { piece } else { opposite(piece) else piece })
-    at += piece.size
+fn pieces_of(whole: Str) -> List<Piece> {
+  var pieces = List<Piece>(), at = 0
+  while at < whole.size {
+    rest = whole[at..]
+    text = rest[..piece_size(rest)]
+    swapped: Text = if is_spared(pieces, rest) { text } else { opposite(text) else text }
+    pieces.push(Piece { text, swapped })
+    at += text.size
   }
 
-  swapped.join("")
+  pieces
 }
 
 // Whether the first word of `rest` stays as it is, when it follows these pieces.
-fn is_spared(before: [Text], rest: Str) -> Bool {
-  is_pointing = before is [.., word, " "] and pointing_words.has(word.lower_ascii())
+fn is_spared(before: [Piece], rest: Str) -> Bool {
+  is_pointing =
+    before is [.., word, gap] and gap.text == " " and pointing_words.has(word.text.lower_ascii())
   look_alikes.any(start => rest.lower_ascii().starts_with(start))
     or (not is_pointing and idioms.any(idiom => begins_with_word(rest, idiom)))
 }
 
-// A piece is a word, which may be in two parts if it has an opposite, or the gap between two words.
+// A word that has an opposite may be in two parts, as "counter clockwise" is.
 fn piece_size(text: Str) -> Int {
   for (_, word) in opposites {
     if begins_with_word(text, word) { return word.size }
