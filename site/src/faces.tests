@@ -112,6 +112,18 @@ test "on any panel, a line leads up to the start from an arrow that's below the 
   }
 }
 
+// The arrow is solid black, and this is the box round it.
+fn is_arrow_clear(shown: Panel) -> Bool {
+  (arrow, _) = shown.art.way_in else panic("there's no way in")
+  (x, y) = (arrow.x.to_int_clamped(), arrow.y.to_int_clamped())
+  box = Frame { left: x - 11, top: y - 17, width: 23, height: 30 }
+  not shown.labels.any(label => label.frame.overlaps(box))
+}
+
+test "where a phrase is crowded at its start, no label is printed on the arrow" {
+  expect panels_for(flowing(each(129, 176), 5)).all(is_arrow_clear)
+}
+
 fn is_same_way(one: F64, other: F64) -> Bool { point.normal_angle(one - other).abs() < 2.0 }
 
 test "on any panel, the tiny rink and its J are turned just as the phrase is" (
