@@ -124,6 +124,25 @@ test "where a phrase is crowded at its start, no label is printed on the arrow" 
   expect panels_for(flowing(each(129, 176), 5)).all(is_arrow_clear)
 }
 
+test "on any panel, every label is clear of the black arrow" (
+  seed: u32,
+  start: Spot,
+  lobes: [tracing.Lobe; 7],
+) {
+  expect [flowing(seed, 12), chained(start, lobes)].flat_map(panels_for).all(is_arrow_clear)
+}
+
+test "on all but one in fifty panels, the dotted line from the arrow misses every label" {
+  panels = List.filled_by(150, seed => flowing(seed, 24)).flat_map(panels_for)
+  struck = panels.count(shown => {
+    (arrow, entry) = shown.art.way_in else panic("there's no way in")
+    line = List.filled_by(100, i => arrow.plus(entry.minus(arrow).times(F64(i) / 100.0)))
+    shown.labels.any(label => line.any(dot => label.frame.covers(dot)))
+  })
+
+  expect struck * 50 <= panels.size
+}
+
 fn is_same_way(one: F64, other: F64) -> Bool { point.normal_angle(one - other).abs() < 2.0 }
 
 test "on any panel, the tiny rink and its J are turned just as the phrase is" (

@@ -3,7 +3,9 @@ import ./arc { arc_of }
 import ./camera { Camera }
 import ./figure { Stage }
 import ./labels { Frame }
+import ./lettering { blot }
 import ./pen { Pointer }
+import ./phrases { phrases_of }
 import ./point { Point }
 import ./sketch { spot_near }
 import ./tracing { Tracing }
@@ -22,9 +24,6 @@ const upright = Stage {
 
 pub var is_upright = is_narrow()
 pub live stage = if @is_upright { upright } else { lengthwise }
-
-// Points all the way round the boards, for labels to stay off.
-pub live boards = List.filled_by(180, i => @stage.camera.show(board_toward(2.0 * F64(i))))
 
 fn is_narrow() -> Bool { Window.size().0 < 600 }
 
@@ -50,7 +49,16 @@ pub fn pointer_of(event: PointerEvent, tags: [Frame]) -> Pointer {
 }
 
 // A phrase's number stands just inside the start of its first lobe.
-pub fn flag_for(drawn: Tracing, first: Int) -> Point {
-  lobe = @stage.camera.show_arc(arc_of(drawn, first))
-  lobe.from.moved(lobe.inward(0.0), 36.0)
+pub fn flags_of(drawn: Tracing, camera: Camera) -> List<Point> {
+  phrases_of(drawn).map(phrase => {
+    lobe = camera.show_arc(arc_of(drawn, phrase.first))
+    lobe.from.moved(lobe.inward(0.0), 36.0)
+  })
+}
+
+// Adds all that's drawn on the plan besides the tracing, for labels to stay off.
+pub fn furnished(bare: Stage, drawn: Tracing) -> Stage {
+  boards = List.filled_by(180, i => bare.camera.show(board_toward(2.0 * F64(i))))
+  flags = flags_of(drawn, bare.camera).flat_map(flag => blot(flag, 15.0))
+  Stage { ..bare, keep_clear: boards + flags }
 }

@@ -1,5 +1,5 @@
 import test_tabs { css, open_blank_tab }
-import ./helpers { chained, straight }
+import ./helpers { chained, flowing, straight }
 import ./reading { open_with, plan_edges }
 import ./rink { Spot }
 import ./tracing { Lobe }
@@ -25,4 +25,30 @@ test "turns that are skated just in front of the judges are named off their tabl
   bench = tab.bounding_box(css(".plan .judges"))
   names = tab.bounding_boxes(css(".plan > :is(.turn, .broken_turn)"))
   expect names.size == 3 and names.count(name => name.overlaps(bench)) == 0
+}
+
+// Points every two units across a rectangle.
+fn patch(middle: Point, width: Int, height: Int) -> List<Point> {
+  var points = List<Point>()
+  for x in -width / 2..=width / 2 by 2 {
+    for y in -height / 2..=height / 2 by 2 { points.push(middle.plus(Point(F64(x), F64(y)))) }
+  }
+
+  points
+}
+
+test "on any plan, every label is clear of the black table, flags and starting dot" (
+  seed: u32,
+  judges: rink.Judges,
+  is_on_phone: Bool,
+) {
+  (drawn, bare) = (flowing(seed, 24), if is_on_phone { upright } else { lengthwise })
+  bench = patch(Point(0.0, if judges == :top { -160.0 } else { 160.0 }), 220, 12)
+  black = bench.map(spot => bare.camera.show(spot))
+    + flags_of(drawn, bare.camera).flat_map(flag => patch(flag, 24, 24))
+    + patch(bare.camera.show(Point.at(drawn.start)), 16, 16)
+  notes: List<Text> = List.filled(drawn.lobes.size, "step 10")
+  for label in figure.draw(drawn, 0, notes, furnished(bare, drawn)).labels {
+    expect not black.any(spot => label.frame.covers(spot))
+  }
 }

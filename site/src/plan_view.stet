@@ -1,10 +1,8 @@
 // The rink plan that the coach draws on.
 import ./desk
-import ./figure { Stage }
+import ./figure
 import ./ink_view { Boards, Ink, JudgesTable, Labels, Leaders }
-import ./lettering { blot }
 import ./pen
-import ./phrases { phrases_of }
 import ./plan
 import ./playback
 import ./point { Point }
@@ -13,9 +11,8 @@ import ./tracing { Tracing }
 
 pub view Plan() {
   live numbers = List.filled_by(pen.shown.lobes.size, i => "step {i + 1}")
-  live flags = phrases_of(pen.shown).map(phrase => plan.flag_for(pen.shown, phrase.first))
-  live in_the_way = plan.boards + @flags.flat_map(flag => blot(flag, 15.0))
-  live drawn = figure.draw(pen.shown, 0, @numbers, Stage { ..plan.stage, keep_clear: @in_the_way })
+  live flags = plan.flags_of(pen.shown, plan.stage.camera)
+  live drawn = figure.draw(pen.shown, 0, @numbers, plan.furnished(plan.stage, pen.shown))
 
   <svg
     class="plan"
