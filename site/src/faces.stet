@@ -4,7 +4,7 @@ import ./camera { Camera }
 import ./figure { Figure, Stage }
 import ./framing { camera_for }
 import ./labels { Frame, Label, any_overlap }
-import ./lettering { Berth, Lettering, Standing, blot }
+import ./lettering { Berth, Lettering, Standing }
 import ./panel { Art, Inset, Panel, safe_area }
 import ./phrases { Phrase }
 import ./point { Point }
@@ -29,7 +29,14 @@ pub fn phrase_panel(sequence: Sequence, phrase: Phrase, number: Int) -> Panel {
   camera = camera_for(arcs, room_for_lines(area))
   entry = camera.show(arcs[0].from)
   way_in = Point(entry.x, F64(floor - 20))
-  stage = Stage { camera, area, size: type_size(arcs.size), keep_clear: blot(way_in, 20.0) }
+  stage = Stage {
+    camera,
+    area,
+    size: type_size(arcs.size),
+    keep_clear: points_between(way_in, entry),
+    solids: [Frame.around(way_in, Point(14.0, 18.0))],
+  }
+
   drawn = legible_figure(sequence.tracing, phrase, stage)
 
   // The tiny rink is turned with the phrase, so the judges are where the skater will find them.
@@ -42,6 +49,10 @@ pub fn phrase_panel(sequence: Sequence, phrase: Phrase, number: Int) -> Panel {
       + drawn.labels
       + reminders,
   )
+}
+
+fn points_between(from: Point, to: Point) -> List<Point> {
+  List.filled_by(24, i => from.plus(to.minus(from).times(F64(i) / 24.0)))
 }
 
 table type_size(steps: Int) -> Size {

@@ -17,7 +17,8 @@ pub data Figure {
 }
 
 // Where a figure is drawn, and the height of its edge labels, which everything else is sized by.
-pub data Stage { camera: Camera, area: Frame, size: Size, keep_clear: List<Point> = [] }
+// Labels stay off the other lines in `keep_clear`, and the black shapes in `solids`.
+pub data Stage { camera: Camera, area: Frame, size: Size, keep_clear: List<Point> = [], solids: List<Frame> = [] }
 
 fn Stage.mark_size(self) -> F64 { F64(@size) * 0.6 }
 
@@ -40,7 +41,7 @@ pub fn draw(
   mark_size = stage.mark_size()
   drawn = List.filled_by(notes.size, i => stroke_of(tracing, first + i, stage.camera, mark_size))
   ink = drawn.flat_map(stroke => stroke.arc.points(16) + blot(stroke.tip, mark_size / 3.0))
-  var letters = Lettering(stage.area, ink + stage.keep_clear)
+  var letters = Lettering(stage.area, ink + stage.keep_clear, solids: stage.solids)
   if turns_first { letter_turns(edit letters, tracing, drawn, stage) }
   tags = letter_edges(edit letters, drawn, notes, stage)
   if not turns_first { letter_turns(edit letters, tracing, drawn, stage) }

@@ -4,6 +4,17 @@ import ./point { Point }
 
 pub data Frame { left: Int, top: Int, width: Size, height: Size }
 
+// The smallest frame that reaches this far each way from its middle.
+pub fn Frame.around(middle: Point, reach: Point) -> Frame {
+  (left, right) = span_of(middle.x, reach.x.abs())
+  (top, bottom) = span_of(middle.y, reach.y.abs())
+  Frame { left, top, width: right - left, height: bottom - top }
+}
+
+fn span_of(middle: F64, reach: F64) -> (Int, Int) {
+  ((middle - reach).floor().to_int_clamped(), (middle + reach).ceil().to_int_clamped())
+}
+
 pub fn Frame.right(self) -> Int { @left + @width }
 
 pub fn Frame.bottom(self) -> Int { @top + @height }

@@ -26,13 +26,17 @@ pub fn Standing.new(own: F64, other: F64?) -> Standing {
 pub type Lettering {
   area: Frame,
   ink: List<Point>,
+  solids: List<Frame>,
   pub readonly placed: List<Label> = [],
   // There's one of these for each label that had to be left astray.
   pub readonly leaders: List<Leader> = [],
 }
 
-// `ink` has points along the lines that labels should stay off.
-pub fn Lettering.new(area: Frame, take ink: List<Point>) -> Lettering { Lettering { area, ink } }
+// `ink` has points along the lines that labels should stay off, and `solids` has the black
+// shapes that would hide them.
+pub fn Lettering.new(area: Frame, take ink: List<Point>, take solids: List<Frame> = []) -> Lettering {
+  Lettering { area, ink, solids }
+}
 
 // Stacks the lines in the first berth that's clear, or else in the one that does least harm, and
 // returns the frame round them all. `standing_at` judges where the first line's middle would be.
@@ -42,7 +46,15 @@ pub fn Lettering.place(
   berths: [Berth],
   standing_at: fn(Point) -> Standing,
 ) -> Frame {
-  Choice { berth, block, standing } = @choose(lines, berths, standing_at)
+  var choice = @choose(lines, berths, standing_at)
+
+  // If every berth is hidden, as beside a lobe that runs over the judges' table, it looks further out.
+  for gap in 20..=400 by 20 {
+    if not @solids.any(solid => solid.overlaps(choice.block)) { break }
+    choice = @choose(lines, ring_round(choice.berth.subject, F64(gap)), standing_at)
+  }
+
+  Choice { berth, block, standing } = choice
   if standing == :astray {
     to = berth.subject
     @leaders.push(Leader { role: lines[0].role, from: block.nearest_to(to), to })
@@ -81,13 +93,19 @@ fn Lettering.choose(
   best else panic("a label needs at least one berth")
 }
 
-// It's far worse to cover another label than to touch a line. Two labels that are side by side
-// also need a gap, or they're read as one.
+// It's far worse to cover another label than to touch a line, and worse still to be hidden. Two
+// labels that are side by side also need a gap, or they're read as one.
 fn Lettering.cost(self, frame: Frame) -> Int {
   spaced = Frame { ..frame, left: frame.left - word_gap, width: frame.width + 2 * word_gap }
   crowded = @placed.count(label => label.frame.overlaps(spaced))
   touched = @ink.count(point => frame.covers(point))
-  touched + crowded + 1000 * @placed.count(label => label.frame.overlaps(frame))
+  covered = @placed.count(label => label.frame.overlaps(frame))
+  hidden = @solids.count(solid => solid.overlaps(frame))
+  touched + crowded + 1000 * covered + 100_000 * hidden
+}
+
+pub fn ring_round(subject: Point, gap: F64) -> List<Berth> {
+  List.filled_by(12, i => Berth { subject, angle: 30.0 * F64(i), gap })
 }
 
 fn Berth.frame(self, width: Size, height: Size) -> Frame {

@@ -3,10 +3,10 @@ import ./arc { arc_of }
 import ./camera { Camera }
 import ./figure { Stage }
 import ./labels { Frame }
-import ./lettering { blot }
 import ./pen { Pointer }
 import ./phrases { phrases_of }
 import ./point { Point }
+import ./rink { Judges }
 import ./sketch { spot_near }
 import ./tracing { Tracing }
 
@@ -56,9 +56,15 @@ pub fn flags_of(drawn: Tracing, camera: Camera) -> List<Point> {
   })
 }
 
+pub fn table_middle(judges: Judges) -> Point { Point(0.0, judges.sign * 160.5) }
+
 // Adds all that's drawn on the plan besides the tracing, for labels to stay off.
-pub fn furnished(bare: Stage, drawn: Tracing) -> Stage {
+pub fn furnished(bare: Stage, drawn: Tracing, judges: Judges) -> Stage {
   boards = List.filled_by(180, i => bare.camera.show(board_toward(2.0 * F64(i))))
-  flags = flags_of(drawn, bare.camera).flat_map(flag => blot(flag, 15.0))
-  Stage { ..bare, keep_clear: boards + flags }
+  markers = flags_of(drawn, bare.camera) + [bare.camera.show(Point.at(drawn.start))]
+  middle = bare.camera.show(table_middle(judges))
+  corner = bare.camera.show(table_middle(judges).plus(Point(111.0, 7.0)))
+  bench = Frame.around(middle, corner.minus(middle))
+  solids = markers.map(marker => Frame.around(marker, Point(13.0, 13.0))) + [bench]
+  Stage { ..bare, keep_clear: boards, solids }
 }

@@ -48,7 +48,7 @@ test "on any plan, every label is clear of the black table, flags and starting d
     + flags_of(drawn, bare.camera).flat_map(flag => patch(flag, 24, 24))
     + patch(bare.camera.show(Point.at(drawn.start)), 16, 16)
   notes: List<Text> = List.filled(drawn.lobes.size, "step 10")
-  for label in figure.draw(drawn, 0, notes, furnished(bare, drawn)).labels {
+  for label in figure.draw(drawn, 0, notes, furnished(bare, drawn, judges)).labels {
     expect not black.any(spot => label.frame.covers(spot))
   }
 }

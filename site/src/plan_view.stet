@@ -1,6 +1,6 @@
 // The rink plan that the coach draws on.
 import ./desk
-import ./figure
+import ./figure { Stage }
 import ./ink_view { Boards, Ink, JudgesTable, Labels, Leaders }
 import ./pen
 import ./plan
@@ -12,7 +12,8 @@ import ./tracing { Tracing }
 pub view Plan() {
   live numbers = List.filled_by(pen.shown.lobes.size, i => "step {i + 1}")
   live flags = plan.flags_of(pen.shown, plan.stage.camera)
-  live drawn = figure.draw(pen.shown, 0, @numbers, plan.furnished(plan.stage, pen.shown))
+  live stage = plan.furnished(plan.stage, pen.shown, desk.current.judges)
+  live drawn = figure.draw(pen.shown, 0, @numbers, @stage)
 
   <svg
     class="plan"
@@ -42,7 +43,7 @@ pub view Plan() {
         <text>{at + 1}</text>
       </g>
     }
-    if pen.preview is some(longer) { <NextLobe longer={longer}/> }
+    if pen.preview is some(longer) { <NextLobe longer={longer} stage={@stage}/> }
     <Skater/>
   </svg>
 }
@@ -63,8 +64,8 @@ view Joints() {
   }
 }
 
-view NextLobe(longer: Tracing) {
-  live drawn = figure.draw(longer, longer.lobes.size - 1, ["add"], plan.stage)
+view NextLobe(longer: Tracing, stage: Stage) {
+  live drawn = figure.draw(longer, longer.lobes.size - 1, ["add"], stage)
 
   <g class="preview">
     for stroke in @drawn.strokes { <Ink stroke={stroke}/> }
@@ -104,7 +105,7 @@ view Ice(judges: Judges) {
     <JudgesTable judges={judges} depth={13.0}/>
   </g>
 
-  middle = plan.stage.camera.show(Point(0.0, judges.sign * 160.5))
+  middle = plan.stage.camera.show(plan.table_middle(judges))
 
   <text class="judges-name" transform="translate({middle.svg()}) rotate({plan.stage.camera.angle})">
     "JUDGES"
