@@ -55,3 +55,11 @@ test "no panel has an edge's label nearer another lobe without a caution" {
 
   expect misleading > 0
 }
+
+fn is_cover_crowded(drawn: Tracing) -> Bool {
+  any_overlap(faces.cover_panel(Sequence { tracing: drawn }, phrases_of(drawn)).labels)
+}
+
+test "where several phrases start close together, the cover's numbers don't overlap" {
+  expect not is_cover_crowded(flowing(each(71, 80), 24))
+}
