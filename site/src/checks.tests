@@ -3,6 +3,7 @@ import ./pupil { misread_edges }
 import ./rink { Spot }
 import ./samples
 import ./turns { Turn }
+import ./strip
 
 fn cautions_for(drawn: Tracing?) -> List<(Int, Text)> {
   sequence = Sequence { tracing: drawn else panic("that tracing was refused") }
@@ -62,4 +63,15 @@ fn is_cover_crowded(drawn: Tracing) -> Bool {
 
 test "where several phrases start close together, the cover's numbers don't overlap" {
   expect not is_cover_crowded(flowing(each(71, 80), 24))
+}
+
+test "any card gets a caution about overlapping just when some panel's labels overlap" (
+  seed: u32,
+  steps: u8,
+) {
+  drawn = flowing(seed, Int(steps) % 40)
+  lobes = drawn.lobes.map(lobe => tracing.Lobe { ..lobe, begins_phrase: lobe.counts > 1 })
+  sequence = Sequence { tracing: helpers.chained(drawn.start, lobes) }
+  expect cautions(sequence).any(finding => finding.text.contains("overlap"))
+    == strip.panels_of(sequence).any(shown => any_overlap(shown.labels))
 }
