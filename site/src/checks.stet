@@ -1,7 +1,7 @@
 // What a coach should know before she prints.
 import ./arc { arc_of }
-import ./faces { phrase_panel }
-import ./labels { any_overlap }
+import ./faces { cover_numbers, phrase_panel }
+import ./labels { any_overlap, first_overlap }
 import ./panel { Panel }
 import ./phrases { phrases_of }
 import ./point { normal_angle }
@@ -35,7 +35,15 @@ pub fn cautions(sequence: Sequence) -> List<Finding> {
     }
   }
 
-  for at, phrase in phrases_of(sequence.tracing) {
+  all = phrases_of(sequence.tracing)
+  if first_overlap(cover_numbers(sequence.tracing, all).placed) is some(at) {
+    found.push(Finding {
+      index: all[at].first,
+      text: "Numbers overlap on the cover. Try fewer phrases.",
+    })
+  }
+
+  for at, phrase in all {
     trouble = crowding_of(phrase_panel(sequence, phrase, at + 1)) else continue
     text = "{trouble} on panel {at + 1}. Try a shorter phrase."
     found.push(Finding { index: phrase.first, text })

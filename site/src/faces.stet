@@ -4,7 +4,7 @@ import ./camera { Camera }
 import ./figure { Figure, Stage }
 import ./framing { camera_for }
 import ./labels { Frame, Label, any_overlap }
-import ./lettering { Berth, Lettering, Standing }
+import ./lettering { Berth, Lettering, Standing, ring_round }
 import ./panel { Art, Inset, Panel, safe_area }
 import ./phrases { Phrase }
 import ./point { Point }
@@ -14,6 +14,7 @@ import ./tracing { Tracing }
 const heading_bottom = 160
 const reminder_height = 34
 const smallest_type = 30
+const cover_camera = Camera { scale: 0.72, center: Point(250.0, 410.0) }
 
 pub fn phrase_panel(sequence: Sequence, phrase: Phrase, number: Int) -> Panel {
   // Each of the phrase's steps is drawn, and a line leads from the arrow to the start of the first.
@@ -134,8 +135,7 @@ fn reminders_of(tracing: Tracing, phrase: Phrase) -> List<Label> {
 
 // The top of the folded stack says whose card it is, and where on the rink each phrase is skated.
 pub fn cover_panel(sequence: Sequence, phrases: [Phrase]) -> Panel {
-  camera = Camera { scale: 0.72, center: Point(250.0, 410.0) }
-  inset = inset_of(sequence, all_of(sequence.tracing), camera)
+  inset = inset_of(sequence, all_of(sequence.tracing), cover_camera)
   steps = sequence.tracing.lobes.size.with_noun("step", "steps")
   particulars: List<Label> = [
     Label(:note, "SEQUENCE", 24, top: 28),
@@ -147,8 +147,8 @@ pub fn cover_panel(sequence: Sequence, phrases: [Phrase]) -> Panel {
     Label(:note, "dashed lines go backward", 28, top: 646),
   ]
 
-  starts = phrases.map(phrase => camera.show(Point.at(sequence.tracing.joint(phrase.first))))
-  numbers = phrase_numbers(sequence.tracing, phrases, camera)
+  starts = phrases.map(phrase => cover_camera.show(Point.at(sequence.tracing.joint(phrase.first))))
+  numbers = cover_numbers(sequence.tracing, phrases)
   Panel(
     Art {
       rules: [116, 210, 606],
@@ -159,8 +159,9 @@ pub fn cover_panel(sequence: Sequence, phrases: [Phrase]) -> Panel {
   )
 }
 
-fn phrase_numbers(tracing: Tracing, phrases: [Phrase], camera: Camera) -> Lettering {
-  arcs = arcs_of(tracing, all_of(tracing)).map(arc => camera.show_arc(arc))
+// There's one label for each phrase, in order.
+pub fn cover_numbers(tracing: Tracing, phrases: [Phrase]) -> Lettering {
+  arcs = arcs_of(tracing, all_of(tracing)).map(arc => cover_camera.show_arc(arc))
 
   // Numbers stop short of the judges' table, which is solid black and would hide them.
   beside_rink = Frame { ..safe_area, top: 296, height: 228 }
@@ -169,6 +170,7 @@ fn phrase_numbers(tracing: Tracing, phrases: [Phrase], camera: Camera) -> Letter
     first = arcs[phrase.first]
     angles = [0.0, 180.0, 60.0, -60.0, 120.0, -120.0].map(offset => first.inward(0.0) + offset)
     berths = angles.map(angle => Berth { subject: first.from, angle, gap: 10.0 })
+      + [40.0, 80.0].flat_map(gap => ring_round(first.from, gap))
 
     // Phrases that start on the very same spot share a dot.
     others = phrases.map(other => arcs[other.first].from).filter(dot => dot != first.from)

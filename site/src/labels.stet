@@ -92,10 +92,13 @@ fn cells_of(text: Str) -> Size {
   cells
 }
 
-pub fn any_overlap(labels: [Label]) -> Bool {
+pub fn any_overlap(labels: [Label]) -> Bool { first_overlap(labels) is not none }
+
+// The index of the first label that lies over an earlier one.
+pub fn first_overlap(labels: [Label]) -> Int? {
   for i, label in labels {
-    if labels[..i].any(other => other.frame.overlaps(label.frame)) { return true }
+    if labels[..i].any(other => other.frame.overlaps(label.frame)) { return i }
   }
 
-  false
+  none
 }

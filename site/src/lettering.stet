@@ -5,7 +5,8 @@ import ./point { Point }
 const word_gap = 16
 
 // A place that a label could go. It stretches away from `subject` toward `angle`, after a gap.
-pub data Berth { subject: Point, angle: F64, gap: F64 }
+// `cost` is on the scale of `Lettering.cost`.
+pub data Berth { subject: Point, angle: F64, gap: F64, cost: Int = 0 }
 
 data Choice { berth: Berth, block: Frame, standing: Standing }
 
@@ -84,8 +85,8 @@ fn Lettering.choose(
     block = berth.frame(width, height).fitted_in(@area)
     left = block.left + (block.width - lines[0].frame.width) / 2
     standing = standing_at(Frame { ..lines[0].frame, left, top: block.top }.middle())
-    if standing.cost >= least { continue }
-    cost = standing.cost + @cost(block)
+    if berth.cost + standing.cost >= least { continue }
+    cost = berth.cost + standing.cost + @cost(block)
     if cost < least { (best, least) = (Choice { berth, block, standing }, cost) }
     if cost == 0 { break }
   }
@@ -104,8 +105,9 @@ fn Lettering.cost(self, frame: Frame) -> Int {
   touched + crowded + 1000 * covered + 100_000 * hidden
 }
 
+// These are a last resort, and only better than covering another label.
 pub fn ring_round(subject: Point, gap: F64) -> List<Berth> {
-  List.filled_by(12, i => Berth { subject, angle: 30.0 * F64(i), gap })
+  List.filled_by(12, i => Berth { subject, angle: 30.0 * F64(i), gap, cost: 500 })
 }
 
 fn Berth.frame(self, width: Size, height: Size) -> Frame {
