@@ -43,3 +43,12 @@ test "Escape cancels a drag" {
   tab.pointer_up()
   expect plan_edges(tab) == sample_edges and tab.is_disabled("Undo")
 }
+
+test "where the rink stands upright, the right arrow still moves a lobe's end to the right" {
+  tab = open_tab("/")
+  tab.resize(500, 800)
+  tab.press("shift+right")
+
+  // It was at (355, 1144).
+  expect tab.attribute(css(".highlight"), "d")?.ends_with("365.00 1144.00") == true
+}
