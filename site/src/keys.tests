@@ -1,5 +1,7 @@
-import test_tabs { css, open_tab }
-import ./reading { plan_edges, point_at, sample_edges }
+import test_tabs { BrowserTab, css, open_tab }
+import ./helpers { straight }
+import ./reading { open_with, plan_edges, point_at, sample_edges }
+import ./tracing
 
 with test_tabs
 
@@ -51,4 +53,33 @@ test "where the rink stands upright, the right arrow still moves a lobe's end to
 
   // It was at (355, 1144).
   expect tab.attribute(css(".highlight"), "d")?.ends_with("365.00 1144.00") == true
+}
+
+// Where each joint is on the screen, from the start on.
+fn joints_in(tab: BrowserTab) -> List<Point> {
+  List.filled_by(tab.count(css(".joint")), i => {
+    [x, y] = ["cx", "cy"].filter_map(name => {
+      tab.attribute(css(".joint:nth-of-type({i + 1})"), name)?.to_float()
+    }) else panic("a joint has a center")
+
+    Point(x.round(), y.round())
+  })
+}
+
+// Presses each arrow with these keys held, in a wide window and a narrow one.
+fn expect_arrows_to_move(joint: Int, held: Str, drawn: tracing.Tracing) {
+  tab = open_with(drawn)
+  tab.resize(each(1300, 500), 800)
+  for (arrow, x, y) in [
+    ("left", -10.0, 0.0), ("up", 0.0, -10.0), ("right", 10.0, 0.0), ("down", 0.0, 10.0),
+  ] {
+    var wanted = joints_in(tab)
+    wanted[joint] = wanted[joint].plus(Point(x, y))
+    tab.press("{held}+{arrow}")
+    expect joints_in(tab) == wanted
+  }
+}
+
+test "each arrow moves just the selected lobe's end, the way that it points on the screen" {
+  expect_arrows_to_move(1, "shift", straight([(:step, "LFO"), (:three, "LBI")]))
 }
