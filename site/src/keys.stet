@@ -4,6 +4,7 @@ import widgets/dialog
 import widgets/shortcuts { Command }
 import ./desk
 import ./pen
+import ./plan
 import ./point { Point }
 
 type Deed = add | remove | select(Int) | nudge(F64) | let_go | undo | redo
@@ -30,11 +31,16 @@ pub fn press(event: KeyEvent) {
     :add => pen.add_ahead()
     :remove => pen.remove_selected()
     :select(offset) => if pen.selected is some(index) { pen.select(index + offset) }
-    :nudge(angle) => pen.nudge(Point.toward(angle).times(5.0))
+    :nudge(angle) => pen.nudge(half_meter_toward(angle))
     :let_go => pen.let_go()
     :undo => desk.undo_change()
     :redo => desk.redo_change()
   }
+}
+
+// The angle is on the screen, where the rink may stand on its end.
+fn half_meter_toward(angle: F64) -> Point {
+  Point.toward(angle - plan.stage.camera.angle).times(5.0)
 }
 
 pub view KeysButton() {
