@@ -83,3 +83,7 @@ fn expect_arrows_to_move(joint: Int, held: Str, drawn: tracing.Tracing) {
 test "each arrow moves just the selected lobe's end, the way that it points on the screen" {
   expect_arrows_to_move(1, "shift", straight([(:step, "LFO"), (:three, "LBI")]))
 }
+
+test "with Alt, each arrow moves just the start, even on a blank rink" {
+  expect_arrows_to_move(0, "alt+shift", each(straight([]), straight([(:step, "LFO")])))
+}
