@@ -7,7 +7,7 @@ import ./pen
 import ./plan
 import ./point { Point }
 
-type Deed = add | remove | select(Int) | nudge(F64) | let_go | undo | redo
+type Deed = add | remove | select(Int) | nudge(F64) | nudge_start(F64) | let_go | undo | redo
 
 const commands: List<Command<Deed>> = [
   Command { id: :add, label: "Add a lobe, by the chosen turn", keys: "a" },
@@ -18,6 +18,10 @@ const commands: List<Command<Deed>> = [
   Command { id: :nudge(0.0), label: "Move its end right", keys: "shift+right" },
   Command { id: :nudge(-90.0), label: "Move its end up", keys: "shift+up" },
   Command { id: :nudge(90.0), label: "Move its end down", keys: "shift+down" },
+  Command { id: :nudge_start(180.0), label: "Move the start left", keys: "alt+shift+left" },
+  Command { id: :nudge_start(0.0), label: "Move the start right", keys: "alt+shift+right" },
+  Command { id: :nudge_start(-90.0), label: "Move the start up", keys: "alt+shift+up" },
+  Command { id: :nudge_start(90.0), label: "Move the start down", keys: "alt+shift+down" },
   Command { id: :let_go, label: "Cancel a drag", keys: "escape" },
   Command { id: :undo, label: "Undo", keys: "mod+z" },
   Command { id: :redo, label: "Redo", keys: "mod+shift+z" },
@@ -31,7 +35,10 @@ pub fn press(event: KeyEvent) {
     :add => pen.add_ahead()
     :remove => pen.remove_selected()
     :select(offset) => if pen.selected is some(index) { pen.select(index + offset) }
-    :nudge(angle) => pen.nudge(half_meter_toward(angle))
+    :nudge(angle) => if pen.selected is some(index) {
+      pen.nudge(index + 1, half_meter_toward(angle))
+    }
+    :nudge_start(angle) => pen.nudge(0, half_meter_toward(angle))
     :let_go => pen.let_go()
     :undo => desk.undo_change()
     :redo => desk.redo_change()

@@ -103,11 +103,9 @@ pub fn remove_selected() {
   if @selected is some(index) { desk.redraw(@saved.without(index)) }
 }
 
-// Moves the end of the selected lobe.
-pub fn nudge(offset: Point) {
-  end = (@selected else return) + 1
-  spot = sketch.spot_near(Point.at(@saved.joint(end)).plus(offset))
-  desk.redraw(@saved.with_joint(end, spot), field: "joint {end}")
+pub fn nudge(joint: Int, offset: Point) {
+  spot = sketch.spot_near(Point.at(@saved.joint(joint)).plus(offset))
+  desk.redraw(@saved.with_joint(joint, spot), field: "joint {joint}")
 }
 
 fn add(longer: Tracing?) {
