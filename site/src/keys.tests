@@ -87,3 +87,10 @@ test "each arrow moves just the selected lobe's end, the way that it points on t
 test "with Alt, each arrow moves just the start, even on a blank rink" {
   expect_arrows_to_move(0, "alt+shift", each(straight([]), straight([(:step, "LFO")])))
 }
+
+test "Delete in the list of sequences doesn't take a step off the rink" {
+  tab = open_tab("/")
+  tab.click("My sequences")
+  tab.press("delete")
+  expect plan_edges(tab) == sample_edges
+}
