@@ -94,3 +94,19 @@ test "Delete in the list of sequences doesn't take a step off the rink" {
   tab.press("delete")
   expect plan_edges(tab) == sample_edges
 }
+
+test "while any menu or dialog is open, every shortcut leaves the tracing as it is" {
+  set_time_limit(120s)
+  tab = open_with(straight([(:step, "LFO"), (:three, "RFO")]))
+  tab.press("a")
+  before = joints_in(tab)
+  tab.click(each("New", "My sequences", "Keys", "Print"))
+  for command in commands {
+    if command.keys != "escape" { tab.press(command.keys.replace("mod", "ctrl")) }
+    expect joints_in(tab) == before
+  }
+
+  tab.press("escape")
+  tab.press("delete")
+  expect joints_in(tab).size == before.size - 1
+}
