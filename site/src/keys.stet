@@ -30,6 +30,8 @@ const commands: List<Command<Deed>> = [
 var listener = shortcuts.Listener()
 
 pub fn press(event: KeyEvent) {
+  // Unlike a dialog, a menu passes on the keys that it doesn't use.
+  if Window.find(`[role^="menu"]`, "role").any(((_, has_focus)) => has_focus) { return }
   deed = @listener.press(event, commands) else return
   match deed {
     :add => pen.add_ahead()
