@@ -38,3 +38,8 @@ test "a phrase keeps its name when its first lobe is removed" {
   rest = waltz().with_lobe(1, opener)?.without(1) else panic("it can be removed")
   expect rest.begins_phrase_at(1) and rest.lobes[1].phrase_name.shown() == "Turn"
 }
+
+test "when steps are changed to suit a new foot, a twizzle still comes out backward" {
+  drawn = straight([(:step, "LFO"), (:crossover, "LFO"), (:twizzle, "LBI"), (:step, "RBO")])
+  expect codes(drawn.followed_from(1) else panic("no joint moves")) == ["LFO", "RFI", "RBO", "LBI"]
+}
