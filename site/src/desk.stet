@@ -32,7 +32,9 @@ pub live can_redo = @history.can_redo()
 
 pub live is_unreadable = @saved.is_unreadable or (@saved.found is none and @inherited.is_unreadable)
 
-pub fn saved_text() -> Text? { Storage.get(:unsent, slot_name) else Storage.get(:local, slot_name) }
+pub fn saved_text() -> Text? {
+  Storage.get(:unsent, slot_name) else Storage.get(:local, slot_name)
+}
 
 // Undo would erase another tab's work, so that ends this tab's history. Just opening a sequence
 // there doesn't.

@@ -18,7 +18,13 @@ pub data Figure {
 
 // Where a figure is drawn, and the height of its edge labels, which everything else is sized by.
 // Labels stay off the other lines in `keep_clear`, and the black shapes in `solids`.
-pub data Stage { camera: Camera, area: Frame, size: Size, keep_clear: List<Point> = [], solids: List<Frame> = [] }
+pub data Stage {
+  camera: Camera,
+  area: Frame,
+  size: Size,
+  keep_clear: List<Point> = [],
+  solids: List<Frame> = [],
+}
 
 fn Stage.mark_size(self) -> F64 { F64(@size) * 0.6 }
 

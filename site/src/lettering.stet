@@ -35,7 +35,11 @@ pub type Lettering {
 
 // `ink` has points along the lines that labels should stay off, and `solids` has the black
 // shapes that would hide them.
-pub fn Lettering.new(area: Frame, take ink: List<Point>, take solids: List<Frame> = []) -> Lettering {
+pub fn Lettering.new(
+  area: Frame,
+  take ink: List<Point>,
+  take solids: List<Frame> = [],
+) -> Lettering {
   Lettering { area, ink, solids }
 }
 
@@ -49,7 +53,8 @@ pub fn Lettering.place(
 ) -> Frame {
   var choice = @choose(lines, berths, standing_at)
 
-  // If every berth is hidden, as beside a lobe that runs over the judges' table, it looks further out.
+  // If every berth is hidden, as beside a lobe that runs over the judges' table, it looks further
+  // out.
   for gap in 20..=400 by 20 {
     if not @solids.any(solid => solid.overlaps(choice.block)) { break }
     choice = @choose(lines, ring_round(choice.berth.subject, F64(gap)), standing_at)
