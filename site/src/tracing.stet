@@ -126,6 +126,10 @@ pub fn Tracing.broken_turns(self) -> List<Int> {
 // Changes feet and directions, from this lobe on, for as long as that mends a broken turn. It
 // leaves the curves as they're drawn.
 pub fn Tracing.followed_from(self, first: Int) -> Tracing? {
+  claim result is some(made)
+    and made.start == @start
+    and is_only_refooted(@lobes, made.lobes, first)
+
   var lobes = @lobes
   for index in max(first, 1)..lobes.size {
     (turn, entry, edge) = (lobes[index].turn, lobes[index - 1].edge, lobes[index].edge)
@@ -135,6 +139,21 @@ pub fn Tracing.followed_from(self, first: Int) -> Tracing? {
   }
 
   Tracing.of(@start, lobes)
+}
+
+// A lobe only changes its foot or direction, from `first` on, and then its turn joins. A twizzle
+// that joins hasn't gained or lost half a revolution.
+spec fn is_only_refooted(was: [Lobe], now: [Lobe], first: Int) -> Bool {
+  now.size == was.size and every i, lobe in was {
+    is_sound = i > 0 and lobe.turn.joins(now[i - 1].edge, now[i].edge)
+    now[i] == Lobe { ..lobe, edge: Edge { ..now[i].edge, curve: lobe.edge.curve } }
+      and (now[i] == lobe or (i >= first and is_sound))
+      and if is_sound and lobe.turn == :twizzle { turns_round(now, i) == turns_round(was, i) }
+  }
+}
+
+spec fn turns_round(lobes: [Lobe], index: Int) -> Bool {
+  lobes[index].edge.direction != lobes[index - 1].edge.direction
 }
 
 pub fn Tracing.mirrored(self) -> Tracing {
