@@ -123,33 +123,43 @@ pub fn Tracing.broken_turns(self) -> List<Int> {
   broken
 }
 
-// Changes feet and directions, from this lobe on, for as long as that mends a broken turn. It
-// leaves the curves as they're drawn.
+// Changes feet and directions, from this lobe on, for as long as that keeps each turn as it was
+// chosen. It leaves the curves as they're drawn.
 pub fn Tracing.followed_from(self, first: Int) -> Tracing? {
   claim result is some(made)
     and made.start == @start
-    and is_only_refooted(@lobes, made.lobes, first)
+    and made.lobes.size == @lobes.size
+    and every i, lobe in @lobes {
+      if i < first { made.lobes[i] == lobe } else { is_only_refooted(@lobes, made.lobes, i) }
+    }
 
   var lobes = @lobes
   for index in max(first, 1)..lobes.size {
+    invariant lobes.size == @lobes.size
+    invariant every i, lobe in @lobes {
+      if max(first, 1) <= i < index { is_only_refooted(@lobes, lobes, i) } else { lobes[i] == lobe }
+    }
+
     (turn, entry, edge) = (lobes[index].turn, lobes[index - 1].edge, lobes[index].edge)
-    followed = Edge { ..turn.exit(entry, edge.curve), curve: edge.curve }
-    if turn.joins(entry, edge) or not turn.joins(entry, followed) { break }
+    var followed = Edge { ..turn.exit(entry, edge.curve), curve: edge.curve }
+    if turn.direction == :either and edge.direction != @lobes[index - 1].edge.direction {
+      followed.direction = entry.direction.other()
+    }
+
+    if followed == edge or not turn.joins(entry, followed) { break }
     lobes[index].edge = followed
   }
 
   Tracing.of(@start, lobes)
 }
 
-// A lobe only changes its foot or direction, from `first` on, and then its turn joins. A twizzle
-// that joins hasn't gained or lost half a revolution.
-spec fn is_only_refooted(was: [Lobe], now: [Lobe], first: Int) -> Bool {
-  now.size == was.size and every i, lobe in was {
-    is_sound = i > 0 and lobe.turn.joins(now[i - 1].edge, now[i].edge)
-    now[i] == Lobe { ..lobe, edge: Edge { ..now[i].edge, curve: lobe.edge.curve } }
-      and (now[i] == lobe or (i >= first and is_sound))
-      and if is_sound and lobe.turn == :twizzle { turns_round(now, i) == turns_round(was, i) }
-  }
+// A lobe only changes its foot or direction, and then its turn joins. A twizzle that joins hasn't
+// gained or lost half a revolution.
+spec fn is_only_refooted(was: [Lobe], now: [Lobe], i: Int) -> Bool {
+  is_sound = i > 0 and was[i].turn.joins(now[i - 1].edge, now[i].edge)
+  now[i] == Lobe { ..was[i], edge: Edge { ..now[i].edge, curve: was[i].edge.curve } }
+    and (now[i].edge == was[i].edge or is_sound)
+    and if is_sound and was[i].turn == :twizzle { turns_round(now, i) == turns_round(was, i) }
 }
 
 spec fn turns_round(lobes: [Lobe], index: Int) -> Bool {
