@@ -11,21 +11,34 @@ pub fn Binder.new(take first: Sequence) -> Binder { Binder { sequences: [first],
 
 pub fn Binder.current(self) -> Sequence { @sequences[@open_at] }
 
-pub fn Binder.set_current(edit self, take changed: Sequence) { @sequences[@open_at] = changed }
+pub fn Binder.set_current(edit self, take changed: Sequence) {
+  claim @open_at == old @open_at and @sequences.size == old @sequences.size
+  claim every at, was in old @sequences {
+    @sequences[at] == if at == @open_at { old changed } else { was }
+  }
+
+  @sequences[@open_at] = changed
+}
 
 pub fn Binder.open(edit self, index: Int) {
   require 0 <= index < @sequences.size
+  claim @open_at == index and @sequences == old @sequences
 
   @open_at = index
 }
 
 pub fn Binder.add(edit self, take added: Sequence) {
+  claim @sequences == old @sequences + [old added] and @open_at == old @sequences.size
+
   @sequences.push(added)
   @open_at = @sequences.size - 1
 }
 
 // Removing the only sequence leaves a blank one.
 pub fn Binder.remove_current(edit self) {
+  spec others = (old @sequences)[..old @open_at] + (old @sequences)[old @open_at + 1..]
+  claim if others.is_empty() { @sequences == [Sequence.blank()] } else { @sequences == others }
+
   _ = @sequences.remove(@open_at)
   if @sequences.is_empty() { @sequences.push(Sequence.blank()) }
   @open_at = max(@open_at - 1, 0)

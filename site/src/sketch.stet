@@ -68,6 +68,15 @@ pub fn lobe_ahead(tracing: Tracing, turn: Turn) -> Lobe {
 
 // Cuts a lobe in two, with a step onto the other foot. The halves share its counts.
 pub fn split(tracing: Tracing, index: Int) -> Tracing? {
+  // The other steps are kept, and the first half keeps the turn, the edge and all that's written.
+  claim if result is some(made) {
+    half = made.lobes[index]
+    made.lobes[..index] == tracing.lobes[..index]
+      and made.lobes[index + 2..] == tracing.lobes[index + 1..]
+      and half
+        == Lobe { ..tracing.lobes[index], end: half.end, sweep: half.sweep, counts: half.counts }
+  }
+
   whole = tracing.lobes[index]
   sweep = max(whole.sweep / 2, least_sweep)
   middle = spot_near(arc_of(tracing, index).point(0.5))
@@ -85,6 +94,10 @@ pub fn split(tracing: Tracing, index: Int) -> Tracing? {
 
 // Pulling a lobe across its own chord reverses its curve, and so changes its edge.
 fn bent_through(tracing: Tracing, index: Int, point: Point) -> Lobe {
+  spec was = tracing.lobes[index]
+  claim result
+    == Lobe { ..was, edge: Edge { ..was.edge, curve: result.edge.curve }, sweep: result.sweep }
+
   (lobe, arc) = (tracing.lobes[index], arc_of(tracing, index))
   (curve, sweep) = bend_of(point.angle_to(arc.to) - arc.from.angle_to(point))
   Lobe { ..lobe, edge: Edge { ..lobe.edge, curve }, sweep }

@@ -73,15 +73,32 @@ pub fn Tracing.of(start: Spot, take lobes: List<Lobe>) -> Tracing? {
 // Joint 0 is the start, and joint n is the end of the nth lobe. So a lobe starts at its own index.
 pub fn Tracing.joint(self, index: Int) -> Spot { start_of(@start, @lobes, index) }
 
-pub fn Tracing.with_added(self, lobe: Lobe) -> Tracing? { Tracing.of(@start, @lobes + [lobe]) }
+pub fn Tracing.with_added(self, lobe: Lobe) -> Tracing? {
+  claim (result is not none) == are_apart(@joint(@lobes.size), lobe.end)
+  claim if result is some(made) { made.start == @start and made.lobes == @lobes + [lobe] }
+
+  Tracing.of(@start, @lobes + [lobe])
+}
 
 pub fn Tracing.with_lobe(self, index: Int, lobe: Lobe) -> Tracing? {
+  claim if result is some(made) {
+    made.start == @start and made.lobes == @lobes[..index] + [lobe] + @lobes[index + 1..]
+  }
+
   var lobes = @lobes
   lobes[index] = lobe
   Tracing.of(@start, lobes)
 }
 
 pub fn Tracing.with_joint(self, index: Int, spot: Spot) -> Tracing? {
+  claim if result is some(made) {
+    made.start == (if index == 0 { spot } else { @start })
+      and made.lobes.size == @lobes.size
+      and every i, lobe in @lobes {
+        made.lobes[i] == if i + 1 == index { Lobe { ..lobe, end: spot } } else { lobe }
+      }
+  }
+
   if index == 0 { return Tracing.of(spot, @lobes) }
   @with_lobe(index - 1, Lobe { ..@lobes[index - 1], end: spot })
 }
@@ -89,6 +106,19 @@ pub fn Tracing.with_joint(self, index: Int, spot: Spot) -> Tracing? {
 // The next lobe stretches back to close the gap, unless it's now the first. If the two were in one
 // phrase, that phrase keeps its name.
 pub fn Tracing.without(self, index: Int) -> Tracing? {
+  // Every other step is kept, and only the next may change, by taking over the phrase.
+  claim if result is some(made) {
+    made.lobes.size == @lobes.size - 1 and every i, now in made.lobes {
+      was = @lobes[if i < index { i } else { i + 1 }]
+      now
+        == if i == index and @begins_phrase_at(index) and not was.begins_phrase {
+          Lobe { ..was, begins_phrase: true, phrase_name: @lobes[index].phrase_name }
+        } else {
+          was
+        }
+    }
+  }
+
   var lobes = @lobes
   removed = lobes.remove(index)
   if @begins_phrase_at(index) and index < lobes.size and not lobes[index].begins_phrase {

@@ -69,7 +69,7 @@ pub fn Turn.exit(self, entry: Edge, free_curve: Curve) -> Edge {
 
 // The turns that could join two edges. There's always one, so a marked turn can always be mended.
 pub fn joining(entry: Edge, exit: Edge) -> List<Turn> {
-  claim every turn in result { turn.joins(entry, exit) }
+  claim every turn: Turn { result.has(turn) == turn.joins(entry, exit) }
 
   Turn.all.filter(turn => turn.joins(entry, exit))
 }
