@@ -160,14 +160,13 @@ pub fn Tracing.followed_from(self, first: Int) -> Tracing? {
     and made.start == @start
     and made.lobes.size == @lobes.size
     and every i, lobe in @lobes {
-      if i < first { made.lobes[i] == lobe } else { is_only_refooted(@lobes, made.lobes, i) }
+      if i < first { made.lobes[i] == lobe } else { is_turn_kept(@lobes, made.lobes, i) }
     }
 
   var lobes = @lobes
   for index in max(first, 1)..lobes.size {
-    invariant lobes.size == @lobes.size
     invariant every i, lobe in @lobes {
-      if max(first, 1) <= i < index { is_only_refooted(@lobes, lobes, i) } else { lobes[i] == lobe }
+      if max(first, 1) <= i < index { is_turn_kept(@lobes, lobes, i) } else { lobes[i] == lobe }
     }
 
     (turn, entry, edge) = (lobes[index].turn, lobes[index - 1].edge, lobes[index].edge)
@@ -185,7 +184,7 @@ pub fn Tracing.followed_from(self, first: Int) -> Tracing? {
 
 // A lobe only changes its foot or direction, and then its turn joins. A twizzle that joins hasn't
 // gained or lost half a revolution.
-spec fn is_only_refooted(was: [Lobe], now: [Lobe], i: Int) -> Bool {
+spec fn is_turn_kept(was: [Lobe], now: [Lobe], i: Int) -> Bool {
   is_sound = i > 0 and was[i].turn.joins(now[i - 1].edge, now[i].edge)
   now[i] == Lobe { ..was[i], edge: Edge { ..now[i].edge, curve: was[i].edge.curve } }
     and (now[i].edge == was[i].edge or is_sound)

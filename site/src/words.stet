@@ -113,7 +113,7 @@ fn begins_with_letter(text: Str) -> Bool {
 }
 
 fn is_letter(char: Char) -> Bool {
-  char is 'a'..='z' | 'A'..='Z' | 'À'..='ž' and char is not '×' | '÷'
+  char is 'a'..='z' | 'A'..='Z' | 'À'..='Ö' | 'Ø'..='ö' | 'ø'..='ž'
 }
 
 fn opposite(word: Str) -> Text? {
