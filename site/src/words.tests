@@ -9,6 +9,11 @@ test "sides, rotations and edges are swapped, in the case that they were typed i
   expect flipped("arms right on 3") == "arms left on 3"
 }
 
+test "a side is swapped in an idiom too" {
+  expect flipped("turn right after 3") == "turn left after 3"
+  expect flipped("Right away") == "Left away"
+}
+
 test "other words are left alone" {
   text = each("stay upright", "turn right away", "right on the beat", "für Élise", "⛸ 滑る", "")
   expect flipped(text) == text
