@@ -78,6 +78,23 @@ test "any string of cues is mirrored cue by cue, in capitals too" (picks: [(u8, 
   expect flipped(written.upper_ascii()) == wanted.upper_ascii()
 }
 
+const neighbors = [
+  "turn", "look", "the", "get it", "away", "after", "before", "on time", "on the beat", "3", "",
+]
+
+test "left and right are swapped beside any words, and whatever they were typed over" (
+  before: u8,
+  after: u8,
+  which: u8,
+) {
+  round = [before, after].map(pick => neighbors[Int(pick) % neighbors.size])
+  earlier = Words(cues[Int(which) % cues.size].0).mirrored()
+  for (side, other) in [(" left ", " right "), (" right ", " left ")] {
+    expect flipped(round.join(side)) == round.join(other)
+    expect earlier.rewritten(round.join(side)).mirrored().shown() == round.join(other)
+  }
+}
+
 test "any text can be mirrored, and comes back as it was typed" (text: Text) {
   expect flipped(text).is_empty() == text.is_empty()
   expect Words(text).mirrored().mirrored().shown() == text
