@@ -32,12 +32,14 @@ pub fn Words.shown(self) -> Text {
 // A word, or the gap between two words, and how it reads in the mirror.
 data Piece { text: Text, swapped: Text }
 
-// Swapping a word twice doesn't always give it back, as when "left after" has become an idiom. So
-// each word that came from mirroring `original` goes back to what it was there.
+// Swapping a word twice doesn't always give it back, as when "anticlockwise" has become
+// "clockwise". So each word that came from mirroring `original` goes back to what it was there.
 fn restore_untouched(edit pieces: [Piece], original: Str) {
   words = pieces_of(original).filter(piece => begins_with_letter(piece.text))
   for change in diff.items(words.map(word => word.swapped), pieces.map(piece => piece.text)) {
-    if change is :same(before, after) { pieces[after].swapped = words[before].text }
+    if change is :same(before, after) and words[before].swapped != words[before].text {
+      pieces[after].swapped = words[before].text
+    }
   }
 }
 
@@ -63,29 +65,18 @@ const look_alikes = [
   "right angle", "right-angle", "l position", "l-position", "l shape", "l-shape", "l'", "l’",
 ]
 
-// In an idiom, "right" isn't a side, unless it follows a word that points somewhere.
-const idioms = ["right away", "right after", "right before", "right on the beat", "right on time"]
-const pointing_words = ["look", "lean", "face", "head", "eyes", "the"]
-
 fn pieces_of(whole: Str) -> List<Piece> {
   var pieces = List<Piece>(), at = 0
   while at < whole.size {
     rest = whole[at..]
     text = rest[..piece_size(rest)]
-    swapped: Text = if is_spared(pieces, rest) { text } else { opposite(text) else text }
+    is_spared = look_alikes.any(start => rest.lower_ascii().starts_with(start))
+    swapped: Text = if is_spared { text } else { opposite(text) else text }
     pieces.push(Piece { text, swapped })
     at += text.size
   }
 
   pieces
-}
-
-// Whether the first word of `rest` stays as it is, when it follows these pieces.
-fn is_spared(before: [Piece], rest: Str) -> Bool {
-  is_pointing =
-    before is [.., word, gap] and gap.text == " " and pointing_words.has(word.text.lower_ascii())
-  look_alikes.any(start => rest.lower_ascii().starts_with(start))
-    or (not is_pointing and idioms.any(idiom => begins_with_word(rest, idiom)))
 }
 
 // A word that has an opposite may be in two parts, as "counter clockwise" is.

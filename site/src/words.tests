@@ -12,10 +12,13 @@ test "sides, rotations and edges are swapped, in the case that they were typed i
 test "a side is swapped in an idiom too" {
   expect flipped("turn right after 3") == "turn left after 3"
   expect flipped("Right away") == "Left away"
+  expect flipped("turn right away") == "turn left away"
+  expect flipped("right on the beat") == "left on the beat"
+  expect flipped("breathe right after") == "breathe left after"
 }
 
 test "other words are left alone" {
-  text = each("stay upright", "turn right away", "right on the beat", "für Élise", "⛸ 滑る", "")
+  text = each("stay upright", "für Élise", "⛸ 滑る", "")
   expect flipped(text) == text
 }
 
@@ -26,7 +29,7 @@ test "a side is swapped however it's spelled" {
 }
 
 test "a word that only looks like a side is left alone" {
-  text = each("arms in L position", "feet at right angles", "breathe right after", "lève l'épaule")
+  text = each("arms in L position", "feet at right angles", "lève l'épaule")
   expect flipped(text) == text
 }
 
@@ -56,8 +59,8 @@ const cues = [
   ("L-shaped arms", "L-shaped arms"),
   ("the L position", "the L position"),
   ("left foot at a right angle", "right foot at a right angle"),
-  ("breathe right after", "breathe right after"),
-  ("look ahead right away", "look ahead right away"),
+  ("breathe right after", "breathe left after"),
+  ("look ahead right away", "look ahead left away"),
   ("upright", "upright"),
   ("léger", "léger"),
   ("2", "2"),
@@ -127,8 +130,12 @@ test "whatever is typed round a mirrored cue, it comes back as it was, again and
 
 test "words that are new while mirrored are read afresh" {
   mirrored = Words("left arm up").mirrored()
-  expect typed_round(mirrored, "", " right away").mirrored().shown() == "left arm up right away"
+  expect typed_round(mirrored, "", " right away").mirrored().shown() == "left arm up left away"
   expect typed_round(mirrored, "", ", look left").mirrored().shown() == "left arm up, look right"
   expect typed_round(mirrored.rewritten("g"), "", "o right away").mirrored().shown()
-    == "go right away"
+    == "go left away"
+  expect typed_round(mirrored, "", ", right angle").mirrored().shown() == "left arm up, right angle"
+  expect typed_round(mirrored.rewritten("a"), "", " right angle").mirrored().shown()
+    == "a right angle"
+  expect Words("right angle").mirrored().rewritten("right arm").mirrored().shown() == "left arm"
 }
