@@ -1,4 +1,4 @@
-import test_tabs { css, open_tab, role }
+import test_tabs { BrowserTab, css, open_tab, role }
 
 with test_tabs
 
@@ -35,4 +35,43 @@ test "the question counts every broken turn, including the last, and one that op
   expect marks == [0, 0, 1, 0, 1] and tab.count(css(".panel .mark.broken")) == 2
   tab.click("Print")
   expect tab.has_text(role(:dialog), "Print with 2 turns that can't be skated?")
+}
+
+// Each line of the list of changed words, as "where | as typed | as it reads".
+fn rewordings_in(tab: BrowserTab) -> List<Text> {
+  tab.texts(css(".rewordings li :is(.place, q)")).chunks(3).map(parts => parts.join(" | "))
+}
+
+const step_1_reworded = "Step 1: reminder | left arm leads | right arm leads"
+const step_5_reworded = "Step 5: reminder | look right, hold it | look left, hold it"
+
+test "the words that mirroring changed are listed, which doesn't hold up printing" {
+  tab = open_tab("/")
+  expect not tab.is_visible(css(".rewordings"))
+  tab.click("Mirror everything")
+  expect rewordings_in(tab) == [step_1_reworded, step_5_reworded]
+  tab.click("Print")
+  expect not tab.is_visible(role(:dialog))
+  tab.click("Mirror everything")
+  expect not tab.is_visible(css(".rewordings"))
+}
+
+test "an idiom is swapped and listed, and a look-alike or a title is neither" {
+  tab = open_tab("/")
+  tab.type("Reminder for step 2", "turn right after 3")
+  tab.type("Reminder for step 6", "arms in L position")
+  tab.type("Sequence", "Left turns")
+  tab.click("Mirror everything")
+  card = tab.texts(css(".panel text"))
+  expect ["3–6 turn left after 3", "8 arms in L position", "Left turns"].all(line => card.has(line))
+  step_2_reworded = "Step 2: reminder | turn right after 3 | turn left after 3"
+  expect rewordings_in(tab) == [step_1_reworded, step_2_reworded, step_5_reworded]
+}
+
+test "the list of changed words isn't printed" {
+  tab = open_tab("/")
+  tab.click("Mirror everything")
+  expect tab.is_visible(css(".rewordings"))
+  tab.set_printing(true)
+  expect not tab.is_visible(css(".rewordings"))
 }
