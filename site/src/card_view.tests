@@ -1,4 +1,7 @@
 import test_tabs { BrowserTab, css, open_tab, role }
+import ./helpers { chained, straight }
+import ./reading { open_with }
+import ./tracing { Lobe }
 
 with test_tabs
 
@@ -74,4 +77,42 @@ test "the list of changed words isn't printed" {
   expect tab.is_visible(css(".rewordings"))
   tab.set_printing(true)
   expect not tab.is_visible(css(".rewordings"))
+}
+
+table Blank   | label: Str            | place: Str {
+  first_name  | "Name of phrase 1"    | "Step 1: phrase name"
+  second_name | "Name of phrase 2"    | "Step 2: phrase name"
+  reminder    | "Reminder for step 2" | "Step 2: reminder"
+}
+
+type Deed = write(Blank, u8) | mirror
+
+const cues = ["get it right", "look left", "R", "hold LFO", "anticlockwise", "right angle", ""]
+
+test "whatever is typed and mirrored, just the words that read otherwise are listed" (
+  deeds: [Deed; 8],
+) {
+  set_time_limit(10m)
+  drawn = straight([(:step, "LFO"), (:three, "LBI")])
+  tab = open_with(chained(drawn.start, drawn.lobes.map(lobe => Lobe {
+    ..lobe,
+    begins_phrase: true,
+  })))
+
+  var typed = List.filled(Blank.all.size, Text(""))
+  for deed in deeds {
+    match deed {
+      :write(blank, which) => {
+        typed[Int(blank)] = cues[Int(which) % cues.size]
+        tab.type(blank.label, typed[Int(blank)])
+      }
+      :mirror => tab.click("Mirror everything")
+    }
+
+    expect rewordings_in(tab) == Blank.all.filter_map(blank => {
+      (hers, shown) = (typed[Int(blank)], tab.value(blank.label))
+      if shown == hers { return none }
+      "{blank.place} | {hers} | {shown}"
+    })
+  }
 }
