@@ -3,9 +3,25 @@
 .measure { font-family: var(--font-typed) }
 .controls > .box { flex: 1 1 19rem }
 .controls > .checks { flex-grow: 6 }
-.checks ul { margin: 0; padding: 0.3rem 0 0; font-size: 0.9rem; list-style: none }
+.controls ul { margin: 0; padding: 0.3rem 0 0; font-size: 0.9rem; list-style: none }
 .passed { color: var(--green-pen); font-weight: 700 }
 .fault { color: var(--red-pen); font-weight: 700 }
+
+.controls > .rewordings { flex-basis: 100% }
+.rewordings q { font-family: var(--font-typed); overflow-wrap: anywhere }
+
+.rewordings li {
+  display: grid;
+  grid-template-columns: 11rem 1fr 1fr;
+  gap: 0.1rem 1rem;
+  align-items: baseline;
+  padding-block: 0.3rem;
+  border-top: 1px solid var(--rule);
+}
+
+@media (max-width: 45rem) {
+  .rewordings li { grid-template-columns: 1fr }
+}
 
 @media screen {
   .sheets {

@@ -1,6 +1,6 @@
 // The part of the form where the card is sized, looked over and printed.
 import icons { Icon }
-import ./checks { Finding }
+import ./checks { Finding, Rewording }
 import ./desk
 import ./pen
 import ./printing
@@ -18,6 +18,7 @@ pub view Card() {
       <span class="caption">"A4 or Letter, on its side, at 100%"</span>
       <PrintButton label="Print the card"/>
     </div>
+    <Rewordings/>
   </div>
   <div class="sheets">
     for at, pieces in @sheets key at {
@@ -62,6 +63,31 @@ view Remark(finding: Finding) {
 
   <button class="link" on.click={show()}>"Step {finding.index + 1}"</button>
   ": {finding.text}"
+}
+
+view Rewordings() {
+  live all = checks.rewordings(desk.current.tracing)
+
+  if @all.is_empty() { return }
+
+  <div class="box rewordings">
+    <span class="caption">"Mirrored words to read over"</span>
+    <ul>
+      for rewording in @all key (rewording.index, rewording.writing) {
+        <RewordingLine rewording={rewording}/>
+      }
+    </ul>
+  </div>
+}
+
+view RewordingLine(rewording: Rewording) {
+  Rewording { index, writing, words } = rewording
+
+  <li>
+    <span class="place"><Remark finding={Finding { index, text: writing.label }}/></span>
+    <span><span class="caption">"Typed "</span><q>{words.typed}</q></span>
+    <span><span class="caption">"Now reads "</span><q>{words.shown()}</q></span>
+  </li>
 }
 
 view WristSize() {

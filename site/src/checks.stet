@@ -7,7 +7,8 @@ import ./phrases { phrases_of }
 import ./point { normal_angle }
 import ./sequence { Sequence }
 import ./sketch { is_on_ice }
-import ./tracing { Tracing }
+import ./tracing { Tracing, Writing }
+import ./words { Words }
 
 // Diagrams often have corners at their turns, but nobody can skate one of more degrees than this.
 const sharpest_corner = 120.0
@@ -61,3 +62,35 @@ fn crowding_of(shown: Panel) -> Text? {
 fn corner_at(drawn: Tracing, index: Int) -> F64 {
   normal_angle(arc_of(drawn, index).heading(0.0) - arc_of(drawn, index - 1).heading(1.0)).abs()
 }
+
+pub data Rewording { index: Int, writing: Writing, words: Words }
+
+// The words that mirroring has changed, for the coach to read over.
+pub fn rewordings(drawn: Tracing) -> List<Rewording> {
+  // Nothing reads differently from what she typed, unless it's listed.
+  claim every index, lobe in drawn.lobes {
+    lobe.reminder.shown() == lobe.reminder.typed
+      or result.has(Rewording { index, writing: :reminder, words: lobe.reminder })
+  }
+  claim every index, lobe in drawn.lobes {
+    if drawn.begins_phrase_at(index) and lobe.phrase_name.shown() != lobe.phrase_name.typed {
+      result.has(Rewording { index, writing: :phrase_name, words: lobe.phrase_name })
+    }
+  }
+
+  var found = List<Rewording>()
+  for index, lobe in drawn.lobes {
+    // A step that no longer begins a phrase keeps its name, but that isn't shown anywhere.
+    if drawn.begins_phrase_at(index) and needs_reading(lobe.phrase_name) {
+      found.push(Rewording { index, writing: :phrase_name, words: lobe.phrase_name })
+    }
+
+    if needs_reading(lobe.reminder) {
+      found.push(Rewording { index, writing: :reminder, words: lobe.reminder })
+    }
+  }
+
+  found
+}
+
+fn needs_reading(written: Words) -> Bool { written.shown() != written.typed }

@@ -29,6 +29,12 @@ pub data Lobe {
   phrase_name: Words = Words {},
 }
 
+// What a coach can write on a step.
+pub table Writing | label: Str {
+  phrase_name | "phrase name"
+  reminder | "reminder"
+}
+
 pub fn Lobe.mirrored(self) -> Lobe {
   Lobe {
     ..self,
