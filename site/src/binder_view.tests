@@ -1,14 +1,9 @@
 import json
 import test_tabs { BrowserTab, open_tab, role }
 import ./binder { Binder }
-import ./reading { mirrored_edges, plan_edges, sample_edges }
+import ./reading { mirrored_edges, pick, plan_edges, sample_edges }
 
 with test_tabs
-
-fn pick(tab: BrowserTab, menu: Str, item: Str) {
-  tab.click(menu)
-  tab.click(item)
-}
 
 test "a copy can be mirrored for another skater, leaving the first as it was" {
   tab = open_tab("/")

@@ -1,6 +1,6 @@
-import test_tabs { BrowserTab, css, open_tab, role }
+import test_tabs { BrowserTab, css, in_row, open_tab, role }
 import ./helpers { chained, straight }
-import ./reading { open_with }
+import ./reading { edges_in, open_with, pick }
 import ./tracing { Lobe }
 
 with test_tabs
@@ -77,6 +77,58 @@ test "the list of changed words isn't printed" {
   expect tab.is_visible(css(".rewordings"))
   tab.set_printing(true)
   expect not tab.is_visible(css(".rewordings"))
+}
+
+fn tick_for(place: Str) -> Text { in_row(place, "Keep as typed") }
+
+test "ticked words read as typed either way round, and the tick is one step to undo" {
+  tab = open_tab("/")
+  tab.type("Reminder for step 2", "get it right")
+  tab.click("Mirror everything")
+  tab.click(tick_for("Step 2"))
+  expect tab.texts(css(".panel .plain"))[..2] == ["1–2 right arm leads", "3–6 get it right"]
+  expect tab.value("Reminder for step 2") == "get it right"
+  tab.click("Undo")
+  expect tab.texts(css(".panel .plain"))[1] == "3–6 get it left"
+  tab.click("Redo")
+  expect tab.texts(css(".panel .plain"))[1] == "3–6 get it right"
+  tab.reload()
+  tab.click("Mirror everything")
+  expect tab.texts(css(".panel .plain"))[..2] == ["1–2 left arm leads", "3–6 get it right"]
+  expect rewordings_in(tab) == ["Step 2: reminder | get it right | get it right"]
+  expect tab.is_checked("Keep as typed")
+}
+
+test "a phrase's name keeps its tick in a file, and in a copy for another skater" {
+  (tab, panel) = (open_tab("/"), ".panel:nth-of-type(3)")
+  tab.type("Name of phrase 2", "Right away")
+  tab.click("Mirror everything")
+  expect tab.texts(css("{panel} .heading"))[0] == "Left away"
+  tab.click(tick_for("Step 4"))
+  if each(true, false) {
+    pick(tab, "My sequences", "Save this one to a file")
+    reading.open_file(tab, tab.downloads()[0].text())
+  } else {
+    pick(tab, "New", "Copy for another skater")
+  }
+
+  expect tab.texts(css("{panel} .heading"))[0] == "Right away"
+  expect edges_in(tab, panel).starts_with("RFO")
+  tab.click(tick_for("Step 4"))
+  expect tab.texts(css("{panel} .heading"))[0] == "Left away"
+  tab.click("My sequences")
+  expect tab.count(role(:menuitemradio)) == 2
+}
+
+test "a name is only listed while its step begins a phrase, and keeps its tick meanwhile" {
+  tab = open_tab("/")
+  tab.type("Name of phrase 2", "Right away")
+  tab.click("Mirror everything")
+  tab.click(tick_for("Step 4"))
+  tab.click("Begin a phrase at step 4")
+  expect rewordings_in(tab) == [step_1_reworded, step_5_reworded]
+  tab.click("Begin a phrase at step 4")
+  expect tab.is_checked(tick_for("Step 4")) and tab.value("Name of phrase 2") == "Right away"
 }
 
 table Blank   | label: Str            | place: Str {

@@ -16,6 +16,16 @@ pub fn open_with(drawn: Tracing) -> BrowserTab {
   tab
 }
 
+pub fn pick(tab: BrowserTab, menu: Str, item: Str) {
+  tab.click(menu)
+  tab.click(item)
+}
+
+pub fn open_file(tab: BrowserTab, text: Str) {
+  tab.add_file("sequence.json", "application/json", text)
+  tab.type("Sequence file", "sequence.json")
+}
+
 pub fn edges_in(tab: BrowserTab, drawing: Str) -> Text {
   tab.texts(css("{drawing} > .left_edge, {drawing} > .right_edge")).join(" ")
 }
