@@ -1,3 +1,4 @@
+import random
 import test_tabs { BrowserTab, css, in_row, open_tab, role }
 import ./helpers { chained, straight }
 import ./reading { edges_in, open_with, pick }
@@ -137,34 +138,47 @@ table Blank   | label: Str            | place: Str {
   reminder    | "Reminder for step 2" | "Step 2: reminder"
 }
 
-type Deed = write(Blank, u8) | mirror
-
 const cues = ["get it right", "look left", "R", "hold LFO", "anticlockwise", "right angle", ""]
 
-test "whatever is typed and mirrored, just the words that read otherwise are listed" (
-  deeds: [Deed; 8],
-) {
-  set_time_limit(10m)
-  drawn = straight([(:step, "LFO"), (:three, "LBI")])
-  tab = open_with(chained(drawn.start, drawn.lobes.map(lobe => Lobe {
-    ..lobe,
-    begins_phrase: true,
-  })))
+// What the coach last typed in a blank, and whether her tick should still stand.
+data Wish { typed: Text = "", is_ticked: Bool = false }
 
-  var typed = List.filled(Blank.all.size, Text(""))
-  for deed in deeds {
-    match deed {
-      :write(blank, which) => {
-        typed[Int(blank)] = cues[Int(which) % cues.size]
-        tab.type(blank.label, typed[Int(blank)])
+test "whatever is typed, ticked and mirrored, just the changed and ticked words are listed" {
+  set_time_limit(120s)
+  drawn = straight([(:step, "LFO"), (:three, "LBI")])
+  lobes = drawn.lobes.map(lobe => Lobe { ..lobe, begins_phrase: true })
+  tab = open_with(chained(drawn.start, lobes))
+  var rng = random.new(each(0..8)), wishes = List.filled(Blank.all.size, Wish {})
+  for _ in 0..100 {
+    blank = Blank.all[rng.below(Blank.all.size)]
+    edit wish = wishes[Int(blank)]
+    match rng.below(3) {
+      0 => tab.click("Mirror everything")
+      1 if tab.is_visible(tick_for(blank.place)) => {
+        wish.is_ticked = not wish.is_ticked
+        tab.click(tick_for(blank.place))
       }
-      :mirror => tab.click("Mirror everything")
+      else => {
+        wish.typed = cues[rng.below(cues.size)]
+        if wish.typed == "" { wish.is_ticked = false }
+        tab.type(blank.label, wish.typed)
+      }
     }
 
-    expect rewordings_in(tab) == Blank.all.filter_map(blank => {
-      (hers, shown) = (typed[Int(blank)], tab.value(blank.label))
-      if shown == hers { return none }
-      "{blank.place} | {hers} | {shown}"
-    })
+    expect_wishes_met(tab, wishes)
   }
+}
+
+fn expect_wishes_met(tab: BrowserTab, wishes: [Wish]) {
+  var wanted = List<Text>()
+  for blank in Blank.all {
+    (wish, shown) = (wishes[Int(blank)], tab.value(blank.label))
+    if wish.is_ticked { expect shown == wish.typed }
+    if wish.is_ticked or shown != wish.typed {
+      wanted.push("{blank.place} | {wish.typed} | {shown}")
+      expect tab.is_checked(tick_for(blank.place)) == wish.is_ticked
+    }
+  }
+
+  expect rewordings_in(tab) == wanted
 }
