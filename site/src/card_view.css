@@ -12,7 +12,7 @@
 
 .rewordings li {
   display: grid;
-  grid-template-columns: 11rem 1fr 1fr;
+  grid-template-columns: 11rem 1fr 1fr auto;
   gap: 0.1rem 1rem;
   align-items: baseline;
   padding-block: 0.3rem;

@@ -13,12 +13,12 @@ pub view Card() {
 
   <div class="boxes controls">
     <Checks/>
+    <Rewordings/>
     <WristSize/>
     <div class="box">
       <span class="caption">"A4 or Letter, on its side, at 100%"</span>
       <PrintButton label="Print the card"/>
     </div>
-    <Rewordings/>
   </div>
   <div class="sheets">
     for at, pieces in @sheets key at {
@@ -84,9 +84,20 @@ view RewordingLine(rewording: Rewording) {
   Rewording { index, writing, words } = rewording
 
   <li>
-    <span class="place"><Remark finding={Finding { index, text: writing.label }}/></span>
+    <span class="place" id="place-{index}-{Int(writing)}">
+      <Remark finding={Finding { index, text: writing.label }}/>
+    </span>
     <span><span class="caption">"Typed "</span><q>{words.typed}</q></span>
     <span><span class="caption">"Now reads "</span><q>{words.shown()}</q></span>
+    <label>
+      <input
+        type="checkbox"
+        aria-describedby="place-{index}-{Int(writing)}"
+        checked={words.is_kept}
+        on.change={desk.change_lobe(index, it => it.words(writing).is_kept = checked)}
+      />
+      "Keep as typed"
+    </label>
   </li>
 }
 

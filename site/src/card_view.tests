@@ -1,7 +1,10 @@
+import json
 import random
 import test_tabs { BrowserTab, css, in_row, open_tab, role }
+import ./binder { Binder }
 import ./helpers { chained, straight }
 import ./reading { edges_in, open_with, pick }
+import ./samples
 import ./tracing { Lobe }
 
 with test_tabs
@@ -130,6 +133,16 @@ test "a name is only listed while its step begins a phrase, and keeps its tick m
   expect rewordings_in(tab) == [step_1_reworded, step_5_reworded]
   tab.click("Begin a phrase at step 4")
   expect tab.is_checked(tick_for("Step 4")) and tab.value("Name of phrase 2") == "Right away"
+}
+
+test "a sequence from before there were ticks opens with nothing ticked" {
+  older = json.encode(Binder(samples.serpentine().mirrored())).replace(`,"is_kept":false`, "")
+  expect not older.contains("is_kept")
+  tab = open_tab("/")
+  tab.store(:unsent, "wrist-cards", older)
+  tab.reload()
+  expect rewordings_in(tab) == [step_1_reworded, step_5_reworded]
+  expect not tab.is_checked(tick_for("Step 1")) and not tab.is_checked(tick_for("Step 5"))
 }
 
 table Blank   | label: Str            | place: Str {

@@ -65,16 +65,15 @@ fn corner_at(drawn: Tracing, index: Int) -> F64 {
 
 pub data Rewording { index: Int, writing: Writing, words: Words }
 
-// The words that mirroring has changed, for the coach to read over.
+// The words that mirroring has changed, for the coach to read over, and those that she has ticked.
 pub fn rewordings(drawn: Tracing) -> List<Rewording> {
-  // Nothing reads differently from what she typed, unless it's listed.
+  // Nothing reads differently from what she typed, or is ticked, unless it's listed.
   claim every index, lobe in drawn.lobes {
-    lobe.reminder.shown() == lobe.reminder.typed
-      or result.has(Rewording { index, writing: :reminder, words: lobe.reminder })
+    is_disclosed(Rewording { index, writing: :reminder, words: lobe.reminder }, result)
   }
   claim every index, lobe in drawn.lobes {
-    if drawn.begins_phrase_at(index) and lobe.phrase_name.shown() != lobe.phrase_name.typed {
-      result.has(Rewording { index, writing: :phrase_name, words: lobe.phrase_name })
+    if index == 0 or lobe.begins_phrase {
+      is_disclosed(Rewording { index, writing: :phrase_name, words: lobe.phrase_name }, result)
     }
   }
 
@@ -93,4 +92,8 @@ pub fn rewordings(drawn: Tracing) -> List<Rewording> {
   found
 }
 
-fn needs_reading(written: Words) -> Bool { written.shown() != written.typed }
+fn needs_reading(written: Words) -> Bool { written.is_kept or written.shown() != written.typed }
+
+spec fn is_disclosed(one: Rewording, listed: [Rewording]) -> Bool {
+  listed.has(one) or (one.words.shown() == one.words.typed and not one.words.is_kept)
+}

@@ -35,6 +35,13 @@ pub table Writing | label: Str {
   reminder | "reminder"
 }
 
+pub fn Lobe.words(self, writing: Writing) -> edit Words {
+  match writing {
+    :phrase_name => @phrase_name
+    :reminder => @reminder
+  }
+}
+
 pub fn Lobe.mirrored(self) -> Lobe {
   Lobe {
     ..self,

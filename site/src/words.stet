@@ -7,23 +7,36 @@ pub data Words {
   is_flipped: Bool = false,
   // If she typed over mirrored words, this is how those read before they were mirrored.
   original: Text? = none,
+  // She has ticked "Keep as typed".
+  is_kept: Bool = false,
 }
 
 pub fn Words.new(typed: Str) -> Words { Words { typed } }
 
-pub fn Words.mirrored(self) -> Words { Words { ..self, is_flipped: not @is_flipped } }
+pub fn Words.mirrored(self) -> Words {
+  claim result.typed == @typed and result.is_kept == @is_kept
+
+  Words { ..self, is_flipped: not @is_flipped }
+}
 
 // The words once she has changed what's shown to `written`.
 pub fn Words.rewritten(self, written: Str) -> Words {
-  claim result.shown() == written
+  claim result.shown() == written and result.typed == written
+  claim result.is_kept == (@is_kept and written != "")
+
+  is_kept = @is_kept and not written.is_empty()
 
   // She has cleared the field, or typed over all of it.
-  if written.char_count() <= 1 { return Words(written) }
-  Words { typed: written, original: if @is_flipped { @typed } else { @original } }
+  if written.char_count() <= 1 { return Words { typed: written, is_kept } }
+  Words { typed: written, original: if @is_swapped() { @typed } else { @original }, is_kept }
 }
 
+fn Words.is_swapped(self) -> Bool { @is_flipped and not @is_kept }
+
 pub fn Words.shown(self) -> Text {
-  if not @is_flipped { return @typed }
+  claim if @is_kept { result == @typed }
+
+  if not @is_swapped() { return @typed }
   var pieces = pieces_of(@typed)
   if @original is some(original) { restore_untouched(edit pieces, original) }
   pieces.map(piece => piece.swapped).join("")
