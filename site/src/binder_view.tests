@@ -28,6 +28,23 @@ test "a blank rink has nothing to print, and a sample opens beside it" {
   expect tab.texts(role(:menuitemradio)) == ["Serpentine steps", "Untitled", "Waltz eight"]
 }
 
+test "deleting asks first, and declining changes nothing" {
+  tab = open_tab("/")
+  pick(tab, "My sequences", "Delete this one")
+  expect tab.has_text(role(:dialog), "Delete “Serpentine steps”, which has 12 steps?")
+  if each(true, false) { tab.press("escape") } else { tab.click("Keep it") }
+  expect not tab.is_visible(role(:dialog)) and tab.is_disabled("Undo")
+  tab.reload()
+  expect plan_edges(tab) == sample_edges
+}
+
+test "a stray Enter doesn't agree to delete" {
+  tab = open_tab("/")
+  pick(tab, "My sequences", "Delete this one")
+  tab.press("enter")
+  expect plan_edges(tab) == sample_edges
+}
+
 test "deleting the only sequence leaves a blank rink, and Undo brings it back" {
   tab = open_tab("/")
   pick(tab, "My sequences", "Delete this one")
