@@ -1,5 +1,6 @@
 import widgets/dialog
 import widgets/toasts
+import ./binder { Binder }
 import ./binder_view { UnreadableNotice }
 import ./card_view { Card }
 import ./drawing_view { Drawing }
@@ -13,6 +14,9 @@ import ./printing
 claim before Window.print() {
   printing.do_all_turns_join returned true or dialog.confirm returned true
 }
+
+// No sequence is deleted unless the coach is asked, and says to.
+claim before Binder.remove_current(_) { dialog.confirm returned true }
 
 view Page() {
   <main class="form light" on.keydown={keys.press(event)}>

@@ -71,6 +71,7 @@ pub fn rewordings(drawn: Tracing) -> List<Rewording> {
   claim every index, lobe in drawn.lobes {
     is_disclosed(Rewording { index, writing: :reminder, words: lobe.reminder }, result)
   }
+
   claim every index, lobe in drawn.lobes {
     if index == 0 or lobe.begins_phrase {
       is_disclosed(Rewording { index, writing: :phrase_name, words: lobe.phrase_name }, result)

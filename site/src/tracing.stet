@@ -31,8 +31,8 @@ pub data Lobe {
 
 // What a coach can write on a step.
 pub table Writing | label: Str {
-  phrase_name | "phrase name"
-  reminder | "reminder"
+  phrase_name     | "phrase name"
+  reminder        | "reminder"
 }
 
 pub fn Lobe.words(self, writing: Writing) -> edit Words {
