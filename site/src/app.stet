@@ -16,7 +16,7 @@ claim before Window.print() {
 }
 
 // No sequence is deleted unless the coach is asked, and says to.
-claim before Binder.remove_current(_) { dialog.confirm returned true }
+claim before Binder.remove(_, _) { dialog.confirm returned true }
 
 view Page() {
   <main class="form light" on.keydown={keys.press(event)}>

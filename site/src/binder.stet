@@ -35,11 +35,30 @@ pub fn Binder.add(edit self, take added: Sequence) {
 }
 
 // Removing the only sequence leaves a blank one.
-pub fn Binder.remove_current(edit self) {
-  spec others = (old @sequences)[..old @open_at] + (old @sequences)[old @open_at + 1..]
+pub fn Binder.remove(edit self, index: Int) {
+  require 0 <= index < @sequences.size
+  spec others = (old @sequences)[..index] + (old @sequences)[index + 1..]
   claim if others.is_empty() { @sequences == [Sequence.blank()] } else { @sequences == others }
+  claim if index != old @open_at { @current() == old @current() }
 
-  _ = @sequences.remove(@open_at)
+  _ = @sequences.remove(index)
   if @sequences.is_empty() { @sequences.push(Sequence.blank()) }
-  @open_at = max(@open_at - 1, 0)
+  if index <= @open_at { @open_at = max(@open_at - 1, 0) }
+}
+
+// Finds the sequence that was open in `earlier`, by its contents and its place. This is none if it
+// has since been changed or deleted, or might be mistaken for an exact copy.
+pub fn Binder.find_again(self, earlier: Binder) -> Int? {
+  claim if result is some(at) { @sequences.get(at) == earlier.current() }
+
+  // Opening or adding other sequences doesn't lose it.
+  claim if every at, was in earlier.sequences { @sequences.get(at) == was } {
+    result == earlier.open_at
+  }
+
+  sought = earlier.current()
+  copies = @sequences.count(other => other == sought)
+  if copies < earlier.sequences.count(other => other == sought) { return none }
+  if @sequences.get(earlier.open_at) == sought { return earlier.open_at }
+  if copies == 1 { @sequences.find(sought) } else { none }
 }

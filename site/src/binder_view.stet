@@ -2,6 +2,7 @@
 import browser
 import icons { Icon }
 import json
+import widgets/dialog
 import widgets/menus
 import widgets/toasts
 import ./desk
@@ -16,9 +17,27 @@ fn start(sequence: Sequence) {
   pen.select(0)
 }
 
-fn delete() {
-  toasts.show("Deleted “{desk.current.name()}”. Undo brings it back.")
-  desk.remove_current()
+action delete() {
+  skip if running
+
+  (asked_of, name) = (copy desk.everything, desk.current.name())
+  steps = desk.current.tracing.lobes.size.with_noun("step", "steps")
+  is_agreed = await dialog.confirm(
+    "Delete “{name}”, which has {steps}?",
+    detail: "Undo can bring it back, but not after the page is reloaded.",
+    accept: "Delete",
+    decline: "Keep it",
+    is_destructive: true,
+  )
+  if not is_agreed { return }
+
+  // Another tab may have been at work while the question was open.
+  if desk.everything.find_again(asked_of) is some(index) {
+    desk.remove(index)
+    toasts.show("Deleted “{name}”. Undo brings it back.")
+  } else {
+    toasts.show("Nothing was deleted, since another tab changed your sequences.", kind: :warning)
+  }
 }
 
 fn save_file() {

@@ -5,6 +5,18 @@ import ./reading { mirrored_edges, pick, plan_edges, sample_edges }
 
 with test_tabs
 
+fn delete_in(tab: BrowserTab) {
+  pick(tab, "My sequences", "Delete this one")
+  tab.click("Delete")
+}
+
+fn names_in(tab: BrowserTab) -> List<Text> {
+  tab.click("My sequences")
+  names = tab.texts(role(:menuitemradio))
+  tab.press("escape")
+  names
+}
+
 test "a copy can be mirrored for another skater, leaving the first as it was" {
   tab = open_tab("/")
   tab.type("Skater", "Mina")
@@ -47,7 +59,7 @@ test "a stray Enter doesn't agree to delete" {
 
 test "deleting the only sequence leaves a blank rink, and Undo brings it back" {
   tab = open_tab("/")
-  pick(tab, "My sequences", "Delete this one")
+  delete_in(tab)
   expect plan_edges(tab) == ""
   tab.click("Undo")
   expect plan_edges(tab) == sample_edges
@@ -57,10 +69,46 @@ test "Undo still brings back a deleted sequence after another tab has opened one
   (tab, other) = (open_tab("/"), open_tab("/"))
   pick(tab, "New", "Blank rink")
   pick(tab, "New", "Sample: Waltz eight")
-  pick(tab, "My sequences", "Delete this one")
+  delete_in(tab)
   pick(other, "My sequences", "Serpentine steps")
   tab.click("Undo")
   expect tab.value("Sequence") == "Waltz eight"
+}
+
+test "whatever another tab does during the question, no sequence goes but the one named" {
+  set_time_limit(120s)
+  (tab, other) = (open_tab("/"), open_tab("/"))
+  pick(tab, "New", "Sample: Swing rolls")
+  pick(tab, "New", "Sample: Waltz eight")
+  pick(tab, "My sequences", "Swing rolls")
+  pick(tab, "My sequences", "Delete this one")
+  (meanwhile, left, open) = each(
+    ("open another", "Serpentine steps, Waltz eight", "Waltz eight"),
+    ("start another", "Serpentine steps, Waltz eight, Untitled", ""),
+    ("delete another", "Waltz eight", "Waltz eight"),
+    ("delete it", "Serpentine steps, Waltz eight", "Serpentine steps"),
+    ("change it", "Serpentine steps, Swing rolls, Waltz eight", "Swing rolls"),
+  )
+
+  match meanwhile {
+    "open another" => pick(other, "My sequences", "Waltz eight")
+    "start another" => pick(other, "New", "Blank rink")
+    "delete another" => {
+      pick(other, "My sequences", "Serpentine steps")
+      delete_in(other)
+    }
+    "delete it" => delete_in(other)
+    else => other.click("Split in two")
+  }
+
+  expect tab.has_text(role(:dialog), "Delete “Swing rolls”, which has 6 steps?")
+  tab.click("Delete")
+  is_refused = tab.is_visible("Nothing was deleted, since another tab changed your sequences.")
+  expect is_refused == meanwhile.ends_with(" it")
+  expect names_in(other).join(", ") == left and other.value("Sequence") == open
+  if is_refused { return }
+  tab.click("Undo")
+  expect names_in(other).has("Swing rolls")
 }
 
 type Deed = look | keep_a_file | write | mirror | start | delete
@@ -72,7 +120,7 @@ fn carry_out(tab: BrowserTab, deed: Deed) {
     :write => tab.type("Coach", "Irina")
     :mirror => tab.click("Mirror everything")
     :start => pick(tab, "New", "Blank rink")
-    :delete => pick(tab, "My sequences", "Delete this one")
+    :delete => delete_in(tab)
   }
 }
 

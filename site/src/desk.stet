@@ -24,6 +24,7 @@ live inherited = storage.slot(slot_name, Binder(samples.serpentine()))
 live saved =
   storage.slot(slot_name, @inherited.value, area: :unsent, on.outside_change: hear_other_tab())
 
+pub live everything = @saved.value
 pub live sequences = @saved.value.sequences
 pub live open_at = @saved.value.open_at
 pub live current = @saved.value.current()
@@ -80,7 +81,7 @@ pub fn mirror() { change(it => it = it.mirrored()) }
 
 pub fn add(added: Sequence) { change_binder(it => it.add(added)) }
 
-pub fn remove_current() { change_binder(it => it.remove_current()) }
+pub fn remove(index: Int) { change_binder(it => it.remove(index)) }
 
 // Opening a sequence isn't a step to undo.
 pub fn open(index: Int) {
