@@ -1,20 +1,13 @@
 import json
 import test_tabs { BrowserTab, open_tab, role }
 import ./binder { Binder }
-import ./reading { mirrored_edges, pick, plan_edges, sample_edges }
+import ./reading { mirrored_edges, names_in, pick, plan_edges, sample_edges }
 
 with test_tabs
 
 fn delete_in(tab: BrowserTab) {
   pick(tab, "My sequences", "Delete this one")
   tab.click("Delete")
-}
-
-fn names_in(tab: BrowserTab) -> List<Text> {
-  tab.click("My sequences")
-  names = tab.texts(role(:menuitemradio))
-  tab.press("escape")
-  names
 }
 
 test "a copy can be mirrored for another skater, leaving the first as it was" {

@@ -36,6 +36,26 @@ pub fn straight(steps: [(Turn, Str)]) -> Tracing {
   Tracing.of(Spot { x: -250, y: 0 }, lobes) else panic("these lobes are long enough")
 }
 
+// Any number of steps, in rows that run to and fro. Only the first is long enough to split.
+pub fn lengthy(steps: Int) -> Tracing {
+  lobes = List.filled_by(steps, i => Lobe {
+    turn: :step,
+    edge: edge_of(if i % 2 == 0 { "LFO" } else { "RFO" }),
+    end: spot_in_rows(i + 1),
+    sweep: 60,
+  })
+
+  Tracing.of(spot_in_rows(0), lobes) else panic("these lobes are long enough")
+}
+
+fn spot_in_rows(joint: Int) -> Spot {
+  (row, along) = (joint / 21, joint % 21 * 25 - 250)
+  Spot {
+    x: if row % 2 == 0 { along } else { -along },
+    y: if joint == 0 { -60 } else { 22 * row - 100 },
+  }
+}
+
 // Chains generated lobes together, leaving out those that the page would refuse as too short.
 pub fn chained(start: Spot, lobes: [Lobe]) -> Tracing {
   var drawn = Tracing(start)

@@ -1,6 +1,6 @@
 // Helpers that work the page, and read back what it shows.
 import json
-import test_tabs { BrowserTab, css, open_blank_tab }
+import test_tabs { BrowserTab, css, open_blank_tab, role }
 import ./binder { Binder }
 import ./sequence { Sequence }
 import ./tracing { Tracing }
@@ -19,6 +19,13 @@ pub fn open_with(drawn: Tracing) -> BrowserTab {
 pub fn pick(tab: BrowserTab, menu: Str, item: Str) {
   tab.click(menu)
   tab.click(item)
+}
+
+pub fn names_in(tab: BrowserTab) -> List<Text> {
+  tab.click("My sequences")
+  names = tab.texts(role(:menuitemradio))
+  tab.press("escape")
+  names
 }
 
 pub fn open_file(tab: BrowserTab, text: Str) {
