@@ -1,6 +1,7 @@
 // All of a coach's sequences, one of which is open.
 import json { Json }
 import ./sequence { Sequence }
+import ./tracing { most_lobes }
 
 pub type Binder { pub readonly sequences: List<Sequence>, pub readonly open_at: Int }
   claim 0 <= @open_at < @sequences.size
@@ -11,7 +12,13 @@ pub fn Binder.new(take first: Sequence) -> Binder { Binder { sequences: [first],
 
 pub fn Binder.current(self) -> Sequence { @sequences[@open_at] }
 
+// An open sequence that's already over the limit can be changed or copied, but can't grow.
+fn Binder.has_room_for(self, sequence: Sequence) -> Bool {
+  sequence.tracing.lobes.size <= max(most_lobes, @sequences[@open_at].tracing.lobes.size)
+}
+
 pub fn Binder.set_current(edit self, take changed: Sequence) {
+  require @has_room_for(changed)
   claim @open_at == old @open_at and @sequences.size == old @sequences.size
   claim every at, was in old @sequences {
     @sequences[at] == if at == @open_at { old changed } else { was }
@@ -28,6 +35,7 @@ pub fn Binder.open(edit self, index: Int) {
 }
 
 pub fn Binder.add(edit self, take added: Sequence) {
+  require @has_room_for(added)
   claim @sequences == old @sequences + [old added] and @open_at == old @sequences.size
 
   @sequences.push(added)

@@ -68,6 +68,8 @@ pub fn lobe_ahead(tracing: Tracing, turn: Turn) -> Lobe {
 
 // Cuts a lobe in two, with a step onto the other foot. The halves share its counts.
 pub fn split(tracing: Tracing, index: Int) -> Tracing? {
+  claim if result is some(made) { made.lobes.size <= 200 }
+
   // The other steps are kept, and the first half keeps the turn, the edge and all that's written.
   claim if result is some(made) {
     half = made.lobes[index]

@@ -8,6 +8,10 @@ import ./words { Words }
 // A lobe's ends are at least this many decimeters apart. Without length, it would have no curve.
 pub const shortest_lobe = 20
 
+// A longer tracing would stall the page. This isn't a rule of the type, since longer ones that a
+// browser already holds still have to open.
+pub const most_lobes = 200
+
 // How many degrees of a circle a lobe covers.
 pub const least_sweep = 30
 pub const most_sweep = 240
@@ -87,7 +91,7 @@ pub fn Tracing.of(start: Spot, take lobes: List<Lobe>) -> Tracing? {
 pub fn Tracing.joint(self, index: Int) -> Spot { start_of(@start, @lobes, index) }
 
 pub fn Tracing.with_added(self, lobe: Lobe) -> Tracing? {
-  claim (result is not none) == are_apart(@joint(@lobes.size), lobe.end)
+  claim (result is not none) == (@lobes.size < 200 and are_apart(@joint(@lobes.size), lobe.end))
   claim if result is some(made) { made.start == @start and made.lobes == @lobes + [lobe] }
 
   Tracing.of(@start, @lobes + [lobe])
