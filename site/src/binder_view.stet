@@ -9,6 +9,7 @@ import ./desk
 import ./pen
 import ./samples
 import ./sequence { Sequence }
+import ./tracing { most_lobes }
 
 var files_read = 0
 
@@ -48,13 +49,22 @@ action open_file(file: File) {
   queue if running
 
   if await Files.read_text(file) is some(text) and json.try_decode<Sequence>(text) is some(found) {
-    start(found)
+    start_from_file(found)
   } else {
     toasts.show("That file isn't a sequence from this page.", kind: :error)
   }
 
   // A new key replaces the field, so that the same file can be chosen again.
   @files_read += 1
+}
+
+fn start_from_file(found: Sequence) {
+  steps = found.tracing.lobes.size
+  if steps <= most_lobes { return start(found) }
+  toasts.show(
+    "That file has {steps} steps. A sequence can have at most {most_lobes}.",
+    kind: :error,
+  )
 }
 
 fn save_unreadable() {

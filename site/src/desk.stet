@@ -5,7 +5,7 @@ import widgets/toasts
 import ./binder { Binder }
 import ./samples
 import ./sequence { Sequence }
-import ./tracing { Lobe, Tracing }
+import ./tracing { Lobe, Tracing, most_lobes }
 
 const slot_name = "wrist-cards"
 
@@ -69,6 +69,18 @@ pub fn redraw(drawn: Tracing?, field: Text? = none) {
   accepted =
     drawn else return toasts.show("That would leave a lobe under 2 m long.", kind: :warning)
   change(it => it.tracing = accepted, field: field)
+}
+
+// The same, for a change that adds a step.
+pub fn lengthen(longer: Tracing?) {
+  if @current.tracing.is_full() {
+    toasts.show(
+      "No step was added. A sequence can have at most {most_lobes} steps.",
+      kind: :warning,
+    )
+  } else {
+    redraw(longer)
+  }
 }
 
 pub fn change_lobe(index: Int, make_change: fn(edit Lobe), field: Text? = none) {

@@ -54,8 +54,9 @@ fn expect_refusal(tab: BrowserTab, selected: Str) {
 }
 
 fn holding_205_steps() -> BrowserTab {
-  var held = Binder(samples.serpentine())
-  held.add(long_one(205))
+  var held = Binder(long_one(205))
+  held.add(samples.serpentine())
+  held.open(0)
   tab = open_tab("/")
   tab.store(:unsent, "wrist-cards", json.encode(held))
   tab.reload()
@@ -76,13 +77,14 @@ test "a longer sequence that's already held opens whole, and can be shortened, b
   expect plan_edges(tab) == sample_edges
 }
 
-test "a longer sequence that's already held can be mirrored, printed and deleted" {
+test "a longer sequence that's already held can be copied, mirrored, printed and deleted" {
   set_time_limit(240s)
   tab = holding_205_steps()
+  pick(tab, "New", "Copy for another skater")
   tab.click("Mirror everything")
   tab.click("Print")
   expect plan_edges(tab).starts_with("RFO LFO") and tab.count(css(".panel .lobe")) == 205
   pick(tab, "My sequences", "Delete this one")
   tab.click("Delete")
-  expect names_in(tab) == ["Serpentine steps"]
+  expect names_in(tab) == ["Long", "Serpentine steps"]
 }

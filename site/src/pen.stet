@@ -109,6 +109,6 @@ pub fn nudge(joint: Int, offset: Point) {
 }
 
 fn add(longer: Tracing?) {
-  desk.redraw(longer)
+  desk.lengthen(longer)
   if longer is some(drawn) { select(drawn.lobes.size - 1) }
 }

@@ -29,7 +29,7 @@ fn nearest(distances: [F64], reach: F64) -> Int? {
   best
 }
 
-// The tracing once a grip is let go at `point`, or none if that would make a lobe too short.
+// The tracing once a grip is let go at `point`, or none if that change is refused.
 pub fn pulled(tracing: Tracing, grip: Grip, point: Point, turn: Turn) -> Tracing? {
   match grip {
     :joint(index) => tracing.with_joint(index, spot_near(point))
@@ -79,6 +79,7 @@ pub fn split(tracing: Tracing, index: Int) -> Tracing? {
         == Lobe { ..tracing.lobes[index], end: half.end, sweep: half.sweep, counts: half.counts }
   }
 
+  if tracing.is_full() { return none }
   whole = tracing.lobes[index]
   sweep = max(whole.sweep / 2, least_sweep)
   middle = spot_near(arc_of(tracing, index).point(0.5))

@@ -17,7 +17,7 @@ pub view SelectedStep() {
         <Objection index={index} lobe={lobe} entry={desk.current.tracing.lobes[index - 1].edge}/>
       }
       <div class="actions">
-        <button class="small" on.click={desk.redraw(sketch.split(desk.current.tracing, index))}>
+        <button class="small" on.click={desk.lengthen(sketch.split(desk.current.tracing, index))}>
           "Split in two"
         </button>
         <button class="small" on.click={pen.remove_selected()}>"Remove step"</button>

@@ -90,10 +90,13 @@ pub fn Tracing.of(start: Spot, take lobes: List<Lobe>) -> Tracing? {
 // Joint 0 is the start, and joint n is the end of the nth lobe. So a lobe starts at its own index.
 pub fn Tracing.joint(self, index: Int) -> Spot { start_of(@start, @lobes, index) }
 
+pub fn Tracing.is_full(self) -> Bool { @lobes.size >= most_lobes }
+
 pub fn Tracing.with_added(self, lobe: Lobe) -> Tracing? {
   claim (result is not none) == (@lobes.size < 200 and are_apart(@joint(@lobes.size), lobe.end))
   claim if result is some(made) { made.start == @start and made.lobes == @lobes + [lobe] }
 
+  if @is_full() { return none }
   Tracing.of(@start, @lobes + [lobe])
 }
 
