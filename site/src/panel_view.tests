@@ -1,11 +1,13 @@
 // The other tests and the claims are about a Panel. These see that a browser draws what it holds.
-import test_tabs { BrowserTab, css }
+import test_tabs { BrowserTab, css, open_tab }
+import ./arc { arc_of }
 import ./faces { phrase_panel }
 import ./helpers { hook, retraced }
 import ./phrases { phrases_of }
 import ./point { Point }
 import ./pupil { middle_of }
 import ./reading { open_with }
+import ./samples
 import ./sequence { Sequence }
 import ./tracing { Tracing }
 
@@ -53,4 +55,22 @@ test "each label, arrow and leader is printed where its panel has it" {
   middles = shown.art.leaders.map(leader => leader.from.plus(leader.to).times(0.5))
   expect_middles(tab, ".leader", middles, 1.0)
   expect_middles(tab, ".leader-end", shown.art.leaders.map(leader => leader.to), 1.0)
+}
+
+// The steps, counting from 1, whose lobes are part of the cover's lines that match `selector`.
+fn steps_on_cover(tab: BrowserTab, drawn: Tracing, selector: Str) -> List<Int> {
+  target = css(".sheet:first-of-type .panel:first-of-type > {selector}")
+  if tab.count(target) == 0 { return [] }
+  path = tab.attribute(target, "d") else panic("a line has a path")
+  inset = faces.cover_panel(Sequence { tracing: drawn }, []).art.inset else panic("there's no rink")
+  List.filled_by(drawn.lobes.size, i => i + 1).filter(step => {
+    path.contains(inset.camera.show_arc(arc_of(drawn, step - 1)).svg())
+  })
+}
+
+test "on the sample's cover, just the backward steps are dashed, mirrored or not" {
+  (tab, drawn) = (open_tab("/"), samples.serpentine().tracing)
+  expect steps_on_cover(tab, drawn, ".dashed") == [3, 5, 6, 7, 9, 12]
+  tab.click("Mirror everything")
+  expect steps_on_cover(tab, drawn.mirrored(), ".dashed") == [3, 5, 6, 7, 9, 12]
 }
