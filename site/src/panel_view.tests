@@ -74,3 +74,19 @@ test "on the sample's cover, just the backward steps are dashed, mirrored or not
   tab.click("Mirror everything")
   expect steps_on_cover(tab, drawn.mirrored(), ".dashed") == [3, 5, 6, 7, 9, 12]
 }
+
+test "any cover's lobes are dashed if backward and solid if forward, and tiny rinks are all solid" {
+  set_time_limit(120s)
+  drawn = helpers.flowing(each(0..4), each(1, 2, 16))
+  tab = open_with(drawn)
+  dashed = steps_on_cover(tab, drawn, ".dashed")
+
+  // A solid line under a dashed one would fill its gaps.
+  solid = [".whole", ".stretch:not(.dashed)"].flat_map(line => steps_on_cover(tab, drawn, line))
+  for i, lobe in drawn.lobes {
+    expect dashed.has(i + 1) == (lobe.edge.direction == :backward)
+    expect solid.has(i + 1) == (lobe.edge.direction == :forward)
+  }
+
+  expect tab.count(css(".dashed")) == if dashed.is_empty() { 0 } else { 1 }
+}
