@@ -6,8 +6,8 @@ sys.dont_write_bytecode = True
 
 from support.browser import open_site
 
-SOLID = [".cut", ".forward .lobe", ".mark", ".stretch"]
-DASHED = [".fold.mountain", ".fold:not(.mountain)", ".backward .lobe", ".lead"]
+SOLID = [".cut", ".forward .lobe", ".mark", ".whole", ".stretch:not(.dashed)"]
+DASHED = [".fold.mountain", ".fold:not(.mountain)", ".backward .lobe", ".lead", ".dashed"]
 
 
 def style_of(tab, selector, name):

@@ -135,7 +135,7 @@ fn reminders_of(tracing: Tracing, phrase: Phrase) -> List<Label> {
 
 // The top of the folded stack says whose card it is, and where on the rink each phrase is skated.
 pub fn cover_panel(sequence: Sequence, phrases: [Phrase]) -> Panel {
-  inset = inset_of(sequence, all_of(sequence.tracing), cover_camera)
+  inset = cover_inset(sequence, phrases)
   steps = sequence.tracing.lobes.size.with_noun("step", "steps")
   particulars: List<Label> = [
     Label(:note, "SEQUENCE", 24, top: 28),
@@ -147,16 +147,29 @@ pub fn cover_panel(sequence: Sequence, phrases: [Phrase]) -> Panel {
     Label(:note, "dashed lines go backward", 28, top: 646),
   ]
 
-  starts = phrases.map(phrase => cover_camera.show(Point.at(sequence.tracing.joint(phrase.first))))
   numbers = cover_numbers(sequence.tracing, phrases)
   Panel(
-    Art {
-      rules: [116, 210, 606],
-      leaders: numbers.leaders,
-      inset: Inset { ..inset, entries: starts },
-    },
+    Art { rules: [116, 210, 606], leaders: numbers.leaders, inset },
     particulars + numbers.placed,
   )
+}
+
+// This has no faint line under its tracing, since that would fill the gaps between the dashes.
+fn cover_inset(sequence: Sequence, phrases: [Phrase]) -> Inset {
+  var forward = List<Text>(), backward = List<Text>()
+  for index, lobe in sequence.tracing.lobes {
+    line = cover_camera.show_arc(arc_of(sequence.tracing, index)).svg()
+    if lobe.edge.direction == :forward { forward.push(line) } else { backward.push(line) }
+  }
+
+  starts = phrases.map(phrase => cover_camera.show(Point.at(sequence.tracing.joint(phrase.first))))
+  Inset {
+    camera: cover_camera,
+    judges: sequence.judges,
+    part: forward.join(" "),
+    dashed: backward.join(" "),
+    entries: starts,
+  }
 }
 
 // There's one label for each phrase, in order.

@@ -16,8 +16,16 @@ pub const safe_area = Frame {
   height: panel_height - 50,
 }
 
-// A small rink. `whole` and `part` are SVG paths, and `entries` are where phrases begin.
-pub data Inset { camera: Camera, judges: Judges, whole: Text, part: Text, entries: List<Point> }
+// A small rink. `whole`, `part` and `dashed` are SVG paths, of which the first is faint and the
+// others are bold. `entries` are where phrases begin.
+pub data Inset {
+  camera: Camera,
+  judges: Judges,
+  whole: Text = "",
+  part: Text,
+  dashed: Text = "",
+  entries: List<Point>,
+}
 
 // Everything on a panel but its lettering. `rules` has the y of each line that's ruled across it,
 // and `way_in` is a line from the bottom of the drawing up to where the phrase begins.

@@ -24,6 +24,7 @@ view TinyRink(inset: Inset) {
   </g>
   <path class="whole" d={inset.whole}/>
   <path class="stretch" d={inset.part}/>
+  if not inset.dashed.is_empty() { <path class="stretch dashed" d={inset.dashed}/> }
   for i, entry in inset.entries key i {
     <circle class="entry" cx={entry.x} cy={entry.y} r="5.5"/>
   }
