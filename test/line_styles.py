@@ -30,3 +30,7 @@ with open_site() as tab:
     folds = [style_of(tab, f".fold{kind}", "strokeDasharray") for kind in kinds]
     assert folds == [style_of(tab, f".key{kind}", "strokeDasharray") for kind in kinds]
     assert folds[0] != folds[1]
+
+    # A reminder's count is bold, and its words aren't.
+    assert style_of(tab, ".plain .bold", "fontWeight") == {"700"}
+    assert style_of(tab, ".plain", "fontWeight") == {"400"}

@@ -118,19 +118,20 @@ fn heading_of(tracing: Tracing, phrase: Phrase, number: Int) -> List<Label> {
   ].map(label => label.fitted_in(beside_inset))
 }
 
-// Reminders fill the foot of the panel, each under the count that it belongs to.
+// Reminders fill the foot of the panel, each after the count that it belongs to, which is bold.
 fn reminders_of(tracing: Tracing, phrase: Phrase) -> List<Label> {
-  var lines = List<Text>()
+  var lines = List<(Text, Text)>()
   for i, spoken in phrase.counts(tracing) {
     words = tracing.lobes[phrase.first + i].reminder.shown()
-    if not words.is_blank() { lines.push("{spoken} {words.trim()}") }
+    if not words.is_blank() { lines.push((spoken, words.trim())) }
   }
 
   top = safe_area.bottom() - lines.size * reminder_height
-  List.filled_by(
-    lines.size,
-    i => Label(:plain, lines[i], reminder_height, top: top + i * reminder_height),
-  )
+  List.filled_by(lines.size, i => {
+    (spoken, words) = lines[i]
+    line = Label(:plain, "{spoken} {words}", reminder_height, top: top + i * reminder_height)
+    Label { ..line, bold_end: spoken.size }
+  })
 }
 
 // The top of the folded stack says whose card it is, and where on the rink each phrase is skated.

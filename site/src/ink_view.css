@@ -35,4 +35,4 @@ text {
 .turn { font-style: italic }
 .broken_turn { fill: var(--red-pen); font-weight: 700 }
 .note { fill: #414757 }
-.heading { font-weight: 700 }
+.heading, .bold { font-weight: 700 }

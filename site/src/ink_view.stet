@@ -24,7 +24,8 @@ pub view Labels(labels: [Label]) {
       textLength={frame.width}
       lengthAdjust="spacingAndGlyphs"
     >
-      {label.text}
+      if label.bold_end > 0 { <tspan class="bold">{label.text[..label.bold_end]}</tspan> }
+      {label.text[label.bold_end..]}
     </text>
   }
 }

@@ -65,7 +65,8 @@ pub data Leader { role: Role, from: Point, to: Point }
 
 pub type Role = left_edge | right_edge | turn | broken_turn | note | heading | plain
 
-pub data Label { role: Role, text: Text, frame: Frame }
+// The text is bold up to the byte at `bold_end`, whatever its role.
+pub data Label { role: Role, text: Text, frame: Frame, bold_end: Size = 0 }
 
 // `size` is the height of the line. The type is monospaced, with letters half as wide as that.
 pub fn Label.new(role: Role, text: Str, size: Size, left: Int = 0, top: Int = 0) -> Label {

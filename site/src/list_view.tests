@@ -58,3 +58,11 @@ test "the panel for the step that's being written on is shown, with its counts a
   expect tab.texts(css(".close-up .plain"))
     == ["1–3 bend, then rise", "4–7 look right, hold it", "8 quick"]
 }
+
+test "a reminder that begins with a number is set apart from its count" {
+  tab = open_tab("/")
+  tab.type("Reminder for step 2", "2 turns")
+  drawing = each(".close-up", ".panel:nth-of-type(2)")
+  expect tab.texts(css("{drawing} .plain"))[1] == "3–6 2 turns"
+  expect tab.texts(css("{drawing} .bold")) == ["1–2", "3–6", "7–8"]
+}
