@@ -112,10 +112,16 @@ fn heading_of(tracing: Tracing, phrase: Phrase, number: Int) -> List<Label> {
   name = phrase.name(tracing)
   counts = tracing.lobes[phrase.first..phrase.end].sum(lobe => lobe.counts)
   beside_inset = Frame { ..safe_area, width: 312 }
-  [
+
+  // A phrase with no name goes by the number of its first panel.
+  began_on = number - phrase.panels_before(tracing)
+  var lines: List<Label> = [
     Label(:note, "No.{number} · {counts.with_noun("count", "counts")}", 30, top: 40),
-    Label(:heading, if name.is_blank() { "Phrase {number}" } else { name.trim() }, 50, top: 80),
-  ].map(label => label.fitted_in(beside_inset))
+    Label(:heading, if name.is_blank() { "Phrase {began_on}" } else { name.trim() }, 50, top: 80),
+  ]
+
+  if began_on < number { lines.push(Label(:note, "continued", 28, top: 130)) }
+  lines.map(label => label.fitted_in(beside_inset))
 }
 
 // Reminders fill the foot of the panel, each after the count that it belongs to, which is bold.

@@ -216,3 +216,30 @@ fn expect_numbers_by_their_dots(drawn: Tracing) {
       or cover.art.leaders.any(leader => number.frame.covers(leader.from) and leader.to == own)
   }
 }
+
+// Each panel's name, with whatever is written under that.
+fn headings_of(drawn: Tracing) -> List<Text> {
+  phrases_of(drawn).map(phrase => {
+    number = 1 + phrases_of(drawn).count(other => other.first < phrase.first)
+    top = phrase_panel(Sequence { tracing: drawn }, phrase, number).labels
+      .filter(label => label.frame.bottom() <= heading_bottom)
+    expect not any_overlap(top)
+    top[1..].map(label => label.text).filter(text => text != "J").join(", ")
+  })
+}
+
+test "a panel that a phrase runs on to has that phrase's name, and not one that's hidden" {
+  var lobes = helpers.lengthy(17).lobes
+  lobes[0].phrase_name = Words("Left side")
+  lobes[5].phrase_name = Words("Hidden")
+  lobes[6].begins_phrase = true
+  drawn = chained(helpers.lengthy(17).start, lobes)
+  expect headings_of(drawn) == [
+    "Left side",
+    "Left side, continued",
+    "Phrase 3",
+    "Phrase 3, continued",
+    "Phrase 3, continued",
+  ]
+  expect headings_of(drawn.mirrored())[1] == "Right side, continued"
+}

@@ -43,12 +43,26 @@ spec fn is_as_marked(phrase: Phrase, tracing: Tracing) -> Bool {
       or phrase.end - phrase.first == most_steps)
 }
 
+// The phrase that a lobe is in, as the coach marked it, however many panels that runs on to.
+pub fn whole_phrase_at(tracing: Tracing, index: Int) -> Phrase {
+  require 0 <= index < tracing.lobes.size
+  claim result.has(index) and tracing.begins_phrase_at(result.first)
+  claim every i in result.first + 1..result.end { not tracing.lobes[i].begins_phrase }
+  claim result.end == tracing.lobes.size or tracing.lobes[result.end].begins_phrase
+
+  var first = index, end = index + 1
+  while not tracing.begins_phrase_at(first) { first -= 1 }
+  while end < tracing.lobes.size and not tracing.begins_phrase_at(end) { end += 1 }
+  Phrase { first, end }
+}
+
 pub fn Phrase.name(self, tracing: Tracing) -> Text {
-  if tracing.begins_phrase_at(@first) {
-    tracing.lobes[@first].phrase_name.shown()
-  } else {
-    "continued"
-  }
+  tracing.lobes[whole_phrase_at(tracing, @first).first].phrase_name.shown()
+}
+
+// How many panels the phrase had filled before it ran on to this one.
+pub fn Phrase.panels_before(self, tracing: Tracing) -> Int {
+  (@first - whole_phrase_at(tracing, @first).first) / most_steps
 }
 
 // What's counted aloud on each step, such as "1–2", "3" and "4–6".
@@ -66,6 +80,5 @@ pub fn Phrase.counts(self, tracing: Tracing) -> List<Text> {
 
 // The count starts again at each of the coach's marks, but not where a phrase only runs on.
 pub fn Phrase.counts_before(self, tracing: Tracing) -> Int {
-  mark = tracing.lobes[..@first + 1].find_last_where(lobe => lobe.begins_phrase) else 0
-  tracing.lobes[mark..@first].sum(lobe => lobe.counts)
+  tracing.lobes[whole_phrase_at(tracing, @first).first..@first].sum(lobe => lobe.counts)
 }

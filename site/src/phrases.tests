@@ -14,6 +14,6 @@ test "the sample divides where it's marked, and is counted from one in each phra
 test "a long phrase runs on to another panel, and an empty tracing has none" {
   drawn = straight(List.filled(7, (Turn.loop_turn, "LFO")))
   expect phrases_of(drawn) == [Phrase { first: 0, end: 5 }, Phrase { first: 5, end: 7 }]
-  expect phrases_of(drawn)[1].name(drawn) == "continued"
+  expect phrases_of(drawn).map(phrase => phrase.panels_before(drawn)) == [0, 1]
   expect phrases_of(straight([])).is_empty()
 }
