@@ -121,7 +121,10 @@ fn core_near(point: Point) -> Point {
   Point(point.x.clamp(-along, along), point.y.clamp(-across, across))
 }
 
-pub fn is_on_ice(point: Point) -> Bool { core_near(point).distance_to(point) <= F64(corner_radius) }
+// How far a point is past the boards, which is negative if it's inside them.
+pub fn beyond_boards(point: Point) -> F64 { core_near(point).distance_to(point) - F64(corner_radius) }
+
+pub fn is_on_ice(point: Point) -> Bool { beyond_boards(point) <= 0.0 }
 
 // The nearest spot that's a little way in from the boards.
 pub fn spot_near(point: Point) -> Spot {
