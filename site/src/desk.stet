@@ -64,6 +64,9 @@ pub fn change(make_change: fn(edit Sequence), field: Text? = none) {
   change_binder(it => it.set_current(changed), field: field)
 }
 
+// This stays up long enough to read a number from.
+pub fn refuse(why: Str) { toasts.show(why, kind: :warning, duration: 10s) }
+
 // Takes the result of one of Tracing's changes, which is none if it was refused.
 pub fn redraw(drawn: Tracing?, field: Text? = none) {
   accepted =

@@ -3,6 +3,7 @@ import icons { Icon }
 import ./desk
 import ./pen
 import ./plan_view { Plan }
+import ./repeat_view { Repeating }
 import ./step_view { SelectedStep }
 import ./playback
 import ./turns { Turn }
@@ -16,6 +17,7 @@ pub view Drawing() {
     </div>
     <SelectedStep/>
   </div>
+  <Repeating/>
 }
 
 view TurnPalette() {

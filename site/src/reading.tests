@@ -1,7 +1,8 @@
 // Helpers that work the page, and read back what it shows.
 import json
-import test_tabs { BrowserTab, css, open_blank_tab, role }
+import test_tabs { BrowserTab, css, open_blank_tab, open_tab, role }
 import ./binder { Binder }
+import ./point { Point }
 import ./sequence { Sequence }
 import ./tracing { Tracing }
 
@@ -49,3 +50,26 @@ pub fn click_at(tab: BrowserTab, x: F64, y: F64) {
   tab.pointer_down()
   tab.pointer_up()
 }
+
+// Starts a fresh sample, and removes its last steps until no more than `steps` are left.
+pub fn open_sample(title: Str, steps: Int = 12) -> BrowserTab {
+  tab = open_tab("/")
+  pick(tab, "New", "Sample: {title}")
+  for step in reverse steps + 1..=tab.count(css(".plan .lobe")) {
+    tab.focus("Reminder for step {step}")
+    tab.click("Remove step")
+  }
+
+  tab
+}
+
+// Sees that a wide screen draws a joint within 0.1 m of a place, in meters from center ice.
+pub fn expect_joint(tab: BrowserTab, joint: Int, x: F64, y: F64) {
+  [left, top] = ["cx", "cy"].filter_map(name => {
+    tab.attribute(css(".joint:nth-of-type({joint + 1})"), name)?.to_float()
+  }) else panic("a joint has a center")
+
+  expect Point(left - 630.0, top - 345.0).times(0.05).distance_to(Point(x, y)) <= 0.1
+}
+
+pub fn saved_in(tab: BrowserTab) -> Text? { tab.stored(:unsent, "wrist-cards") }

@@ -126,3 +126,33 @@ spec fn is_copied(now: Lobe, entry: Edge, tracing: Tracing, repeat: Repeat, adde
     and (step > 0 or now.turn.joins(entry, now.edge))
     and if step > 0 or (first > 0 and was.turn.joins(entry, now.edge)) { now.turn == was.turn }
 }
+
+// Tells the coach what a repeat has added, and by which turns if they had to be chosen for her.
+pub fn report(longer: Tracing, repeat: Repeat) -> Text {
+  added = "Added {repeat.copies.with_noun("copy", "copies")}"
+
+  // Each copy after the first follows another in the same way, so those all have the same turn.
+  first = longer.lobes[longer.lobes.size - repeat.copies * repeat.steps()].turn
+  later = longer.lobes[longer.lobes.size - repeat.steps()].turn
+  if first != later {
+    others = if repeat.copies == 2 { "second" } else { "rest" }
+    return "{added}. The first is joined by {one_of(first)}, and the {others} by {one_of(later)}."
+  }
+
+  is_originals = repeat.original.first > 0 and first == longer.lobes[repeat.original.first].turn
+  if is_originals { "{added}." } else { "{added}, joined by {one_of(first)}." }
+}
+
+fn one_of(turn: Turn) -> Text {
+  "{if turn == :edge_change { "an" } else { "a" }} {turn.label.lower_ascii()}"
+}
+
+pub fn NoRoom.in_words(self) -> Text {
+  reason = match @obstacle {
+    :misfit(fault) => "That would {fault.outcome}."
+    :step_limit => "A sequence can have at most {most_lobes} steps."
+  }
+
+  room = if @would_fit == 0 { "No copies" } else { "Only {@would_fit.with_noun("copy", "copies")}" }
+  "Nothing was added. {reason} {room} would fit."
+}
