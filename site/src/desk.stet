@@ -3,6 +3,7 @@ import storage
 import extra/undo
 import widgets/toasts
 import ./binder { Binder }
+import ./placing { Pattern, Placing, refusal_for }
 import ./samples
 import ./sequence { Sequence }
 import ./tracing { Lobe, Tracing, most_lobes }
@@ -13,6 +14,9 @@ var history = undo.History<Binder>.new(max_steps: 200)
 
 // The field that made the latest change, if any. A run of typing in one field is one step to undo.
 var last_field: Text? = none
+
+// The result of the latest change, if that was a placing. A run of placings carries on from it.
+var last_placed: Pattern? = none
 
 // The sequences as this tab last saved them, which is what its history leads back from.
 var last_saved: List<Sequence> = []
@@ -28,6 +32,7 @@ pub live everything = @saved.value
 pub live sequences = @saved.value.sequences
 pub live open_at = @saved.value.open_at
 pub live current = @saved.value.current()
+pub live pattern = @last_placed else Pattern(@current.tracing)
 pub live can_undo = @history.can_undo()
 pub live can_redo = @history.can_redo()
 
@@ -42,11 +47,13 @@ pub fn saved_text() -> Text? {
 fn hear_other_tab() {
   if @sequences != @last_saved { @history.clear() }
   @last_field = none
+  @last_placed = none
 }
 
 fn save(changed: Binder, field: Text? = none) {
   @last_saved = changed.sequences
   @last_field = field
+  @last_placed = none
   @saved.set(changed)
 }
 
@@ -92,6 +99,18 @@ pub fn change_lobe(index: Int, make_change: fn(edit Lobe), field: Text? = none) 
   redraw(@current.tracing.with_lobe(index, lobe), field: field.map(name => "{name} {index}"))
 }
 
+pub fn place(placing: Placing) {
+  if placing.does_nothing() { return refuse("That would leave the tracing just as it is.") }
+  placed = @pattern.placed(placing) catch misfit { return refuse(refusal_for(misfit)) }
+  var changed = copy @saved.value
+  changed.set_current(Sequence { ..@current, tracing: placed.tracing })
+
+  // This is a step even if it's too slight to move a joint, or Undo would take the edit before it.
+  @history.record(@saved.value)
+  save(changed)
+  @last_placed = placed
+}
+
 pub fn mirror() { change(it => it = it.mirrored()) }
 
 pub fn add(added: Sequence) { change_binder(it => it.add(added)) }
@@ -102,6 +121,7 @@ pub fn remove(index: Int) { change_binder(it => it.remove(index)) }
 pub fn open(index: Int) {
   @saved.change(it => it.open(index))
   @last_field = none
+  @last_placed = none
 }
 
 pub fn undo_change() {

@@ -2,6 +2,7 @@
 import icons { Icon }
 import ./desk
 import ./pen
+import ./place_view { PlacingBoxes }
 import ./plan_view { Plan }
 import ./repeat_view { Repeating }
 import ./step_view { SelectedStep }
@@ -14,6 +15,7 @@ pub view Drawing() {
       <TurnPalette/>
       <Plan/>
       <Legend/>
+      <PlacingBoxes/>
     </div>
     <SelectedStep/>
   </div>

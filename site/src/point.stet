@@ -18,6 +18,8 @@ pub fn Point.minus(self, other: Point) -> Point { Point(@x - other.x, @y - other
 
 pub fn Point.times(self, factor: F64) -> Point { Point(@x * factor, @y * factor) }
 
+pub fn Point.rounded(self) -> Point { Point(@x.round(), @y.round()) }
+
 pub fn Point.moved(self, angle: F64, distance: F64) -> Point {
   @plus(Point.toward(angle).times(distance))
 }
