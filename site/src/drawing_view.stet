@@ -27,6 +27,8 @@ view TurnPalette() {
     <p class="caption">
       if desk.current.tracing.lobes.is_empty() {
         "Drag the black dot to where the skater starts, then click the ice where the first lobe ends"
+      } else if pen.tool != :draw {
+        "Dragging will now {pen.tool.name} the whole tracing. To draw again, choose a turn"
       } else {
         "To add a lobe, choose the turn into it, then click the ice where it ends"
       }
@@ -58,6 +60,6 @@ view Legend() {
     <span class="line right">"Right foot"</span>
     <span class="line">"Forward"</span>
     <span class="line backward">"Backward"</span>
-    <span class="hint">"Drag a joint to move it, or a lobe to bend it either way."</span>
+    <span class="hint">{pen.tool.hint}</span>
   </p>
 }

@@ -1,6 +1,8 @@
-// The state of drawing: the step that's selected, the turn to draw next, and the drag in progress.
-// A drag only shows a draft, and nothing is saved until it's let go.
+// The state of drawing: the step that's selected, the tool, the turn to draw next, and the drag in
+// progress. A drag only shows a draft, and nothing is saved until it's let go.
+import ./arc { Arc }
 import ./desk
+import ./placing { Placing }
 import ./point { Point }
 import ./sketch { Grip }
 import ./tracing { Tracing }
@@ -12,7 +14,16 @@ pub data Pointer { id: Int, at: Point, reach: F64, label: Int? }
 
 data Hold { grip: Grip, pressed: Pointer, tracing: Tracing, has_moved: Bool = false }
 
+// What the pointer does on the rink. All but the first place the whole tracing.
+pub table Tool | label: Str | hint: Str {
+  draw         | "Draw"     | "Drag a joint to move it, or a lobe to bend it either way."
+  move         | "Move"     | "Drag any lobe or joint to move the whole tracing."
+  turn         | "Turn"     | "Drag any lobe or joint round the start to turn it all."
+  resize       | "Resize"   | "Drag any lobe or joint toward the start, or away."
+}
+
 pub var turn = Turn.step
+var chosen_tool = Tool.draw
 var chosen = 0
 var pointer: Pointer? = none
 var hold: Hold? = none
@@ -26,6 +37,8 @@ pub live selected: Int? = if @saved.lobes.is_empty() {
   min(@chosen, @saved.lobes.size - 1)
 }
 
+pub live tool: Tool = if @saved.lobes.is_empty() { :draw } else { @chosen_tool }
+
 // A hold lapses if the tracing changes under it, as it does at an Undo.
 live held: Hold? = if @hold?.tracing == @saved { @hold } else { none }
 
@@ -35,30 +48,80 @@ pub live grip: Grip? = if @held is some(held) {
   @pointer.map(now => grip_of(now))
 }
 
-pub live is_reshaping = @held is some(held) and held.grip is :joint(_) | :lobe(_)
+pub live is_reshaping = @held is some(held) and match held.grip {
+  :joint(_) | :lobe(_) => true
+  :label(_) => @tool != :draw
+  :open_ice => false
+}
+
+// What the drag in progress asks for, and the tracing that comes of it if that fits.
+live asked: Placing? = placing_dragged()
+live placed: Tracing? = tracing_placed()
+
+// A placing that doesn't fit is only shown in outline.
+pub live misplaced: List<Arc> = if @asked is some(asked) and @placed is none {
+  desk.pattern.arcs_after(asked)
+} else {
+  []
+}
 
 // The tracing as it should be shown just now.
-pub live shown = if @is_reshaping and @held?.has_moved == true {
+pub live shown = if @tool != :draw {
+  @placed else @saved
+} else if @is_reshaping and @held?.has_moved == true {
   draft() else @saved
 } else {
   @saved
 }
 
 // The tracing with the lobe that a click would add.
-pub live preview: Tracing? = if @grip == :open_ice and is_over_ice() { draft() } else { none }
+pub live preview: Tracing? = if @tool == :draw and @grip == :open_ice and is_over_ice() {
+  draft()
+} else {
+  none
+}
 
 fn grip_of(now: Pointer) -> Grip {
+  // The start is the pivot, so it gives no purchase for turning or resizing.
+  is_at_start = now.at.distance_to(Point.at(@saved.start)) <= now.reach
+  if is_at_start and @tool is :turn | :resize { return :open_ice }
   found = sketch.grip_at(@saved, now.at, now.reach)
   if found == :open_ice and now.label is some(index) { :label(index) } else { found }
 }
 
 fn draft() -> Tracing? { sketch.pulled(@saved, try @grip, (try @pointer).at, @turn) }
 
+// The point that was taken hold of follows the pointer, as far as the tool lets it.
+fn placing_dragged() -> Placing? {
+  taken = try @held
+  if not (@is_reshaping and taken.has_moved) { return none }
+  (start, from, to) = (Point.at(@saved.start), taken.pressed.at, (try @pointer).at)
+  match @tool {
+    :draw => none
+    :move => Placing.move(to.minus(from).rounded())
+    :turn => Placing.turn(start.angle_to(to) - start.angle_to(from))
+    :resize => Placing.resize(start.distance_to(to) / start.distance_to(from))
+  }
+}
+
+fn tracing_placed() -> Tracing? {
+  pattern = desk.pattern.placed(try @asked) catch _ { return none }
+  pattern.tracing
+}
+
 fn is_over_ice() -> Bool { @pointer is some(now) and sketch.is_on_ice(now.at) }
 
 pub fn select(index: Int) { @chosen = max(index, 0) }
 
-pub fn choose_turn(next: Turn) { @turn = next }
+pub fn choose_turn(next: Turn) {
+  @turn = next
+  choose_tool(:draw)
+}
+
+pub fn choose_tool(next: Tool) {
+  if next != @tool { let_go() }
+  @chosen_tool = next
+}
 
 pub fn press(pressed: Pointer) {
   taken = grip_of(pressed)
@@ -82,8 +145,12 @@ pub fn release(now: Pointer) {
   if @hold?.pressed.id != now.id { return }
   move(now)
   if @held is some(held) {
-    if held.grip != :open_ice {
+    if @asked is some(asked) {
+      desk.place(asked)
+    } else if held.grip != :open_ice {
       if held.has_moved { desk.redraw(draft()) }
+    } else if @tool != :draw {
+      desk.refuse("{@tool.hint} To add a lobe, tick Draw.")
     } else if is_over_ice() {
       add(draft())
     }
@@ -109,6 +176,7 @@ pub fn nudge(joint: Int, offset: Point) {
 }
 
 fn add(longer: Tracing?) {
+  choose_tool(:draw)
   desk.lengthen(longer)
   if longer is some(drawn) { select(drawn.lobes.size - 1) }
 }

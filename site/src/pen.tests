@@ -1,5 +1,7 @@
-import test_tabs { css, open_blank_tab, open_tab }
-import ./reading { click_at, edges_in, plan_edges, point_at, sample_edges }
+import test_tabs { BrowserTab, css, open_blank_tab, open_tab }
+import ./reading {
+  click_at, edges_in, expect_joint, open_sample, plan_edges, point_at, sample_edges, saved_in,
+}
 
 with test_tabs
 
@@ -85,4 +87,97 @@ test "a joint that's dragged right off the plan stops at the boards" {
 
   // That's 147 decimeters up from center ice.
   expect tab.attribute(css(".joint.start"), "cy") == "51"
+}
+
+// Takes the waltz eight by the end of step 2, at (160, 0), and drags it by way of the boards.
+fn drag_eight(tab: BrowserTab, by: Str, x: F64, y: F64) {
+  tab.click(by)
+  point_at(tab, 160.0, 0.0)
+  tab.pointer_down()
+  point_at(tab, 290.0, 160.0)
+  point_at(tab, x, y)
+}
+
+test "a drag places the whole tracing as it goes, and is saved as one step when it's let go" {
+  tab = open_sample("Waltz eight")
+  (before, edges) = (saved_in(tab), plan_edges(tab))
+  (by, to, far_end) = each(
+    ("Move", Point(190.0, -20.0), Point(-13.0, -2.0)),
+    ("Turn", Point(80.0, 60.0), Point(-12.8, -9.6)),
+    ("Resize", Point(0.0, 120.0), Point(-12.0, 0.0)),
+  )
+  drag_eight(tab, by, to.x, to.y)
+  expect_joint(tab, 6, far_end.x, far_end.y)
+  expect saved_in(tab) == before and tab.count(css(".misplaced")) == 0
+  tab.pointer_up()
+  expect_joint(tab, 6, far_end.x, far_end.y)
+  expect saved_in(tab) != before and plan_edges(tab) == edges
+  tab.click("Undo")
+  expect saved_in(tab) == before
+}
+
+test "Escape cancels a placing drag, even with the focus in a field" {
+  set_time_limit(120s)
+  tab = open_sample("Waltz eight")
+  before = saved_in(tab)
+  drag_eight(tab, each("Move", "Turn", "Resize"), 120.0, 30.0)
+  if each(false, true) { tab.focus("Meters to move") }
+  tab.press("escape")
+  expect_joint(tab, 6, -16.0, 0.0)
+  point_at(tab, 110.0, 20.0)
+  tab.pointer_up()
+  expect saved_in(tab) == before
+}
+
+test "a drag that doesn't fit is shown in outline, and refused when it's let go" {
+  tab = open_sample("Waltz eight")
+  before = saved_in(tab)
+  (by, to, why) = each(
+    ("Move", Point(160.0, 75.0), "step 3, that would put a joint off the ice"),
+    ("Turn", Point(0.0, 160.0), "step 2, that would put a joint off the ice"),
+    ("Resize", Point(0.0, 0.0), "step 1, that would leave a lobe's ends under 2 m apart"),
+  )
+  drag_eight(tab, by, to.x, to.y)
+
+  // The joint that's held is under the pointer.
+  under_pointer = to.times(2.0).plus(Point(630.0, 345.0))
+  outline = tab.attribute(css(".misplaced"), "d") else panic("a line has a path")
+  joint = outline.split('M').list()[3].words().list().filter_map(word => word.to_float())
+  expect Point(joint[0], joint[1]).rounded() == under_pointer
+  tab.pointer_up()
+  expect tab.is_visible("Nothing was changed. At {why}.")
+  expect saved_in(tab) == before and tab.count(css(".misplaced")) == 0
+}
+
+test "a placing drag is dropped if another tab changes the tracing meanwhile" {
+  (tab, other) = (open_sample("Waltz eight"), open_tab("/"))
+  drag_eight(tab, "Move", 190.0, -20.0)
+  other.click("Mirror everything")
+  tab.pointer_up()
+  expect_joint(tab, 6, 16.0, 0.0)
+}
+
+test "while placing, open ice draws nothing, and dragging the start neither turns nor resizes" {
+  tab = open_tab("/")
+  tab.click(each("Turn", "Resize"))
+  point_at(tab, -250.0, 85.0)
+  tab.pointer_down()
+  point_at(tab, 90.0, -30.0)
+  expect tab.count(css(".preview, .misplaced")) == 0
+  tab.pointer_up()
+  click_at(tab, 90.0, -30.0)
+  expect tab.is_disabled("Undo") and tab.screen().contains("To add a lobe, tick Draw.")
+  tab.click(css("button", text: each("Draw", "Mohawk")))
+  click_at(tab, 90.0, -30.0)
+  expect tab.count(css(".plan .lobe")) == 13
+}
+
+test "a blank rink is drawn on, whichever tool was last used" {
+  tab = open_tab("/")
+  tab.click("Move")
+  reading.pick(tab, "New", "Blank rink")
+  expect tab.is_disabled("Move")
+  click_at(tab, -180.0, 0.0)
+  click_at(tab, -100.0, 0.0)
+  expect plan_edges(tab) == "LFO RFO"
 }

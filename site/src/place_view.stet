@@ -1,6 +1,8 @@
 // The boxes for moving, turning and resizing the whole tracing.
 import ./desk
 import ./edges { Curve }
+import ./form_view { Ticks }
+import ./pen { Tool }
 import ./plan
 import ./point { Point }
 
@@ -43,6 +45,13 @@ fn resize_to(typed: Str) {
 
 pub view PlacingBoxes() {
   <fieldset class="boxes" aria-label="Placing" disabled={desk.current.tracing.lobes.is_empty()}>
+    <Ticks
+      caption="Drag on the rink to"
+      choices={Tool.all}
+      chosen={pen.tool}
+      name={tool => tool.label}
+      on.choose={pen.choose_tool(value)}
+    />
     <Amount
       caption="Move it all by"
       label="Meters to move"

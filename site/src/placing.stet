@@ -1,4 +1,5 @@
 // Moves, turns and resizes a whole tracing.
+import ./arc { Arc, arc_of }
 import ./fitting { Misfit, fitted }
 import ./point { Point }
 import ./tracing { Lobe, Tracing }
@@ -29,13 +30,18 @@ pub fn Pattern.new(tracing: Tracing) -> Pattern {
 }
 
 // Where each joint would go, whether or not it fits.
-pub fn Pattern.joints_after(self, placing: Placing) -> List<Point> {
+fn Pattern.joints_after(self, placing: Placing) -> List<Point> {
   start = @exact[0]
   @exact.map(joint => match placing {
     :move(offset) => joint.plus(offset)
     :turn(degrees) => start.plus(joint.minus(start).rotated(degrees))
     :resize(factor) => start.plus(joint.minus(start).times(factor))
   })
+}
+
+pub fn Pattern.arcs_after(self, placing: Placing) -> List<Arc> {
+  joints = @joints_after(placing)
+  List.filled_by(joints.size - 1, i => Arc { ..arc_of(@tracing, i), from: joints[i], to: joints[i + 1] })
 }
 
 pub fn Pattern.placed(self, placing: Placing) -> Pattern {

@@ -16,6 +16,32 @@ test "on a phone the rink stands upright, and a finger bends a lobe" with test_t
   expect plan_edges(tab).starts_with("LFO RFI RBI")
 }
 
+test "on a phone, a finger moves, turns and resizes the whole tracing" with test_tabs {
+  set_time_limit(120s)
+  tab = open_blank_tab()
+  tab.add_touch_screen()
+  tab.visit("/")
+  tab.resize(390, 800)
+  reading.pick(tab, "New", "Sample: Waltz eight")
+  (by, far_end) = each(
+    ("Move", Point(465.0, 1110.0)),
+    ("Turn", Point(153.0, 886.0)),
+    ("Resize", Point(345.0, 830.0)),
+  )
+  tab.tap(by)
+
+  // The end of step 2 goes from (160, 0) on the rink to (80, 60).
+  tab.finger_down(css(".plan"), 345.0, 310.0)
+  for i in 1..=4 {
+    tab.finger_move(css(".plan"), 345.0 + 30.0 * F64(i), 310.0 + 40.0 * F64(i))
+  }
+
+  tab.finger_up()
+  center =
+    ["cx", "cy"].filter_map(name => tab.attribute(css(".joint:nth-of-type(7)"), name)?.to_float())
+  expect Point(center[0], center[1]).distance_to(far_end) < 3.0
+}
+
 test "turns that are skated just in front of the judges are named off their table" with test_tabs {
   steps = straight([(:step, "LFO"), (:three, "LBI"), (:rocker, "LFO"), (:mohawk, "RBO")])
   lobes =

@@ -17,9 +17,11 @@
   dominant-baseline: central;
 }
 
+.plan.placing { cursor: default }
 .plan.can-grab { cursor: grab }
 .highlight { fill: none; stroke: var(--highlighter); stroke-width: 26; stroke-linecap: round }
 .preview { opacity: 0.45 }
+.misplaced { fill: none; stroke: var(--red-pen); stroke-width: 3; pointer-events: none }
 
 .joint { fill: #1b21301a }
 .joint.start { fill: var(--ink) }

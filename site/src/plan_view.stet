@@ -17,6 +17,7 @@ pub view Plan() {
 
   <svg
     class="plan"
+    class.placing={pen.tool != :draw}
     class.can-grab={pen.grip != :open_ice}
     viewBox="0 0 {plan.stage.area.width} {plan.stage.area.height}"
     role="img"
@@ -44,6 +45,10 @@ pub view Plan() {
       </g>
     }
     if pen.preview is some(longer) { <NextLobe longer={longer} stage={@stage}/> }
+    if not pen.misplaced.is_empty() {
+      outline = pen.misplaced.map(arc => plan.stage.camera.show_arc(arc).svg())
+      <path class="misplaced" d={outline.join(" ")}/>
+    }
     <Skater/>
   </svg>
 }
