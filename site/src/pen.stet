@@ -8,6 +8,9 @@ import ./sketch { Grip }
 import ./tracing { Tracing }
 import ./turns { Turn }
 
+// Finding room for more steps' labels than this can't keep up with a drag.
+const most_relabeled = 40
+
 // A pointer over the rink. `reach` is how near it has to be to take hold of something, and `label`
 // is the step whose label it's over.
 pub data Pointer { id: Int, at: Point, reach: F64, label: Int? }
@@ -57,9 +60,12 @@ pub live is_reshaping = @held is some(held) and match held.grip {
 // What the drag in progress asks for, and the tracing that comes of it if that fits.
 live asked: Placing? = placing_dragged()
 live placed: Tracing? = tracing_placed()
+pub live fits = @placed is not none
 
-// A placing that doesn't fit is only shown in outline.
-pub live misplaced: List<Arc> = if @asked is some(asked) and @placed is none {
+// A placing that doesn't fit, or has many steps, is only shown in outline until it's let go.
+live is_outlined = not @fits or @saved.lobes.size > most_relabeled
+
+pub live outline: List<Arc> = if @asked is some(asked) and @is_outlined {
   desk.pattern.arcs_after(asked)
 } else {
   []
@@ -67,7 +73,7 @@ pub live misplaced: List<Arc> = if @asked is some(asked) and @placed is none {
 
 // The tracing as it should be shown just now.
 pub live shown = if @tool != :draw {
-  @placed else @saved
+  if not @is_outlined and @placed is some(placed) { placed } else { @saved }
 } else if @is_reshaping and @held?.has_moved == true {
   draft() else @saved
 } else {

@@ -1,4 +1,5 @@
 import test_tabs { BrowserTab, css, open_blank_tab, open_tab }
+import ./helpers
 import ./reading {
   click_at, edges_in, expect_joint, open_sample, plan_edges, point_at, sample_edges, saved_in,
 }
@@ -141,12 +142,26 @@ test "a drag that doesn't fit is shown in outline, and refused when it's let go"
 
   // The joint that's held is under the pointer.
   under_pointer = to.times(2.0).plus(Point(630.0, 345.0))
-  outline = tab.attribute(css(".misplaced"), "d") else panic("a line has a path")
-  joint = outline.split('M').list()[3].words().list().filter_map(word => word.to_float())
+  path = tab.attribute(css(".misplaced"), "d") else panic("a line has a path")
+  joint = path.split('M').list()[3].words().list().filter_map(word => word.to_float())
   expect Point(joint[0], joint[1]).rounded() == under_pointer
   tab.pointer_up()
   expect tab.is_visible("Nothing was changed. At {why}.")
   expect saved_in(tab) == before and tab.count(css(".misplaced")) == 0
+}
+
+test "a long tracing follows a drag in outline, and is labeled afresh when it's let go" {
+  set_time_limit(120s)
+  tab = reading.open_with(helpers.lengthy(41))
+  tab.click("Move")
+  point_at(tab, -250.0, -60.0)
+  tab.pointer_down()
+  point_at(tab, -240.0, 0.0)
+  expect tab.attribute(css(".outline:not(.misplaced)"), "d")?.starts_with("M 150.00 345.00") == true
+  expect_joint(tab, 0, -25.0, -6.0)
+  tab.pointer_up()
+  expect_joint(tab, 0, -24.0, 0.0)
+  expect tab.count(css(".outline")) == 0
 }
 
 test "a placing drag is dropped if another tab changes the tracing meanwhile" {

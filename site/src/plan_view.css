@@ -21,7 +21,8 @@
 .plan.can-grab { cursor: grab }
 .highlight { fill: none; stroke: var(--highlighter); stroke-width: 26; stroke-linecap: round }
 .preview { opacity: 0.45 }
-.misplaced { fill: none; stroke: var(--red-pen); stroke-width: 3; pointer-events: none }
+.outline { fill: none; stroke: var(--green-pen); stroke-width: 3; pointer-events: none }
+.outline.misplaced { stroke: var(--red-pen) }
 
 .joint { fill: #1b21301a }
 .joint.start { fill: var(--ink) }

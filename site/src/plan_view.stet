@@ -45,9 +45,9 @@ pub view Plan() {
       </g>
     }
     if pen.preview is some(longer) { <NextLobe longer={longer} stage={@stage}/> }
-    if not pen.misplaced.is_empty() {
-      outline = pen.misplaced.map(arc => plan.stage.camera.show_arc(arc).svg())
-      <path class="misplaced" d={outline.join(" ")}/>
+    if not pen.outline.is_empty() {
+      lines = pen.outline.map(arc => plan.stage.camera.show_arc(arc).svg())
+      <path class="outline" class.misplaced={not pen.fits} d={lines.join(" ")}/>
     }
     <Skater/>
   </svg>
