@@ -42,6 +42,21 @@ test "on a phone, a finger moves, turns and resizes the whole tracing" with test
   expect Point(center[0], center[1]).distance_to(far_end) < 3.0
 }
 
+test "a finger keeps hold of the tracing when the highlight that it landed on goes" with test_tabs {
+  tab = open_blank_tab()
+  tab.add_touch_screen()
+  tab.visit("/")
+  tab.resize(390, 800)
+  reading.pick(tab, "New", "Sample: Waltz eight")
+  tab.tap("Move")
+
+  // This is just beside the end of step 1, so it selects step 2.
+  tab.finger_down(css(".plan"), 196.0, 398.0)
+  for i in 1..=4 { tab.finger_move(css(".plan"), 196.0, 398.0 + 40.0 * F64(i)) }
+  tab.finger_up()
+  expect tab.attribute(css(".joint.start"), "cy")?.to_float()?.round() == 790.0
+}
+
 test "turns that are skated just in front of the judges are named off their table" with test_tabs {
   steps = straight([(:step, "LFO"), (:three, "LBI"), (:rocker, "LFO"), (:mohawk, "RBO")])
   lobes =

@@ -21,7 +21,7 @@
 .plan.can-grab { cursor: grab }
 .highlight { fill: none; stroke: var(--highlighter); stroke-width: 26; stroke-linecap: round }
 .preview { opacity: 0.45 }
-.outline { fill: none; stroke: var(--green-pen); stroke-width: 3; pointer-events: none }
+.outline { fill: none; stroke: var(--green-pen); stroke-width: 3 }
 .outline.misplaced { stroke: var(--red-pen) }
 
 .joint { fill: #1b21301a }
@@ -37,3 +37,6 @@
   text-anchor: middle;
   dominant-baseline: central;
 }
+
+/* A touch stays with the shape that it began on, and the plan wouldn't hear it once that had gone. */
+.plan > :global(*) { pointer-events: none }
