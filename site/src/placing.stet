@@ -41,7 +41,11 @@ fn Pattern.joints_after(self, placing: Placing) -> List<Point> {
 
 pub fn Pattern.arcs_after(self, placing: Placing) -> List<Arc> {
   joints = @joints_after(placing)
-  List.filled_by(joints.size - 1, i => Arc { ..arc_of(@tracing, i), from: joints[i], to: joints[i + 1] })
+  List.filled_by(joints.size - 1, i => Arc {
+    ..arc_of(@tracing, i),
+    from: joints[i],
+    to: joints[i + 1],
+  })
 }
 
 pub fn Pattern.placed(self, placing: Placing) -> Pattern {

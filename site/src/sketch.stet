@@ -122,7 +122,9 @@ fn core_near(point: Point) -> Point {
 }
 
 // How far a point is past the boards, which is negative if it's inside them.
-pub fn beyond_boards(point: Point) -> F64 { core_near(point).distance_to(point) - F64(corner_radius) }
+pub fn beyond_boards(point: Point) -> F64 {
+  core_near(point).distance_to(point) - F64(corner_radius)
+}
 
 pub fn is_on_ice(point: Point) -> Bool { beyond_boards(point) <= 0.0 }
 
