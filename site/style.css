@@ -113,7 +113,6 @@ input.typed, select.typed {
 
 /* A row of boxes that's unavailable as a whole, and a box's line for an amount and its button. */
 fieldset.boxes { gap: 0; min-width: 0; margin: 0; padding: 0; border: 0; border-top: 1px solid var(--ink) }
-fieldset:disabled :is(.ticks, .request) { opacity: 0.5 }
 .request { display: flex; gap: 0.4rem; align-items: center; font-size: 0.875rem; white-space: nowrap }
 .request input.typed { flex: none; width: 3rem; padding-right: 0.1rem; text-align: right }
 .request button { margin-left: auto }
