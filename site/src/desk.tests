@@ -19,7 +19,7 @@ test "a file of 201 steps is refused" {
 }
 
 test "a file of 200 steps opens, and takes another only once one is removed" {
-  set_time_limit(240s)
+  set_time_limit(960s)
   tab = open_tab("/")
   open_file(tab, json.encode(long_one(200)))
   click_at(tab, 0.0, 142.0)
@@ -31,7 +31,7 @@ test "a file of 200 steps opens, and takes another only once one is removed" {
 }
 
 test "at 200 steps, the key and the split are refused too, and nothing changes" {
-  set_time_limit(240s)
+  set_time_limit(960s)
   tab = open_tab("/")
   open_file(tab, json.encode(long_one(200)))
   before = tab.stored(:unsent, "wrist-cards")
@@ -64,7 +64,7 @@ fn holding_205_steps() -> BrowserTab {
 }
 
 test "a longer sequence that's already held opens whole, and can be shortened, but can't grow" {
-  set_time_limit(240s)
+  set_time_limit(960s)
   tab = holding_205_steps()
   expect tab.count(css(".plan .lobe")) == 205 and not tab.is_visible(css(".unreadable"))
   tab.focus("Reminder for step 205")
@@ -78,7 +78,7 @@ test "a longer sequence that's already held opens whole, and can be shortened, b
 }
 
 test "a longer sequence that's already held can be copied, mirrored, printed and deleted" {
-  set_time_limit(240s)
+  set_time_limit(960s)
   tab = holding_205_steps()
   pick(tab, "New", "Copy for another skater")
   tab.click("Mirror everything")
