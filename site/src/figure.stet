@@ -112,12 +112,12 @@ fn edge_label(stroke: Stroke, size: Size) -> Label {
   Label(if stroke.edge.foot == :left { :left_edge } else { :right_edge }, stroke.edge.code(), size)
 }
 
-// A plain step goes without saying, unless it's wrong.
 fn turn_label(tracing: Tracing, stroke: Stroke, size: Size) -> Label? {
-  turn = tracing.lobes[stroke.index].turn
-  if stroke.is_broken { return Label(:broken_turn, "✗ {turn.short}", size) }
-  if stroke.index == 0 or turn == :step { return none }
-  Label(:turn, turn.short, size)
+  Label(
+    if stroke.is_broken { :broken_turn } else { :turn },
+    try tracing.turn_name_at(stroke.index),
+    size,
+  )
 }
 
 fn beside_lobe(arc: Arc, gap: F64) -> List<Berth> {

@@ -158,6 +158,14 @@ pub fn Tracing.is_broken_at(self, index: Int) -> Bool {
   index > 0 and not @lobes[index].turn.joins(@lobes[index - 1].edge, @lobes[index].edge)
 }
 
+// What a drawing calls the turn into this lobe. A plain step goes without saying, unless it's wrong.
+pub fn Tracing.turn_name_at(self, index: Int) -> Text? {
+  turn = @lobes[index].turn
+  if @is_broken_at(index) { return "✗ {turn.short}" }
+  if index == 0 or turn == :step { return none }
+  turn.short
+}
+
 // The index of the lobe that follows each turn that can't join its neighbors.
 pub fn Tracing.broken_turns(self) -> List<Int> {
   claim every i in result { 1 <= i < @lobes.size }
