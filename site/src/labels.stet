@@ -11,6 +11,17 @@ pub fn Frame.around(middle: Point, reach: Point) -> Frame {
   Frame { left, top, width: right - left, height: bottom - top }
 }
 
+// The smallest frame that has a margin round every one of the points.
+pub fn Frame.spanning(points: [Point], margin: F64) -> Frame {
+  var low = points[0], high = low
+  for point in points {
+    low = Point(min(low.x, point.x), min(low.y, point.y))
+    high = Point(max(high.x, point.x), max(high.y, point.y))
+  }
+
+  Frame.around(low.plus(high).times(0.5), high.minus(low).times(0.5).plus(Point(margin, margin)))
+}
+
 fn span_of(middle: F64, reach: F64) -> (Int, Int) {
   ((middle - reach).floor().to_int_clamped(), (middle + reach).ceil().to_int_clamped())
 }

@@ -92,3 +92,32 @@ pub fn gap_between(point: Point, line: Arc) -> F64 {
 
   least
 }
+
+// Points all along a stroke, with its arrow and its turn's mark as their SVG paths draw them.
+pub fn ink_of(line: Stroke) -> List<Point> {
+  line.arc.points(100) + points_along(line.arrow) + points_along(line.mark)
+}
+
+// Straight lines and SVG's curves are all found by blending their points, two at a time.
+fn points_along(path: Str) -> List<Point> {
+  var found = List<Point>(), controls = List<Point>(), numbers = List<F64>()
+  for word in "{path} end".words() {
+    if word.to_float() is some(number) {
+      numbers.push(number)
+      continue
+    }
+
+    controls += numbers.chunks(2).map(pair => Point(pair[0], pair[1]))
+    numbers.clear()
+    last = controls.last() else continue
+    found += List.filled_by(21, i => blended(controls, F64(i) / 20.0))
+    controls = if word == "M" { [] } else { [last] }
+  }
+
+  found
+}
+
+fn blended(points: [Point], part: F64) -> Point {
+  if points.size == 1 { return points[0] }
+  blended(points[..points.size - 1], part).times(1.0 - part).plus(blended(points[1..], part).times(part))
+}

@@ -2,6 +2,7 @@
 import ./arc { Arc, arc_of }
 import ./camera { Camera }
 import ./edges { Edge }
+import ./labels { Frame }
 import ./point { Point }
 import ./tracing { Tracing }
 import ./turns { Turn }
@@ -36,6 +37,35 @@ pub fn stroke_of(tracing: Tracing, index: Int, camera: Camera, size: F64) -> Str
     tip: arc.from.moved(entry.inward(1.0), height),
     is_broken: tracing.is_broken_at(index),
   }
+}
+
+// Frames that cover a stroke's line, arrow and mark, with a margin.
+pub fn cover_of(
+  tracing: Tracing,
+  index: Int,
+  camera: Camera,
+  size: F64,
+  margin: F64,
+) -> List<Frame> {
+  arc = camera.show_arc(arc_of(tracing, index))
+  along = arc.points(32)
+  var frames = List.filled_by(32, i => Frame.spanning(along[i..i + 2], margin))
+  frames.push(Frame.spanning(corners_of_arrow(along[16], arc.heading(0.5), size * 0.6), margin))
+  if index > 0 {
+    frames.push(Frame.spanning(corners_round_mark(tracing, index, camera, size), margin))
+  }
+
+  frames
+}
+
+// A mark keeps within its height of the gap between two lines. Only a tick crosses to both sides.
+fn corners_round_mark(tracing: Tracing, index: Int, camera: Camera, size: F64) -> List<Point> {
+  turn = tracing.lobes[index].turn
+  (entry, exit) = (line_of(tracing, index - 1, camera, size), line_of(tracing, index, camera, size))
+  height = size * height_of(turn)
+  if turn.foot == :changes { return ends_of_tick(exit, height) }
+  gap = [entry.to, camera.show(Point.at(tracing.joint(index))), exit.from]
+  gap.flat_map(point => [point, point.moved(entry.inward(1.0), height)])
 }
 
 // A lobe's line stops short of its turns, to leave room for their marks.
@@ -83,12 +113,18 @@ fn curl(from: Point, to: Point, inward: F64, height: F64) -> Text {
 }
 
 // A short bar shows where the new foot is put down.
-fn tick(exit: Arc, reach: F64) -> Text {
-  across = exit.inward(0.0)
-  "M {exit.from.moved(across, reach).svg()} L {exit.from.moved(across, -reach).svg()}"
+fn tick(exit: Arc, reach: F64) -> Text { path_through(ends_of_tick(exit, reach)) }
+
+fn ends_of_tick(exit: Arc, reach: F64) -> List<Point> {
+  [reach, -reach].map(distance => exit.from.moved(exit.inward(0.0), distance))
 }
 
 pub fn arrowhead(at: Point, heading: F64, size: F64) -> Text {
-  corners = [0.0, 140.0, -140.0].map(angle => at.moved(heading + angle, size).svg())
-  "M {corners.join(" L ")} Z"
+  "{path_through(corners_of_arrow(at, heading, size))} Z"
 }
+
+fn corners_of_arrow(at: Point, heading: F64, size: F64) -> List<Point> {
+  [0.0, 140.0, -140.0].map(angle => at.moved(heading + angle, size))
+}
+
+fn path_through(points: [Point]) -> Text { "M {points.map(point => point.svg()).join(" L ")}" }

@@ -1,6 +1,6 @@
 import ./helpers { chained, straight }
 import ./point { normal_angle }
-import ./pupil { gap_between }
+import ./pupil { gap_between, ink_of }
 import ./rink { Spot }
 import ./tracing { Lobe }
 
@@ -49,5 +49,16 @@ test "any lobe's path follows its arc, and its arrow points the way that it's sk
     [x1, y1, x2, y2, x3, y3] = numbers_in(stroke.arrow) else panic("not a triangle")
     pointing = Point(x2 + x3, y2 + y3).times(0.5).angle_to(Point(x1, y1))
     expect normal_angle(pointing - stroke.arc.from.angle_to(stroke.arc.to)).abs() < 1.0
+  }
+}
+
+test "any stroke's cover hides all of its ink" (start: Spot, lobes: [Lobe; 3], angle: u8) {
+  drawn = chained(start, lobes)
+  camera = Camera { angle: 1.5 * F64(angle), scale: 0.5, center: Point(30.0, 40.0) }
+  for index in 0..drawn.lobes.size {
+    frames = cover_of(drawn, index, camera, 25.0, 0.5)
+    for point in ink_of(stroke_of(drawn, index, camera, 25.0)) {
+      expect frames.any(frame => frame.covers(point))
+    }
   }
 }
