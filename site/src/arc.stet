@@ -1,5 +1,6 @@
 // The shape of a lobe, which is part of a circle.
 import ./edges { Curve }
+import ./phrases { Phrase }
 import ./point { Point, normal_angle }
 import ./tracing { Tracing }
 
@@ -13,6 +14,10 @@ pub fn arc_of(tracing: Tracing, index: Int) -> Arc {
     curve: lobe.edge.curve,
     sweep: F64(lobe.sweep),
   }
+}
+
+pub fn arcs_of(tracing: Tracing, phrase: Phrase) -> List<Arc> {
+  List.filled_by(phrase.end - phrase.first, i => arc_of(tracing, phrase.first + i))
 }
 
 fn Arc.spin(self) -> F64 {

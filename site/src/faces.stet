@@ -1,9 +1,9 @@
 // What's printed on each kind of panel.
-import ./arc { Arc, arc_of }
+import ./arc { arc_of, arcs_of }
 import ./camera { Camera }
 import ./figure { Figure, Stage }
-import ./framing { camera_for }
 import ./labels { Frame, Label, any_overlap }
+import ./layout { Layout, layout_of }
 import ./lettering { Berth, Lettering, Standing, ring_round }
 import ./panel { Art, Inset, Panel, safe_area }
 import ./phrases { Phrase }
@@ -26,16 +26,18 @@ pub fn phrase_panel(sequence: Sequence, phrase: Phrase, number: Int) -> Panel {
   reminders = reminders_of(sequence.tracing, phrase)
   floor = safe_area.bottom() - reminders.size * reminder_height - 6
   area = Frame { ..safe_area, top: heading_bottom + 4, height: floor - heading_bottom - 8 }
-  arcs = arcs_of(sequence.tracing, phrase)
-  camera = camera_for(arcs, room_for_lines(area))
-  entry = camera.show(arcs[0].from)
+  size = type_size(phrase.end - phrase.first)
+  Layout { camera, next } = layout_of(sequence.tracing, phrase, area, figure.mark_size_for(size))
+  seam_lines = [next].filter_map(line => line)
+  entry = camera.show(Point.at(sequence.tracing.joint(phrase.first)))
   way_in = Point(entry.x, F64(floor - 20))
   stage = Stage {
     camera,
     area,
-    size: type_size(arcs.size),
+    size,
     keep_clear: points_between(way_in, entry),
     solids: [Frame.around(way_in, Point(14.0, 18.0))],
+    reserved: seam_lines.map(line => line.frame),
   }
 
   drawn = legible_figure(sequence.tracing, phrase, stage)
@@ -48,6 +50,7 @@ pub fn phrase_panel(sequence: Sequence, phrase: Phrase, number: Int) -> Panel {
     heading_of(sequence.tracing, phrase, number)
       + [judges_label(inset, "J")]
       + drawn.labels
+      + seam_lines
       + reminders,
   )
 }
@@ -93,20 +96,6 @@ spec fn is_figure_of(drawn: Figure, tracing: Tracing, phrase: Phrase, camera: Ca
 
 // Overlapping is worse than any number of labels astray.
 fn faults_of(drawn: Figure) -> (Bool, Int) { (any_overlap(drawn.labels), drawn.leaders.size) }
-
-// Leaves room at the sides for labels, and underneath for the arrow that shows the way in.
-fn room_for_lines(area: Frame) -> Frame {
-  Frame {
-    left: area.left + 70,
-    top: area.top + 24,
-    width: area.width - 140,
-    height: area.height - 76,
-  }
-}
-
-fn arcs_of(tracing: Tracing, phrase: Phrase) -> List<Arc> {
-  List.filled_by(phrase.end - phrase.first, i => arc_of(tracing, phrase.first + i))
-}
 
 fn heading_of(tracing: Tracing, phrase: Phrase, number: Int) -> List<Label> {
   name = phrase.name(tracing)

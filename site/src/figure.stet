@@ -17,16 +17,20 @@ pub data Figure {
 }
 
 // Where a figure is drawn, and the height of its edge labels, which everything else is sized by.
-// Labels stay off the other lines in `keep_clear`, and the black shapes in `solids`.
+// Labels stay off the other lines in `keep_clear`, the black shapes in `solids`, and the
+// lettering in `reserved`.
 pub data Stage {
   camera: Camera,
   area: Frame,
   size: Size,
   keep_clear: List<Point> = [],
   solids: List<Frame> = [],
+  reserved: List<Frame> = [],
 }
 
-fn Stage.mark_size(self) -> F64 { F64(@size) * 0.6 }
+pub fn mark_size_for(size: Size) -> F64 { F64(size) * 0.6 }
+
+fn Stage.mark_size(self) -> F64 { mark_size_for(@size) }
 
 fn Stage.small_size(self) -> Size { @size * 4 / 5 }
 
@@ -47,7 +51,8 @@ pub fn draw(
   mark_size = stage.mark_size()
   drawn = List.filled_by(notes.size, i => stroke_of(tracing, first + i, stage.camera, mark_size))
   ink = drawn.flat_map(stroke => stroke.arc.points(16) + blot(stroke.tip, mark_size / 3.0))
-  var letters = Lettering(stage.area, ink + stage.keep_clear, solids: stage.solids)
+  var letters =
+    Lettering(stage.area, ink + stage.keep_clear, solids: stage.solids, reserved: stage.reserved)
   if turns_first { letter_turns(edit letters, tracing, drawn, stage) }
   tags = letter_edges(edit letters, drawn, notes, stage)
   if not turns_first { letter_turns(edit letters, tracing, drawn, stage) }

@@ -11,16 +11,23 @@ const most_tilt = 85
 
 data Extent { low: Point, high: Point }
 
-pub fn camera_for(arcs: [Arc], area: Frame) -> Camera {
+// How a phrase is turned, and how far it then reaches.
+pub type Framing { angle: F64, extent: Extent }
+
+pub fn Framing.new(arcs: [Arc]) -> Framing {
   require not arcs.is_empty()
 
   points = arcs.flat_map(arc => arc.points(16))
   angle = best_angle(points, arcs[0].heading(0.0))
-  Extent { low, high } = extent_of(points, angle)
+  Framing { angle, extent: extent_of(points, angle) }
+}
+
+pub fn Framing.camera_in(self, area: Frame) -> Camera {
+  Extent { low, high } = @extent
   scale = min(F64(area.width) / (high.x - low.x), F64(area.height) / (high.y - low.y))
   foot_of_area = Point(F64(area.left + area.width / 2), F64(area.bottom()))
   foot_of_phrase = Point((low.x + high.x) / 2.0, high.y).times(scale)
-  Camera { angle, scale, center: foot_of_area.minus(foot_of_phrase) }
+  Camera { angle: @angle, scale, center: foot_of_area.minus(foot_of_phrase) }
 }
 
 fn best_angle(points: [Point], heading: F64) -> F64 {

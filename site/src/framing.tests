@@ -12,7 +12,7 @@ test "in every sample, each phrase is entered at the very bottom of its panel" {
     for phrase in phrases_of(sample.tracing) {
       arcs =
         List.filled_by(phrase.end - phrase.first, i => arc_of(sample.tracing, phrase.first + i))
-      expect camera_for(arcs, area).show(arcs[0].from).y.is_near(600.0, 1.0)
+      expect Framing(arcs).camera_in(area).show(arcs[0].from).y.is_near(600.0, 1.0)
     }
   }
 }
@@ -21,7 +21,7 @@ test "any phrase fits its area, and sets off upward" (start: Spot, lobes: [Lobe;
   drawn = chained(start, lobes[..Int(count) % 5 + 1])
   if drawn.lobes.is_empty() { return }
   arcs = List.filled_by(drawn.lobes.size, i => arc_of(drawn, i))
-  camera = camera_for(arcs, area)
+  camera = Framing(arcs).camera_in(area)
   expect Point.toward(camera.show_arc(arcs[0]).heading(0.0)).y < 0.0
   for point in arcs.flat_map(arc => camera.show_arc(arc).points(16)) {
     expect 99.9 < point.x < 400.1 and 199.9 < point.y < 600.1

@@ -74,7 +74,16 @@ pub fn Frame.fitted_in(self, area: Frame) -> Frame {
 // A thin line from a label to what it names, for a label that had to stand nearer something else.
 pub data Leader { role: Role, from: Point, to: Point }
 
-pub type Role = left_edge | right_edge | turn | broken_turn | seam | broken_seam | note | heading | plain
+pub type Role =
+  | left_edge
+  | right_edge
+  | turn
+  | broken_turn
+  | seam
+  | broken_seam
+  | note
+  | heading
+  | plain
 
 // The text is bold up to the byte at `bold_end`, whatever its role.
 pub data Label { role: Role, text: Text, frame: Frame, bold_end: Size = 0 }

@@ -28,19 +28,21 @@ pub type Lettering {
   area: Frame,
   ink: List<Point>,
   solids: List<Frame>,
+  reserved: List<Frame>,
   pub readonly placed: List<Label> = [],
   // There's one of these for each label that had to be left astray.
   pub readonly leaders: List<Leader> = [],
 }
 
 // `ink` has points along the lines that labels should stay off, and `solids` has the black
-// shapes that would hide them.
+// shapes that would hide them. `reserved` has other lettering, at the area's top or foot.
 pub fn Lettering.new(
   area: Frame,
   take ink: List<Point>,
   take solids: List<Frame> = [],
+  reserved: [Frame] = [],
 ) -> Lettering {
-  Lettering { area, ink, solids }
+  Lettering { area, ink, solids, reserved: reserved.map(spaced) }
 }
 
 // Stacks the lines in the first berth that's clear, or else in the one that does least harm, and
@@ -87,7 +89,7 @@ fn Lettering.choose(
   height = lines.sum(line => line.frame.height)
   var best: Choice? = none, least = Int.max_value()
   for berth in berths {
-    block = berth.frame(width, height).fitted_in(@area)
+    block = @fitted(berth.frame(width, height))
     left = block.left + (block.width - lines[0].frame.width) / 2
     standing = standing_at(Frame { ..lines[0].frame, left, top: block.top }.middle())
     if berth.cost + standing.cost >= least { continue }
@@ -99,15 +101,34 @@ fn Lettering.choose(
   best else panic("a label needs at least one berth")
 }
 
+// What's reserved pushes a frame inward, just as the area's edge does.
+fn Lettering.fitted(self, wanted: Frame) -> Frame {
+  var frame = wanted.fitted_in(@area)
+  for taken in @reserved {
+    if not taken.overlaps(frame) { continue }
+    frame.top = if taken.middle().y < @area.middle().y {
+      taken.bottom()
+    } else {
+      taken.top - frame.height
+    }
+  }
+
+  frame
+}
+
 // It's far worse to cover another label than to touch a line, and worse still to be hidden. Two
 // labels that are side by side also need a gap, or they're read as one.
 fn Lettering.cost(self, frame: Frame) -> Int {
-  spaced = Frame { ..frame, left: frame.left - word_gap, width: frame.width + 2 * word_gap }
-  crowded = @placed.count(label => label.frame.overlaps(spaced))
+  wider = spaced(frame)
+  crowded = @placed.count(label => label.frame.overlaps(wider))
   touched = @ink.count(point => frame.covers(point))
   covered = @placed.count(label => label.frame.overlaps(frame))
   hidden = @solids.count(solid => solid.overlaps(frame))
   touched + crowded + 1000 * covered + 100_000 * hidden
+}
+
+fn spaced(frame: Frame) -> Frame {
+  Frame { ..frame, left: frame.left - word_gap, width: frame.width + 2 * word_gap }
 }
 
 // These are a last resort, and only better than covering another label.

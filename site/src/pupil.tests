@@ -119,5 +119,7 @@ fn points_along(path: Str) -> List<Point> {
 
 fn blended(points: [Point], part: F64) -> Point {
   if points.size == 1 { return points[0] }
-  blended(points[..points.size - 1], part).times(1.0 - part).plus(blended(points[1..], part).times(part))
+  blended(points[..points.size - 1], part)
+    .times(1.0 - part)
+    .plus(blended(points[1..], part).times(part))
 }

@@ -158,7 +158,8 @@ pub fn Tracing.is_broken_at(self, index: Int) -> Bool {
   index > 0 and not @lobes[index].turn.joins(@lobes[index - 1].edge, @lobes[index].edge)
 }
 
-// What a drawing calls the turn into this lobe. A plain step goes without saying, unless it's wrong.
+// What a drawing calls the turn into this lobe. A plain step goes without saying, unless it's
+// wrong.
 pub fn Tracing.turn_name_at(self, index: Int) -> Text? {
   turn = @lobes[index].turn
   if @is_broken_at(index) { return "✗ {turn.short}" }
