@@ -39,7 +39,9 @@ test "the question counts every broken turn, including the last, and one that op
 
   expect tab.texts(css(".fault button")) == ["Step 4", "Step 12"]
   marks = List.filled_by(5, i => tab.count(css(".panel:nth-of-type({i + 1}) .broken_turn")))
-  expect marks == [0, 0, 1, 0, 1] and tab.count(css(".panel .mark.broken")) == 2
+  expect marks == [0, 0, 0, 0, 1] and tab.count(css(".panel .mark.broken")) == 2
+  expect tab.texts(css(".panel:nth-of-type(2) .broken_seam")) == ["next: ✗ loop to LFO"]
+  expect tab.texts(css(".panel:nth-of-type(3) .broken_seam")) == ["from RBI by ✗ loop"]
   tab.click("Print")
   expect tab.has_text(role(:dialog), "Print with 2 turns that can't be skated?")
 }

@@ -27,14 +27,16 @@ pub fn phrase_panel(sequence: Sequence, phrase: Phrase, number: Int) -> Panel {
   floor = safe_area.bottom() - reminders.size * reminder_height - 6
   area = Frame { ..safe_area, top: heading_bottom + 4, height: floor - heading_bottom - 8 }
   size = type_size(phrase.end - phrase.first)
-  Layout { camera, next } = layout_of(sequence.tracing, phrase, area, figure.mark_size_for(size))
-  seam_lines = [next].filter_map(line => line)
+  Layout { camera, arrow_y, next, from } =
+    layout_of(sequence.tracing, phrase, area, figure.mark_size_for(size))
+  seam_lines = [next, from].filter_map(line => line)
   entry = camera.show(Point.at(sequence.tracing.joint(phrase.first)))
-  way_in = Point(entry.x, F64(floor - 20))
+  way_in = Point(entry.x, arrow_y)
   stage = Stage {
     camera,
     area,
     size,
+    names_first_turn: false,
     keep_clear: points_between(way_in, entry),
     solids: [Frame.around(way_in, Point(14.0, 18.0))],
     reserved: seam_lines.map(line => line.frame),

@@ -23,6 +23,8 @@ pub data Stage {
   camera: Camera,
   area: Frame,
   size: Size,
+  // A panel names the turn into its first lobe in a line of its own.
+  names_first_turn: Bool = true,
   keep_clear: List<Point> = [],
   solids: List<Frame> = [],
   reserved: List<Frame> = [],
@@ -71,7 +73,8 @@ pub spec fn shows(drawn: [Stroke], tracing: Tracing, first: Int, end: Int) -> Bo
 }
 
 fn letter_turns(edit letters: Lettering, tracing: Tracing, drawn: [Stroke], stage: Stage) {
-  for stroke in drawn {
+  for i, stroke in drawn {
+    if i == 0 and not stage.names_first_turn { continue }
     label = turn_label(tracing, stroke, stage.small_size()) else continue
     berths = round_joint(stroke.arc, stage.mark_size())
     _ = letters.place([label], berths, middle => standing_by_joint(middle, stroke, drawn))

@@ -30,6 +30,11 @@ pub fn Framing.camera_in(self, area: Frame) -> Camera {
   Camera { angle: @angle, scale, center: foot_of_area.minus(foot_of_phrase) }
 }
 
+// How far the phrase could slide to either side, and still be in the area.
+pub fn Framing.play_in(self, area: Frame) -> F64 {
+  (F64(area.width) - (@extent.high.x - @extent.low.x) * @camera_in(area).scale) / 2.0
+}
+
 fn best_angle(points: [Point], heading: F64) -> F64 {
   var angles = List<F64>()
   for tilt in -most_tilt..=most_tilt by 5 { angles.push(up - heading + F64(tilt)) }

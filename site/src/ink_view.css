@@ -32,7 +32,7 @@ text {
 
 .left_edge { fill: var(--left-foot); font-weight: 700 }
 .right_edge { fill: var(--right-foot); font-weight: 700 }
-.turn, .seam { font-style: italic }
+.turn { font-style: italic }
 .broken_turn, .broken_seam { fill: var(--red-pen); font-weight: 700 }
 .note { fill: #414757 }
 .heading, .bold { font-weight: 700 }

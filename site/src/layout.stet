@@ -1,29 +1,49 @@
-// Shares the middle of a panel between a phrase and the lines about its seams.
+// Shares the middle of a panel between a phrase, its arrow, and the lines about its seams.
 import ./arc { arcs_of }
 import ./camera { Camera }
 import ./framing { Framing }
 import ./labels { Frame, Label }
 import ./phrases { Phrase }
-import ./seams { next_line }
+import ./point { Point }
+import ./seams { from_line, next_line }
 import ./strokes { cover_of }
 import ./tracing { Tracing }
 
-// From the middle of a stroke's ink to a line's frame.
+// A line's frame keeps this far from the middle of a stroke's ink, and from the middle of the
+// arrow.
 const clearance = 7.0
+const arrow_clearance = Point { x: 22.0, y: 16.0 }
 
-pub data Layout { camera: Camera, next: Label? }
+// The phrase gives up this much height at a time.
+const notch = 4
 
-// The phrase only shrinks if it would touch the line at either side, and then no more than it must.
+// The arrow is straight below the start of the phrase, with its middle at `arrow_y`.
+pub data Layout { camera: Camera, arrow_y: F64, next: Label?, from: Label? }
+
+// The phrase starts with all the room, and gives way at the top or the foot until both lines fit.
 pub fn layout_of(tracing: Tracing, phrase: Phrase, area: Frame, mark_size: F64) -> Layout {
   framed = Framing(arcs_of(tracing, phrase))
-  var room = room_for_phrase(area)
+  start = Point.at(tracing.joint(phrase.first))
+  (next, from) = (next_line(tracing, phrase.end), from_line(tracing, phrase.first))
+  var top = area.top, foot = area.bottom()
   loop {
-    camera = framed.camera_in(room)
+    room = room_for_phrase(Frame { ..area, top, height: foot - top })
+    var camera = framed.camera_in(room)
+    slide = from.map(line => slide_past(line, camera.show(start).x, area)) else 0.0
+    if slide.abs() <= framed.play_in(room) { camera.center.x += slide }
+
+    arrow = Point(camera.show(start).x, F64(foot - 16))
     ink = cover_of_phrase(tracing, phrase, camera, mark_size)
-    next = next_line(tracing, phrase.end).map(line => at_clearer_side(line, area, area.top, ink))
-    drop = next.map(line => depth_in(line.frame, ink)) else 0
-    if drop == 0 { return Layout { camera, next } }
-    room = Frame { ..room, top: room.top + drop, height: room.height - drop }
+      + [Frame.around(arrow, arrow_clearance)]
+    above = next.map(line => at_clear_side(line, area, area.top, ink))
+    below = from.map(line => at_clear_side(line, area, area.bottom() - line.frame.height, ink))
+    if below is some(line) and not is_clear(line.frame, ink) {
+      foot -= notch
+    } else if above is some(line) and not is_clear(line.frame, ink) {
+      top += notch
+    } else {
+      return Layout { camera, arrow_y: arrow.y, next: above, from: below }
+    }
   }
 }
 
@@ -35,6 +55,13 @@ fn room_for_phrase(area: Frame) -> Frame {
     width: area.width - 140,
     height: area.height - 76,
   }
+}
+
+// How far to the right the arrow has to go, for a line to stand beside it and take no height.
+fn slide_past(line: Label, arrow_x: F64, area: Frame) -> F64 {
+  needed = F64(line.frame.width + 1) + arrow_clearance.x
+  if arrow_x >= area.middle().x { return max(F64(area.left) + needed - arrow_x, 0.0) }
+  min(F64(area.right()) - needed - arrow_x, 0.0)
 }
 
 fn cover_of_phrase(
@@ -51,14 +78,11 @@ fn cover_of_phrase(
   frames
 }
 
-// It's on the left unless the right is better.
-fn at_clearer_side(line: Label, area: Frame, top: Int, ink: [Frame]) -> Label {
+// A line only goes on the right if there's something in its way on the left.
+fn at_clear_side(line: Label, area: Frame, top: Int, ink: [Frame]) -> Label {
   left = Frame { ..line.frame, left: area.left, top }
   right = Frame { ..left, left: area.right() - left.width }
-  Label { ..line, frame: if depth_in(right, ink) < depth_in(left, ink) { right } else { left } }
+  Label { ..line, frame: if is_clear(left, ink) { left } else { right } }
 }
 
-// How far the ink reaches up into a frame.
-fn depth_in(frame: Frame, ink: [Frame]) -> Int {
-  ink.filter(part => part.overlaps(frame)).map(part => frame.bottom() - part.top).max() else 0
-}
+fn is_clear(frame: Frame, ink: [Frame]) -> Bool { not ink.any(part => part.overlaps(frame)) }

@@ -25,7 +25,7 @@ fn expect_clear_lines(drawn: Tracing) {
     shown = phrase_panel(Sequence { tracing: drawn }, phrase, at + 1)
     (arrow, entry) = shown.art.way_in else panic("there's no way in")
     ink = shown.art.strokes.flat_map(ink_of)
-    expect lines_on(shown).size == if at + 1 < all.size { 1 } else { 0 }
+    expect lines_on(shown).size == [at > 0, at + 1 < all.size].count(is_wanted => is_wanted)
     for line in lines_on(shown) {
       // It's as large as "continued", and hasn't been squeezed.
       frame = line.frame
@@ -35,8 +35,14 @@ fn expect_clear_lines(drawn: Tracing) {
 
       // A stroke is 6 wide.
       expect ink.all(point => frame.nearest_to(point).distance_to(point) > 4.0)
-      expect not frame.overlaps(Frame.spanning([arrow, entry], 17.0))
-      expect shown.art.rules[0] < frame.top < shown.art.rules[0] + 10
+      expect not frame.overlaps(Frame.spanning([arrow, entry], 15.0))
+
+      // One is just under the heading, and the other just above the reminders.
+      floor = shown.art.rules.get(1) else panel.safe_area.bottom()
+      is_next = line.text.starts_with("next: ")
+      expect 0
+        < (if is_next { frame.top - shown.art.rules[0] } else { floor - frame.bottom() })
+        <= 10
     }
   }
 }
@@ -59,20 +65,32 @@ test "on any panel, the lines are clear of the tracing, the arrow and other lett
 
 const middle = Frame { left: 25, top: 164, width: 450, height: 400 }
 
-test "a phrase only shrinks for the line above it until it's clear" (seed: u32) {
-  drawn = flowing(seed, 12)
-  for phrase in phrases_of(drawn) {
-    Layout { camera, next } = layout_of(drawn, phrase, middle, 25.0)
-    whole = Framing(arcs_of(drawn, phrase)).camera_in(room_for_phrase(middle))
-    line = next else {
-      expect camera == whole
-      continue
-    }
+// How large the phrase is drawn, as a part of what it would be if there were no lines.
+fn share_kept(drawn: Tracing, phrase: Phrase) -> F64 {
+  whole = Framing(arcs_of(drawn, phrase)).camera_in(room_for_phrase(middle))
+  layout_of(drawn, phrase, middle, 25.0).camera.scale / whole.scale
+}
 
-    if camera == whole { continue }
-    ink = List
-      .filled_by(phrase.end - phrase.first, i => phrase.first + i)
-      .flat_map(index => ink_of(strokes.stroke_of(drawn, index, camera, 25.0)))
-    expect ink.any(point => point.y < F64(line.frame.bottom() + 25))
+test "a phrase loses no room if it has no lines, or they fit beside it" {
+  expect share_kept(hook(), Phrase { first: 0, end: 5 }) == 1.0
+  serpentine = samples.serpentine().tracing
+  for drawn in [serpentine, serpentine.mirrored()] {
+    expect phrases_of(drawn)[2..].all(phrase => share_kept(drawn, phrase) == 1.0)
   }
+}
+
+test "a phrase slides aside, so that the line at its foot can stand level with the arrow" {
+  serpentine = samples.serpentine().tracing
+  drawn = each(serpentine, serpentine.mirrored())
+  Layout { arrow_y, from, .. } = layout_of(drawn, Phrase { first: 3, end: 6 }, middle, 25.0)
+  frame = from?.frame else panic("there's no line")
+  expect F64(frame.top) < arrow_y < F64(frame.bottom())
+}
+
+// Two whole rows of 28 would cost a tall phrase a sixth of its size.
+test "on average, the lines cost a phrase less than a twenty-fifth of its size" {
+  shares = List
+    .filled_by(150, seed => flowing(seed, 24))
+    .flat_map(drawn => phrases_of(drawn).map(phrase => share_kept(drawn, phrase)))
+  expect shares.sum() > 0.96 * F64(shares.size)
 }

@@ -53,7 +53,8 @@ test "the panel for the step that's being written on is shown, with its counts a
   tab.type("Reminder for step 6", "quick")
   expect tab.texts(css(".close-up .heading")) == ["Center ice", "J"]
   expect reading.edges_in(tab, ".close-up") == "LFO LBO RBI"
-  expect tab.texts(css(".close-up .turn")) == ["choctaw", "rocker", "cross"]
+  expect tab.texts(css(".close-up .turn")) == ["rocker", "cross"]
+  expect tab.texts(css(".close-up .seam")) == ["next: change to RBO", "from RBI by choctaw"]
   expect tab.texts(css(".close-up .note")) == ["No.2 · 8 counts", "1–3", "4–7", "8"]
   expect tab.texts(css(".close-up .plain"))
     == ["1–3 bend, then rise", "4–7 look right, hold it", "8 quick"]

@@ -36,7 +36,8 @@ pub fn misread_edges(lines: [Stroke], all: [Label], leaders: [Leader] = []) -> L
   misread
 }
 
-// The turns whose name is wrong, or would be taken for another joint's. Only a sound step has none.
+// The turns whose name is wrong, or would be taken for another joint's. Only a sound step has none,
+// apart from the turn into a panel, which the line at its foot names.
 pub fn misread_turns(
   drawn: Tracing,
   lines: [Stroke],
@@ -45,7 +46,9 @@ pub fn misread_turns(
 ) -> List<Int> {
   broken = drawn.broken_turns()
   joints = lines.filter(line => line.index > 0)
-  named = joints.filter(line => broken.has(line.index) or drawn.lobes[line.index].turn != :step)
+  named = joints
+    .filter(line => line.index > lines[0].index)
+    .filter(line => broken.has(line.index) or drawn.lobes[line.index].turn != :step)
   names = all.filter(label => label.role is :turn | :broken_turn)
   expect names.size == named.size
 
