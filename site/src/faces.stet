@@ -8,6 +8,7 @@ import ./lettering { Berth, Lettering, Standing, ring_round }
 import ./panel { Art, Inset, Panel, safe_area }
 import ./phrases { Phrase }
 import ./point { Point }
+import ./seams { is_from_line, is_next_line }
 import ./sequence { Sequence }
 import ./tracing { Tracing }
 
@@ -22,6 +23,12 @@ pub fn phrase_panel(sequence: Sequence, phrase: Phrase, number: Int) -> Panel {
   claim result.art.way_in is some((arrow, start))
     and identical(start, result.art.strokes[0].arc.from)
     and identical(arrow.x, start.x)
+
+  // It names the turn at each end that has another panel beyond it.
+  claim phrase.first == 0
+    or any label in result.labels { is_from_line(label.text, sequence.tracing, phrase.first) }
+  claim phrase.end == sequence.tracing.lobes.size
+    or any label in result.labels { is_next_line(label.text, sequence.tracing, phrase.end) }
 
   reminders = reminders_of(sequence.tracing, phrase)
   floor = safe_area.bottom() - reminders.size * reminder_height - 6
@@ -47,14 +54,17 @@ pub fn phrase_panel(sequence: Sequence, phrase: Phrase, number: Int) -> Panel {
   // The tiny rink is turned with the phrase, so the judges are where the skater will find them.
   inset = inset_of(sequence, phrase, Camera { ..camera, scale: 0.19, center: Point(410.0, 90.0) })
   rules: List<Int> = if reminders.is_empty() { [heading_bottom] } else { [heading_bottom, floor] }
-  Panel(
+  others = heading_of(sequence.tracing, phrase, number) + [judges_label(inset, "J")] + drawn.labels
+  spec (first, last) = (others.size, others.size + seam_lines.size - 1)
+  made = Panel(
     Art { rules, strokes: drawn.strokes, leaders: drawn.leaders, inset, way_in: (way_in, entry) },
-    heading_of(sequence.tracing, phrase, number)
-      + [judges_label(inset, "J")]
-      + drawn.labels
-      + seam_lines
-      + reminders,
+    others + seam_lines + reminders,
   )
+
+  prove phrase.end == sequence.tracing.lobes.size
+    or is_next_line(made.labels[first].text, sequence.tracing, phrase.end)
+  prove phrase.first == 0 or is_from_line(made.labels[last].text, sequence.tracing, phrase.first)
+  made
 }
 
 fn points_between(from: Point, to: Point) -> List<Point> {

@@ -32,12 +32,14 @@ fn expect_labels_to_agree(tab: BrowserTab) {
   }
 
   expect edges_in(tab, ".panel") == edges_in(tab, ".plan")
-  expect drawings[..panels].flat_map(panel => marks_on(tab, panel)) == tab.texts(css(".plan .broken_turn"))
+  expect drawings[..panels].flat_map(panel => marks_on(tab, panel))
+    == tab.texts(css(".plan .broken_turn"))
 }
 
 // The turn into a panel is marked in the line at its foot.
 fn marks_on(tab: BrowserTab, panel: Str) -> List<Text> {
-  at_foot = tab.texts(css("{panel} .broken_seam")).filter_map(line => line.cut_text(" by ").1.map(mark => "{mark}"))
+  at_foot = tab.texts(css("{panel} .broken_seam"))
+    .filter_map(line => line.cut_text(" by ").1.map(mark => "{mark}"))
   at_foot + tab.texts(css("{panel} .broken_turn"))
 }
 

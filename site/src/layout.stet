@@ -22,6 +22,10 @@ pub data Layout { camera: Camera, arrow_y: F64, next: Label?, from: Label? }
 
 // The phrase starts with all the room, and gives way at the top or the foot until both lines fit.
 pub fn layout_of(tracing: Tracing, phrase: Phrase, area: Frame, mark_size: F64) -> Layout {
+  // Both lines are kept, with their words.
+  claim result.next?.text == next_line(tracing, phrase.end)?.text
+  claim result.from?.text == from_line(tracing, phrase.first)?.text
+
   framed = Framing(arcs_of(tracing, phrase))
   start = Point.at(tracing.joint(phrase.first))
   (next, from) = (next_line(tracing, phrase.end), from_line(tracing, phrase.first))
