@@ -83,3 +83,75 @@ These may be deliberate, but each could hurt a user.
   warns of it.
 - **Typing is slow at 200 steps.** Ten keys in a reminder took 12 s, or 21 s with a phrase on every step.
   At 40 steps they took 1 s.
+
+## 2027-01-08, second review, at 068cd54
+
+The code is the same as above, so those findings stand. I worked the built page in Chromium, and looked
+where that review didn't.
+
+- **Touch,** emulated at a phone's size and a tablet's: taps, drags, scrolling, pinching and two fingers.
+- **Editing:** 1,760 random clicks, drags and keys at four widths, with splitting, removing, mending and
+  Undo. After each, the controls, the list, the card and the ✗ marks agreed with what was saved.
+  Shortcuts from the form's controls, typing through an input method, and playback too.
+- **Drawings:** the rink, the cover, the tiny rinks and the entry arrows of 320 generated sequences, with
+  1,592 panels. Every tiny rink was turned with its phrase.
+- **Saving:** a browser killed 0 to 2 s after an edit, three kills in a row, blocked storage, 400
+  sequences, odd file names, and storage and files from two earlier versions of the page. No saved work
+  was lost.
+- **Printing** with a menu, a dialog or a message open, with large type, and in high contrast. All was well.
+
+Not tried: paper, a real touch screen, a screen reader, or any other browser.
+
+### Bugs, worst first
+
+Each begins on a fresh page, with "Serpentine steps" open. A phone here is 390 by 800, with touch.
+
+1. **Undo stops after 200 changes, so a deleted sequence can be lost despite the page's promise.**
+   - Input: choose New, "Sample: Waltz eight". Open "Serpentine steps" and delete it. Make 200 changes,
+     such as clicks on "Mirror everything", and then press Undo until it's dimmed.
+   - Right: "Serpentine steps" comes back, or the limit is stated. The question says "Undo can bring it
+     back, but not after the page is reloaded". README.md says that Undo lasts until a reload, or until
+     another tab changes a sequence.
+   - Seen: it's gone for good, with one tab and no reload. After 199 changes it does come back.
+2. **Scrolling on a phone can change the cuff's size.**
+   - Input: on a phone, scroll down with a straight upward swipe that begins on the wrist slider's track,
+     near its right end and well away from its knob.
+   - Right: the page scrolls, and the wrist stays at 170 mm. She only scrolled.
+   - Seen: the page scrolls, and the wrist becomes 220 mm, which is saved. There's no message, so the cuff
+     is 50 mm too long unless she reads the size again.
+3. **A second finger throws away a drag, and adds a step.**
+   - Input: on a tablet, drag the joint between steps 8 and 9 with one finger. Before letting go, touch
+     open ice with another finger and lift it, as a knuckle might. Then let go.
+   - Right: the joint moves, or at worst nothing changes. Two fingers on open ice draw nothing otherwise.
+   - Seen: the joint goes back, and a 13th step runs to where the second finger touched. It's saved, with
+     no message or caution.
+4. **Labels on the rink are written over each other, with open ice beside them.**
+   - Input: on a phone, resize the tracing to 80%.
+   - Right: each label can be read. README.md says that a label with no room gets a line to what it names,
+     on the rink too, and lets a crowded label touch only a line.
+   - Seen: "change" and "step 6" are on the same spot, and neither can be read. Generated tracings show it
+     on a wide screen too, and over edge letters, as with "change" across "RBO".
+5. **In high contrast, every step's Counts box is blank.**
+   - Input: turn on forced colors, as Windows' contrast themes do. I emulated both light and dark.
+   - Right: the boxes read 2, 4, 2 and so on, as they otherwise do.
+   - Seen: each has only its arrow. The "on 1–2" beside it still shows.
+
+### For the owner to decide
+
+These may be deliberate, but each could hurt a user.
+
+- **A swipe meant to scroll a phone often reshapes the tracing.** The rink fills most of the screen, and
+  19 of 60 upward swipes from random spots on it made an edit. Three changed an edge. Undo is off the
+  screen by then.
+- **A tap that slips can reverse an edge.** Press 10 px inside step 11's curve to select it, and slip 7 px
+  along it. RFI becomes RFO, and the twizzle is marked. A mouse does it with a slip of 5 px.
+- **Clicking a turn's name or a phrase's flag on the rink adds a step,** though clicking an edge's label
+  selects one. Try "mohawk", or flag 2.
+- **Typing a phrase's name straight after ticking it runs shortcuts.** Tick step 2 and type "Spiral and
+  turn". The tick still has the focus, so each "a" adds a step to the end, with no message.
+- **Redo can change a sequence that isn't shown.** Remove a step from "Serpentine steps", and open another
+  sequence. Undo returns to the serpentine and restores the step. Redo removes it again, but shows the other.
+- **A short lobe can print with no curve to see, and no caution.** In "Swing rolls", untick step 4, and drag
+  the end of step 1 to 2.5 m from the end of step 2. On panel 1, LFO is just a blot of arrowhead and tick.
+- **Splitting a step of one count adds a count,** which puts the rest of its phrase a beat later. Other
+  splits keep the total. Try step 6.
