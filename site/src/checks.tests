@@ -1,5 +1,5 @@
-import ./helpers { flowing, hook, retraced, straight }
-import ./pupil { misread_edges }
+import ./helpers { chained, flowing, hook, retraced, straight, tangle }
+import ./pupil { gap_between, middle_of, misread_edges, printed }
 import ./rink { Spot }
 import ./samples
 import ./turns { Turn }
@@ -55,6 +55,40 @@ test "no panel has an edge's label nearer another lobe without a caution" {
   }
 
   expect misleading > 0
+}
+
+// A panel of the card, and whether there's a caution about it.
+fn panel_of(drawn: Tracing, number: Int) -> (Panel, Bool) {
+  sequence = Sequence { tracing: drawn }
+  has_caution = cautions(sequence).any(finding => finding.text.contains("on panel {number}."))
+  (phrase_panel(sequence, phrases_of(drawn)[number - 1], number), has_caution)
+}
+
+fn middle_of_label(shown: Panel, text: Str) -> point.Point {
+  label = shown.labels.first_where(it => it.text == text) else panic("there's no {text}")
+  middle_of(label.frame)
+}
+
+test "the turn into a panel's last lobe isn't named at that lobe's far end" {
+  (turn, name) = each((Turn.edge_change, "change"), (Turn.bracket, "✗ bracket"))
+  var lobes = samples.serpentine().tracing.lobes
+  (lobes[6].turn, lobes[6].begins_phrase, lobes[7].begins_phrase) = (turn, false, true)
+  for step in [6, 7] { lobes[step - 1].reminder = Words("bend") }
+  drawn = chained(samples.serpentine().tracing.start, lobes)
+  (shown, has_caution) = panel_of(each(drawn, drawn.mirrored()), 2)
+  [first, second, third, last] = shown.art.strokes.map(it => it.arc) else panic("it has four lobes")
+  middle = middle_of_label(shown, name)
+  others = [first.from, second.from, third.from, last.to]
+  expect others.all(joint => last.from.distance_to(middle) < joint.distance_to(middle))
+    or (has_caution and shown.art.leaders.any(leader => leader.to == last.from))
+}
+
+test "an edge isn't named on top of a lobe that crosses the gap for its turn's mark" {
+  (shown, has_caution) = panel_of(tangle(), 1)
+  lines = shown.art.strokes.map(printed)
+  middle = middle_of_label(shown, "RBI")
+  expect lines.min_by(line => gap_between(middle, line)) == lines[3]
+    or (has_caution and shown.art.leaders.any(leader => gap_between(leader.to, lines[3]) < 1.0))
 }
 
 fn is_cover_crowded(drawn: Tracing) -> Bool {

@@ -102,6 +102,21 @@ pub fn hook() -> Tracing {
   ])
 }
 
+// "Tangle", from a report that "RBI" was printed on top of the third lobe.
+pub fn tangle() -> Tracing {
+  lobes = [
+    lobe_to(230, 8, :rocker, "LFO", 226, 3),
+    lobe_to(-259, -16, :mohawk, "LFO", 106, 5),
+    lobe_to(32, 56, :step, "RFI", 155, 2),
+    lobe_to(-39, 130, :counter, "RBI", 213, 7),
+    lobe_to(-168, 34, :rocker, "RBO", 81, 2),
+    lobe_to(42, 139, :step, "LFO", 160, 6),
+  ]
+
+  reminder = Words("bend the knee")
+  chained(Spot { x: -122, y: -31 }, lobes.map(lobe => Lobe { ..lobe, reminder }))
+}
+
 fn lobe_to(x: Along, y: Across, turn: Turn, code: Str, sweep: Sweep, counts: Counts) -> Lobe {
   Lobe { turn, edge: edge_of(code), end: Spot { x, y }, sweep, counts }
 }

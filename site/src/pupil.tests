@@ -84,6 +84,20 @@ fn bend_of(line: Arc) -> Curve {
   if first.x * second.y > first.y * second.x { :clockwise } else { :counterclockwise }
 }
 
+// The part of a lobe that's printed, which is read from its SVG path.
+pub fn printed(line: Stroke) -> Arc {
+  [from_x, from_y, radius, _, _, large_flag, clockwise_flag, to_x, to_y] =
+    line.line.words().list().filter_map(word => word.to_float()) else panic("it isn't one arc")
+  (from, to) = (Point(from_x, from_y), Point(to_x, to_y))
+  short_way = 2.0 * min(from.distance_to(to) / (2.0 * radius), 1.0).asin().to_degrees()
+  Arc {
+    from,
+    to,
+    curve: if clockwise_flag == 1.0 { :clockwise } else { :counterclockwise },
+    sweep: if large_flag == 1.0 { 360.0 - short_way } else { short_way },
+  }
+}
+
 pub fn gap_between(point: Point, line: Arc) -> F64 {
   chain = line.points(200)
   var least = point.distance_to(line.from)
