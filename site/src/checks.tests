@@ -1,5 +1,6 @@
+import random
 import ./helpers { chained, flowing, hook, retraced, straight, tangle }
-import ./pupil { gap_between, middle_of, misread_edges, printed }
+import ./pupil { gap_between, middle_of, misread_edges, misread_turns, printed }
 import ./rink { Spot }
 import ./samples
 import ./turns { Turn }
@@ -89,6 +90,33 @@ test "an edge isn't named on top of a lobe that crosses the gap for its turn's m
   middle = middle_of_label(shown, "RBI")
   expect lines.min_by(line => gap_between(middle, line)) == lines[3]
     or (has_caution and shown.art.leaders.any(leader => gap_between(leader.to, lines[3]) < 1.0))
+}
+
+// Anywhere on the rink to anywhere else, with a reminder on each step to leave the least room.
+fn scribbled(seed: Int) -> Tracing {
+  var rng = random.new(seed)
+  lobes = flowing(seed, 10).lobes.map(lobe => tracing.Lobe {
+    ..lobe,
+    end: Spot { x: rng.between(-260, 260), y: rng.between(-140, 140) },
+    sweep: rng.between(30, 240),
+    reminder: Words("bend"),
+  })
+
+  chained(Spot { x: 0, y: 0 }, lobes)
+}
+
+test "each label on any panel is nearest what it names, or has a line to it and a caution" {
+  set_time_limit(240s)
+  seed = each(0..150)
+  drawn = each(flowing(seed, 12), scribbled(seed))
+  found = cautions(Sequence { tracing: drawn })
+  for at, phrase in phrases_of(drawn) {
+    shown = phrase_panel(Sequence { tracing: drawn }, phrase, at + 1)
+    has_caution = found.any(finding => finding.text.contains("on panel {at + 1}."))
+    leaders = if has_caution { shown.art.leaders } else { [] }
+    expect misread_edges(shown.art.strokes, shown.labels, leaders: leaders) == []
+    expect misread_turns(drawn, shown.art.strokes, shown.labels, leaders) == []
+  }
 }
 
 fn is_cover_crowded(drawn: Tracing) -> Bool {

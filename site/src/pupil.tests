@@ -12,6 +12,7 @@ import ./tracing { Tracing }
 const slack = 0.1
 
 // The lobes whose label would be taken for another's, or names an edge that curves the other way.
+// She may go by just the lines that are printed, or follow them on through the turns' marks.
 pub fn misread_edges(lines: [Stroke], all: [Label], leaders: [Leader] = []) -> List<Int> {
   var misread = List<Int>(), done = 0
   for at, label in all {
@@ -19,8 +20,8 @@ pub fn misread_edges(lines: [Stroke], all: [Label], leaders: [Leader] = []) -> L
     own = lines[done]
     done += 1
     middle = middle_of(label.frame)
-    gap = gap_between(middle, own.arc)
-    is_nearest = lines.all(other => gap <= gap_between(middle, other.arc) + slack)
+    is_nearest = is_nearest_to(middle, printed(own), lines.map(printed))
+      and is_nearest_to(middle, own.arc, lines.map(line => line.arc))
 
     // A leader may start from the counts, which are the next label.
     is_led = leaders.any(leader => {
@@ -36,6 +37,11 @@ pub fn misread_edges(lines: [Stroke], all: [Label], leaders: [Leader] = []) -> L
   misread
 }
 
+fn is_nearest_to(point: Point, own: Arc, all: [Arc]) -> Bool {
+  gap = gap_between(point, own)
+  all.all(other => gap <= gap_between(point, other) + slack)
+}
+
 // The turns whose name is wrong, or would be taken for another joint's. Only a sound step has none,
 // apart from the turn into a panel, which the line at its foot names.
 pub fn misread_turns(
@@ -45,8 +51,8 @@ pub fn misread_turns(
   leaders: [Leader],
 ) -> List<Int> {
   broken = drawn.broken_turns()
-  joints = lines.filter(line => line.index > 0)
-  named = joints
+  joints = lines.flat_map(line => [line.arc.from, line.arc.to])
+  named = lines
     .filter(line => line.index > lines[0].index)
     .filter(line => broken.has(line.index) or drawn.lobes[line.index].turn != :step)
   names = all.filter(label => label.role is :turn | :broken_turn)
@@ -56,7 +62,7 @@ pub fn misread_turns(
   for at, own in named {
     middle = middle_of(names[at].frame)
     gap = own.arc.from.distance_to(middle)
-    is_nearest = joints.all(other => gap <= other.arc.from.distance_to(middle))
+    is_nearest = joints.all(joint => gap <= joint.distance_to(middle))
     is_led = leaders.any(leader => starts_at(leader, [names[at]]) and leader.to == own.arc.from)
     mark = if broken.has(own.index) { "✗ " } else { "" }
     if not (is_nearest or is_led) or names[at].text != "{mark}{drawn.lobes[own.index].turn.short}" {
