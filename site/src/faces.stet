@@ -78,7 +78,8 @@ table type_size(steps: Int) -> Size {
 }
 
 // If labels would overlap or go astray, this tries placing them in another order, and then in
-// smaller type. If no try is faultless, it takes the first of those that come nearest.
+// smaller type, and last of all closer in. If no try is faultless, it takes the first of those that
+// come nearest.
 fn legible_figure(tracing: Tracing, phrase: Phrase, take stage: Stage) -> Figure {
   spec camera = (old stage).camera
   claim is_figure_of(result, tracing, phrase, camera)
@@ -88,6 +89,7 @@ fn legible_figure(tracing: Tracing, phrase: Phrase, take stage: Stage) -> Figure
   while stage.size >= smallest_type {
     invariant every tried in tries { is_figure_of(tried, tracing, phrase, camera) }
 
+    stage.is_cramped = stage.size == smallest_type
     for turns_first in [true, false] {
       drawn = figure.draw(tracing, phrase.first, counts, stage, turns_first: turns_first)
       if faults_of(drawn) == (false, 0) { return drawn }

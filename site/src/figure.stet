@@ -8,6 +8,9 @@ import ./point { Point }
 import ./strokes { Stroke, stroke_of }
 import ./tracing { Tracing }
 
+// Letters aren't quite centered in their frame, so a label has to be nearest by more than this.
+const least_lead = 2.0
+
 // For each stroke, `tags` has the frame round its edge's label and its note.
 pub data Figure {
   strokes: List<Stroke>,
@@ -25,6 +28,8 @@ pub data Stage {
   size: Size,
   // A panel names the turn into its first lobe in a line of its own.
   names_first_turn: Bool = true,
+  // Labels may also stand right up against what they name.
+  is_cramped: Bool = false,
   keep_clear: List<Point> = [],
   solids: List<Frame> = [],
   reserved: List<Frame> = [],
@@ -35,6 +40,13 @@ pub fn mark_size_for(size: Size) -> F64 { F64(size) * 0.6 }
 fn Stage.mark_size(self) -> F64 { mark_size_for(@size) }
 
 fn Stage.small_size(self) -> Size { @size * 4 / 5 }
+
+// How far a label may stand from what it names, best first. `usual` is measured in marks.
+fn Stage.gaps(self, usual: [F64]) -> List<F64> {
+  var gaps: List<F64> = usual
+  if @is_cramped { gaps.push(0.25) }
+  gaps.map(gap => gap * @mark_size())
+}
 
 // Draws a lobe for each of `notes`, beginning with lobe `first`. A note goes under the edge's
 // label. Turns usually get first choice of room, since a turn's name has to be at its joint.
@@ -76,19 +88,20 @@ fn letter_turns(edit letters: Lettering, tracing: Tracing, drawn: [Stroke], stag
   for i, stroke in drawn {
     if i == 0 and not stage.names_first_turn { continue }
     label = turn_label(tracing, stroke, stage.small_size()) else continue
-    berths = round_joint(stroke.arc, stage.mark_size())
+    berths = round_joint(stroke.arc, stage)
     _ = letters.place([label], berths, middle => standing_by_joint(middle, stroke, drawn))
   }
 }
 
-// The tracing's start has no turn, so a turn's name can't be taken for it.
+// A turn's name can be taken for any joint that's drawn, including the first and the last.
 fn standing_by_joint(middle: Point, own: Stroke, all: [Stroke]) -> Standing {
-  others = all.filter_map(other => {
-    if other.index == own.index or other.index == 0 { return none }
+  var others = all.filter_map(other => {
+    if other.index == own.index { return none }
     other.arc.from.distance_to(middle)
   })
 
-  Standing(own.arc.from.distance_to(middle), others.min())
+  others.push(all[all.size - 1].arc.to.distance_to(middle))
+  Standing(own.arc.from.distance_to(middle), others.min(), margin: least_lead)
 }
 
 fn letter_edges(
@@ -100,20 +113,22 @@ fn letter_edges(
   var tags = List<Frame>()
   for i, stroke in drawn {
     lines = [edge_label(stroke, stage.size), Label(:note, notes[i], stage.small_size())]
-    berths = beside_lobe(stroke.arc, stage.mark_size())
+    berths = beside_lobe(stroke.arc, stage)
     tags.push(letters.place(lines, berths, middle => standing_by_lobe(middle, stroke, drawn)))
   }
 
   tags
 }
 
+// A lobe's line stops short of its joints. The gap may be read as part of another lobe, but a label
+// can't count on its being read as part of its own.
 fn standing_by_lobe(middle: Point, own: Stroke, all: [Stroke]) -> Standing {
   others = all.filter_map(other => {
     if other.index == own.index { return none }
     other.arc.distance_to(middle)
   })
 
-  Standing(own.arc.distance_to(middle), others.min())
+  Standing(own.line.distance_to(middle), others.min(), margin: least_lead)
 }
 
 fn edge_label(stroke: Stroke, size: Size) -> Label {
@@ -128,9 +143,9 @@ fn turn_label(tracing: Tracing, stroke: Stroke, size: Size) -> Label? {
   )
 }
 
-fn beside_lobe(arc: Arc, gap: F64) -> List<Berth> {
+fn beside_lobe(arc: Arc, stage: Stage) -> List<Berth> {
   var berths = List<Berth>()
-  for distance in [0.6 * gap, 1.5 * gap, 2.8 * gap] {
+  for distance in stage.gaps([0.6, 1.5, 2.8]) {
     for part in [0.5, 0.4, 0.6, 0.25, 0.75] {
       for angle in [arc.inward(part) + 180.0, arc.inward(part)] {
         berths.push(Berth { subject: arc.point(part), angle, gap: distance })
@@ -141,9 +156,9 @@ fn beside_lobe(arc: Arc, gap: F64) -> List<Berth> {
   berths
 }
 
-fn round_joint(arc: Arc, gap: F64) -> List<Berth> {
+fn round_joint(arc: Arc, stage: Stage) -> List<Berth> {
   var berths = List<Berth>()
-  for distance in [0.9 * gap, 1.7 * gap, 2.6 * gap] {
+  for distance in stage.gaps([0.9, 1.7, 2.6]) {
     for offset in [180.0, 0.0, 150.0, 210.0, 30.0, -30.0, 120.0, 240.0, 60.0, -60.0] {
       angle = arc.inward(0.0) + offset
       berths.push(Berth { subject: arc.from, angle, gap: distance })

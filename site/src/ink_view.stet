@@ -5,7 +5,7 @@ import ./strokes { Stroke }
 
 pub view Ink(stroke: Stroke) {
   <g class="ink {stroke.edge.foot.name} {stroke.edge.direction.name}">
-    <path class="lobe" d={stroke.line}/>
+    <path class="lobe" d={stroke.line.svg()}/>
     <path class="arrow" d={stroke.arrow}/>
     <path class="mark" class.broken={stroke.is_broken} d={stroke.mark}/>
   </g>

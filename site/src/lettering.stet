@@ -18,10 +18,11 @@ pub table Standing | cost: Int {
   astray           | 100
 }
 
-// Takes a label's distance from what it names, and from the nearest other thing of that kind.
-pub fn Standing.new(own: F64, other: F64?) -> Standing {
+// Takes a label's distance from what it names, and from the nearest other thing of that kind. It
+// has to be nearer by more than `margin`.
+pub fn Standing.new(own: F64, other: F64?, margin: F64 = 0.0) -> Standing {
   rival = other else return :clear
-  if rival >= own * 1.3 { :clear } else if rival > own { :doubtful } else { :astray }
+  if rival <= own + margin { :astray } else if rival < own * 1.3 { :doubtful } else { :clear }
 }
 
 pub type Lettering {

@@ -7,12 +7,13 @@ import ./point { Point }
 import ./tracing { Tracing }
 import ./turns { Turn }
 
-// One lobe, and the turn into it. `line`, `arrow` and `mark` are SVG paths.
+// One lobe, and the turn into it. `arc` runs from joint to joint, and `line` is the part of it
+// that's drawn. `arrow` and `mark` are SVG paths.
 pub data Stroke {
   key index: Int,
   edge: Edge,
   arc: Arc,
-  line: Text,
+  line: Arc,
   arrow: Text,
   mark: Text,
   // The point of the mark that's furthest from the line.
@@ -31,7 +32,7 @@ pub fn stroke_of(tracing: Tracing, index: Int, camera: Camera, size: F64) -> Str
     index,
     edge: lobe.edge,
     arc,
-    line: line.svg(),
+    line,
     arrow: arrowhead(arc.point(0.5), arc.heading(0.5), size * 0.6),
     mark: if index == 0 { "" } else { mark_of(lobe.turn, entry, arc.from, line, height) },
     tip: arc.from.moved(entry.inward(1.0), height),

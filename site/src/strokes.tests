@@ -39,7 +39,7 @@ test "any lobe's path follows its arc, and its arrow points the way that it's sk
   camera = Camera { angle: 1.5 * F64(angle), scale: 2.0, center: Point(30.0, 40.0) }
   for index in 0..drawn.lobes.size {
     stroke = stroke_of(drawn, index, camera, 15.0)
-    [from, middle, to] = points_of(stroke.line) else panic("an arc has three points")
+    [from, middle, to] = points_of(stroke.line.svg()) else panic("an arc has three points")
     expect gap_between(from, stroke.arc) < 0.1 and gap_between(to, stroke.arc) < 0.1
     expect from.distance_to(stroke.arc.from) < 15.1 and to.distance_to(stroke.arc.to) < 15.1
 
