@@ -1,6 +1,6 @@
 import test_tabs { BrowserTab, css, open_tab }
 import ./helpers { straight }
-import ./reading { open_with, plan_edges, point_at, sample_edges }
+import ./reading { open_with, pick, plan_edges, point_at, sample_edges }
 import ./tracing
 
 with test_tabs
@@ -109,4 +109,30 @@ test "while any menu or dialog is open, every shortcut leaves the tracing as it 
   tab.press("escape")
   tab.press("delete")
   expect joints_in(tab).size == before.size - 1
+}
+
+test "Ctrl+Z in a field takes a new sequence away, and puts no other's words in it" {
+  tab = open_tab("/")
+  for key in ["ctrl+a", "backspace"] { tab.press_in("Reminder for step 1", key) }
+  pick(tab, "New", "Sample: Waltz eight")
+  tab.click("Reminder for step 3")
+  tab.press("ctrl+z")
+  expect tab.value("Sequence") == "Serpentine steps" and tab.value("Reminder for step 1") == ""
+  tab.press_in("Skater", "ctrl+z")
+  expect tab.value("Reminder for step 1") == "left arm leads"
+  for _ in 0..2 { tab.press("ctrl+shift+z") }
+  expect tab.value("Sequence") == "Waltz eight" and tab.value("Reminder for step 1") == ""
+}
+
+test "Ctrl+Z in a mirrored reminder turns the mirror off, and Ctrl+Shift+Z lists it again" {
+  tab = open_tab("/")
+  tab.type("Reminder for step 2", "turn right away")
+  tab.click("Mirror everything")
+  tab.click("Reminder for step 2")
+  tab.press("ctrl+z")
+  expect not tab.is_checked("Mirror everything") and not tab.is_visible(css(".rewordings"))
+  expect tab.value("Reminder for step 2") == "turn right away"
+  tab.press("ctrl+shift+z")
+  expect tab.value("Reminder for step 2") == "turn left away"
+  expect tab.texts(css(".rewordings .place button")) == ["Step 1", "Step 2", "Step 5"]
 }
