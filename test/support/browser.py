@@ -68,6 +68,12 @@ class Tab:
         self.run(f"{control(label)}.dispatchEvent(new Event('input', {{ bubbles: true }}))")
         self.settle()
 
+    def press(self, key, **details):
+        """Presses a real key, so that the browser acts on it too."""
+        for kind in ["keyDown", "keyUp"]:
+            self.call("Input.dispatchKeyEvent", type=kind, key=key, **details)
+        self.settle()
+
     def pdf(self, width_mm, height_mm):
         """Prints on paper of this size. The page's styles choose its margins and direction."""
         reply = self.call(
