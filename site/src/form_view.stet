@@ -10,9 +10,23 @@ pub view Part(letter: Str, title: Str, children: view()) {
 pub view TextBox(caption: Str, text: Str, on.write: Text) {
   <label class="box">
     <span class="caption">{caption}</span>
-    <input class="typed" maxlength="30" autocomplete="off" value={text} on.input={on.write(value)}/>
+    <TextField maxlength="30" autocomplete="off" text={text} on.write={on.write(value)}/>
   </label>
 }
+
+// Every text field is one of these. The browser's own Undo knows nothing of which sequence is open,
+// or of the mirror, so it's turned away. Run by a script, it can only be ignored once it's done.
+pub view TextField(text: Str, on.write: Text, ...input) {
+  <input
+    class="typed"
+    value={text}
+    on.beforeinput={if is_from_history(event) { event.prevent_default() }}
+    on.input={if not is_from_history(event) { on.write(value) }}
+    ...
+  />
+}
+
+fn is_from_history(event: TextEvent) -> Bool { event.input_type is "historyUndo" | "historyRedo" }
 
 // A boxed field with a square to tick for each choice.
 pub view Ticks<T: Equal + Owned + Copy>(

@@ -32,7 +32,11 @@ var listener = shortcuts.Listener()
 pub fn press(event: KeyEvent) {
   // Unlike a dialog, a menu passes on the keys that it doesn't use.
   if Window.find(`[role^="menu"]`, "role").any(((_, has_focus)) => has_focus) { return }
-  deed = @listener.press(event, commands) else return
+
+  // A text field has no Undo of its own, so the page's works there too.
+  is_for_field =
+    event.in_text_field and shortcuts.keys_of(event) is not some("mod+z" | "mod+shift+z")
+  deed = @listener.press(KeyEvent { ..event, in_text_field: is_for_field }, commands) else return
   match deed {
     :add => pen.add_ahead()
     :remove => pen.remove_selected()

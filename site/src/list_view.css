@@ -17,7 +17,7 @@
 .chosen { --row-background: #fff7cf }
 
 .cell { display: flex; gap: 0.6rem; align-items: center; white-space: nowrap }
-.cell input.typed { min-width: 0; font-size: 0.9rem }
+.cell :global(input.typed) { min-width: 0; font-size: 0.9rem }
 .cell select.typed { flex: none; width: 3.2rem }
 .cell small, .step-number { color: var(--faint-ink) }
 .step-number { min-width: 1.1rem; text-align: right }
@@ -73,5 +73,5 @@ figure p { margin: 0 0 0.4rem; color: var(--faint-ink); font-size: 0.75rem }
   }
 
   .steps .opens-panel { border-top: 1px solid var(--ink) }
-  .cell input.typed { font-size: 0.8rem }
+  .cell :global(input.typed) { font-size: 0.8rem }
 }

@@ -3,6 +3,7 @@ import fields
 import extra/data_table
 import ./desk
 import ./faces { phrase_panel }
+import ./form_view { TextField }
 import ./panel { panel_height, panel_width }
 import ./panel_view { Face }
 import ./pen
@@ -126,13 +127,12 @@ view PhraseMark(index: Int, lobe: Lobe, line: Line) {
   />
   if line.is_first { <span class="panel-number">{line.panel}</span> }
   if begins {
-    <input
-      class="typed"
+    <TextField
       aria-label="Name of phrase {line.panel}"
       placeholder="Name it"
       maxlength="18"
-      value={lobe.phrase_name.shown()}
-      on.input={desk.change_lobe(
+      text={lobe.phrase_name.shown()}
+      on.write={desk.change_lobe(
         index,
         it => it.phrase_name = it.phrase_name.rewritten(value),
         field: "phrase",
@@ -156,12 +156,11 @@ view Counts(index: Int, lobe: Lobe, spoken: Str) {
 }
 
 view Reminder(index: Int, lobe: Lobe) {
-  <input
-    class="typed"
+  <TextField
     aria-label="Reminder for step {index + 1}"
     maxlength="28"
-    value={lobe.reminder.shown()}
-    on.input={desk.change_lobe(
+    text={lobe.reminder.shown()}
+    on.write={desk.change_lobe(
       index,
       it => it.reminder = it.reminder.rewritten(value),
       field: "reminder",

@@ -1,7 +1,7 @@
 // The boxes for moving, turning and resizing the whole tracing.
 import ./desk
 import ./edges { Curve }
-import ./form_view { Ticks }
+import ./form_view { TextField, Ticks }
 import ./pen { Tool }
 import ./plan
 import ./point { Point }
@@ -94,12 +94,12 @@ view Amount(caption: Str, label: Str, first: Str, verb: Str, children: view(), o
   <form class="box" on.submit={on.send(@typed.trim())}>
     <span class="caption">{caption}</span>
     <div class="request">
-      <input
-        class="typed"
+      <TextField
         aria-label={label}
         inputmode="decimal"
         autocomplete="off"
-        value={edit @typed}
+        text={@typed}
+        on.write={@typed = value}
       />
       children()
       <button class="small">{verb}</button>

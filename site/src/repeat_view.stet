@@ -1,7 +1,7 @@
 // The boxes for repeating a phrase, or the whole sequence.
 import widgets/toasts
 import ./desk
-import ./form_view { Ticks }
+import ./form_view { TextField, Ticks }
 import ./pen
 import ./phrases { Phrase, whole_phrase_at }
 import ./repeating { Copies, Feet, Repeat, repeated }
@@ -60,12 +60,12 @@ pub view Repeating() {
     <form class="box" on.submit={add_copies()}>
       <span class="caption">"Copies to add at the end"</span>
       <div class="request">
-        <input
-          class="typed"
+        <TextField
           aria-label="Copies"
           inputmode="numeric"
           autocomplete="off"
-          value={edit @typed_copies}
+          text={@typed_copies}
+          on.write={@typed_copies = value}
         />
         <button class="small">"Repeat"</button>
       </div>
