@@ -1,7 +1,8 @@
-import test_tabs { css, open_blank_tab }
+import test_tabs { BrowserTab, css, open_blank_tab }
 import ./helpers { chained, flowing, straight }
-import ./reading { open_with, plan_edges }
+import ./reading { open_phone, open_with, plan_edges, sample_edges, swipe }
 import ./rink { Spot }
+import ./samples
 import ./tracing { Lobe }
 
 test "on a phone the rink stands upright, and a finger bends a lobe" with test_tabs {
@@ -55,6 +56,43 @@ test "a finger keeps hold of the tracing when the highlight that it landed on go
   for i in 1..=4 { tab.finger_move(css(".plan"), 196.0, 398.0 + 40.0 * F64(i)) }
   tab.finger_up()
   expect tab.attribute(css(".joint.start"), "cy")?.to_float()?.round() == 790.0
+}
+
+// That's 150 pixels on a phone.
+const swipe_up = Point { x: 0.0, y: -280.0 }
+
+// A place on a step's lobe in the first sample, as a phone shows it.
+fn on_lobe(step: Int, part: F64) -> Point {
+  upright.camera.show(arc_of(samples.serpentine().tracing, step - 1).point(part))
+}
+
+fn tap_at(tab: BrowserTab, spot: Point) {
+  tab.finger_down(css(".plan"), spot.x, spot.y)
+  tab.finger_up()
+}
+
+test "a swipe from a lobe scrolls a phone, until its step has been tapped" with test_tabs {
+  tab = open_phone()
+  for spot in [on_lobe(7, 0.5), on_lobe(9, 0.0)] {
+    expect swipe(tab, css(".plan"), spot, swipe_up)
+    expect plan_edges(tab) == sample_edges and tab.is_visible("Step 1 of 12")
+    expect tab.is_disabled("Undo")
+  }
+
+  tap_at(tab, on_lobe(7, 0.5))
+  expect tab.is_visible("Step 7 of 12") and tab.value("Depth") == "150"
+  expect not swipe(tab, css(".plan"), on_lobe(7, 0.5), swipe_up)
+  expect tab.texts(css(".step .edge-code")) == ["RBI"]
+}
+
+test "a mouse bends a lobe that isn't selected, even on a phone" with test_tabs {
+  tab = open_phone()
+  Point { x, y } = on_lobe(7, 0.5)
+  tab.point_at(css(".plan"), x, y)
+  tab.pointer_down()
+  tab.point_at(css(".plan"), x, y + swipe_up.y)
+  tab.pointer_up()
+  expect tab.is_visible("Step 7 of 12") and tab.texts(css(".step .edge-code")) == ["RBI"]
 }
 
 test "turns that are skated just in front of the judges are named off their table" with test_tabs {

@@ -17,6 +17,23 @@ pub fn open_with(drawn: Tracing) -> BrowserTab {
   tab
 }
 
+pub fn open_phone() -> BrowserTab {
+  tab = open_blank_tab()
+  tab.add_touch_screen()
+  tab.resize(390, 800)
+  tab.visit("/")
+  tab
+}
+
+// Slides a finger across an element, and says whether the page scrolled.
+pub fn swipe(tab: BrowserTab, target: Str, from: Point, by: Point) -> Bool {
+  tab.finger_down(target, from.x, from.y)
+  top = tab.bounding_box(css(".masthead")).y
+  tab.finger_move(target, from.x + by.x, from.y + by.y)
+  tab.finger_up()
+  tab.bounding_box(css(".masthead")).y != top
+}
+
 pub fn pick(tab: BrowserTab, menu: Str, item: Str) {
   tab.click(menu)
   tab.click(item)
