@@ -1,8 +1,13 @@
+import json
+import random
 import test_tabs { BrowserTab, css, open_blank_tab }
+import ./binder { Binder }
 import ./helpers { chained, flowing, straight }
-import ./reading { open_phone, open_with, plan_edges, sample_edges, swipe }
+import ./pupil
+import ./reading { open_phone, open_with, plan_edges, sample_edges, saved_in, swipe }
 import ./rink { Spot }
 import ./samples
+import ./sequence { Sequence }
 import ./tracing { Lobe }
 
 test "on a phone the rink stands upright, and a finger bends a lobe" with test_tabs {
@@ -93,6 +98,72 @@ test "a mouse bends a lobe that isn't selected, even on a phone" with test_tabs 
   tab.point_at(css(".plan"), x, y + swipe_up.y)
   tab.pointer_up()
   expect tab.is_visible("Step 7 of 12") and tab.texts(css(".step .edge-code")) == ["RBI"]
+}
+
+fn open_on_phone(sample: Sequence, step: Int) -> BrowserTab {
+  tab = open_phone()
+  reading.pick(tab, "New", "Sample: {sample.title}")
+  for _ in 1..step { tab.click("Next step") }
+  tab
+}
+
+test "a swipe from anywhere off the selected step scrolls, and changes nothing" with test_tabs {
+  set_time_limit(240s)
+  (sample, step) = each((samples.serpentine(), 7), (samples.all()[1], 2))
+  tab = open_on_phone(sample, step)
+  lobes = List.filled_by(
+    sample.tracing.lobes.size,
+    i => upright.camera.show_arc(arc_of(sample.tracing, i)),
+  )
+  var rng = random.new(step)
+
+  // These are every joint and lobe, the labels beside them, and some other spots.
+  spots = lobes.flat_map(lobe => lobe.points(2) + [lobe.point(0.5).moved(lobe.inward(0.5), -45.0)])
+    + List.filled_by(10, _ => Point(F64(rng.between(20, 670)), F64(rng.between(20, 1240))))
+  before = (saved_in(tab), tab.texts(css(".step header")))
+  for spot in spots {
+    // A finger reaches 18 pixels.
+    if pupil.gap_between(spot, lobes[step - 1]) < 35.0 { continue }
+    expect swipe(tab, css(".plan"), spot, swipe_up.rotated(F64(rng.between(-40, 40))))
+    _ = swipe(tab, css(".plan"), spot, swipe_up.rotated(F64(rng.between(40, 320))))
+    expect (saved_in(tab), tab.texts(css(".step header"))) == before
+  }
+}
+
+// Three of the waltz eight's joints are on one spot, where steps 1, 4, 5 and 8 meet.
+test "a finger drags the selected lobe and its two joints, and no others there" with test_tabs {
+  set_time_limit(240s)
+  (eight, step) = (samples.all()[1], each(1, 4, 5, 8))
+  tab = open_on_phone(eight, step)
+  for part in [0.0, 0.5, 1.0] {
+    spot = upright.camera.show(arc_of(eight.tracing, step - 1).point(part))
+    expect not swipe(tab, css(".plan"), spot, Point(0.0, 120.0))
+    dragged = json.decode<Binder>(saved_in(tab) else panic("it's saved")).current().tracing
+    moved = List.filled_by(9, i => i).filter(i => dragged.joint(i) != eight.tracing.joint(i))
+    if part == 0.5 {
+      expect moved == [] and dragged.lobes[step - 1] != eight.tracing.lobes[step - 1]
+    } else {
+      expect moved == [if part == 0.0 { step - 1 } else { step }]
+    }
+
+    expect tab.is_visible("Step {step} of 8")
+    tab.click("Undo")
+  }
+}
+
+test "a finger's tap selects by a joint or a label, even if it slips a little" with test_tabs {
+  tab = open_phone()
+  for (spot, step) in [(on_lobe(2, 0.0), 2), (on_lobe(9, 0.0), 9), (Point(329.0, 854.0), 4)] {
+    expect not swipe(tab, css(".plan"), spot, Point(if step == 2 { 0.0 } else { 16.0 }, 0.0))
+    expect tab.is_visible("Step {step} of 12") and tab.is_disabled("Undo")
+  }
+}
+
+test "on a blank rink, a finger drags the start" with test_tabs {
+  tab = open_phone()
+  reading.pick(tab, "New", "Blank rink")
+  expect not swipe(tab, css(".plan"), Point(345.0, 1130.0), swipe_up)
+  expect tab.attribute(css(".joint.start"), "cy")?.to_float()?.round() == 850.0
 }
 
 test "turns that are skated just in front of the judges are named off their table" with test_tabs {
