@@ -60,6 +60,11 @@ view Legend() {
     <span class="line right">"Right foot"</span>
     <span class="line">"Forward"</span>
     <span class="line backward">"Backward"</span>
-    <span class="hint">{pen.tool.hint}</span>
+    <span class="hint">
+      {pen.tool.hint}
+      if pen.tool == :draw {
+        " A finger drags only the selected step's lobe and its two joints, so tap a step first."
+      }
+    </span>
   </p>
 }

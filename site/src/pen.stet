@@ -13,9 +13,10 @@ const most_relabeled = 40
 
 // A pointer over the rink. `reach` is how near it has to be to take hold of something, and `label`
 // is the step whose label it's over.
-pub data Pointer { id: Int, at: Point, reach: F64, label: Int? }
+pub data Pointer { id: Int, is_finger: Bool, at: Point, reach: F64, label: Int? }
 
-data Hold { grip: Grip, pressed: Pointer, tracing: Tracing, has_moved: Bool = false }
+// `only_taps` is for a finger that may not drag what it's on, and scrolls the page if it moves.
+data Hold { grip: Grip, pressed: Pointer, tracing: Tracing, only_taps: Bool = false, has_moved: Bool = false }
 
 // What the pointer does on the rink. All but the first place the whole tracing.
 pub table Tool | label: Str | hint: Str {
@@ -51,7 +52,7 @@ pub live grip: Grip? = if @held is some(held) {
   @pointer.map(now => grip_of(now))
 }
 
-pub live is_reshaping = @held is some(held) and match held.grip {
+pub live is_reshaping = @held is some(held) and not held.only_taps and match held.grip {
   :joint(_) | :lobe(_) => true
   :label(_) => @tool != :draw
   :open_ice => false
@@ -130,18 +131,31 @@ pub fn choose_tool(next: Tool) {
 }
 
 pub fn press(pressed: Pointer) {
-  taken = grip_of(pressed)
   @pointer = pressed
-  @hold = Hold { grip: taken, pressed, tracing: @saved }
-  if taken is :joint(index) | :lobe(index) | :label(index) { select(index) }
+  if may_be_scrolling(pressed) {
+    own = sketch.grip_on_step(@saved, @selected else 0, pressed.at, pressed.reach)
+    @hold = Hold { grip: own else grip_of(pressed), pressed, tracing: @saved, only_taps: own is none }
+  } else {
+    @hold = Hold { grip: grip_of(pressed), pressed, tracing: @saved }
+    select_under(pressed)
+  }
+}
+
+// The rink fills a phone's screen. So while drawing, a finger drags only the selected step, and
+// selects nothing until it turns out to be a tap.
+fn may_be_scrolling(pressed: Pointer) -> Bool { pressed.is_finger and @tool == :draw }
+
+fn select_under(pressed: Pointer) {
+  if grip_of(pressed) is :joint(index) | :lobe(index) | :label(index) { select(index) }
 }
 
 pub fn move(now: Pointer) {
   if edit @hold is some(hold) {
     if now.id != hold.pressed.id { return }
 
-    // A hand shakes a little as it clicks, which shouldn't count as a drag.
-    if now.at.distance_to(hold.pressed.at) > now.reach / 3.0 { hold.has_moved = true }
+    // A hand shakes a little as it clicks, which shouldn't count as a drag, or end a tap.
+    play = if hold.only_taps { now.reach } else { now.reach / 3.0 }
+    if now.at.distance_to(hold.pressed.at) > play { hold.has_moved = true }
   }
 
   @pointer = now
@@ -150,11 +164,15 @@ pub fn move(now: Pointer) {
 pub fn release(now: Pointer) {
   if @hold?.pressed.id != now.id { return }
   move(now)
-  if @held is some(held) {
+  if @held is some(held) and not (held.only_taps and held.has_moved) {
     if @asked is some(asked) {
       desk.place(asked)
     } else if held.grip != :open_ice {
-      if held.has_moved { desk.redraw(draft()) }
+      if held.has_moved {
+        desk.redraw(draft())
+      } else if may_be_scrolling(held.pressed) {
+        select_under(held.pressed)
+      }
     } else if @tool != :draw {
       desk.refuse("{@tool.hint} To add a lobe, tick Draw.")
     } else if is_over_ice() {

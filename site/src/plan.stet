@@ -42,6 +42,7 @@ pub fn pointer_of(event: PointerEvent, tags: [Frame]) -> Pointer {
   shown = Point(event.x, event.y).times(per_pixel)
   Pointer {
     id: event.id,
+    is_finger: event.touch,
     at: @stage.camera.locate(shown),
     reach: reach_pixels * per_pixel / @stage.camera.scale,
     label: tags.find_where(tag => tag.covers(shown)),

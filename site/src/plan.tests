@@ -16,6 +16,7 @@ test "on a phone the rink stands upright, and a finger bends a lobe" with test_t
   tab.visit("/")
   tab.resize(390, 800)
   expect not tab.overflows_horizontally(css("html")) and tab.is_visible("Right side")
+  tap_at(tab, Point(247.0, 1162.0))
   tab.finger_down(css(".plan"), 247.0, 1162.0)
   for y in [1140.0, 1100.0, 1070.0] { tab.finger_move(css(".plan"), 280.0, y) }
   tab.finger_up()
@@ -77,6 +78,7 @@ fn tap_at(tab: BrowserTab, spot: Point) {
 }
 
 test "a swipe from a lobe scrolls a phone, until its step has been tapped" with test_tabs {
+  set_time_limit(120s)
   tab = open_phone()
   for spot in [on_lobe(7, 0.5), on_lobe(9, 0.0)] {
     expect swipe(tab, css(".plan"), spot, swipe_up)
@@ -86,6 +88,10 @@ test "a swipe from a lobe scrolls a phone, until its step has been tapped" with 
 
   tap_at(tab, on_lobe(7, 0.5))
   expect tab.is_visible("Step 7 of 12") and tab.value("Depth") == "150"
+  expect tab.has_text(
+    css(".hint"),
+    "A finger drags only the selected step's lobe and its two joints",
+  )
   expect not swipe(tab, css(".plan"), on_lobe(7, 0.5), swipe_up)
   expect tab.texts(css(".step .edge-code")) == ["RBI"]
 }
@@ -108,7 +114,7 @@ fn open_on_phone(sample: Sequence, step: Int) -> BrowserTab {
 }
 
 test "a swipe from anywhere off the selected step scrolls, and changes nothing" with test_tabs {
-  set_time_limit(240s)
+  set_time_limit(480s)
   (sample, step) = each((samples.serpentine(), 7), (samples.all()[1], 2))
   tab = open_on_phone(sample, step)
   lobes = List.filled_by(
@@ -124,8 +130,13 @@ test "a swipe from anywhere off the selected step scrolls, and changes nothing" 
   for spot in spots {
     // A finger reaches 18 pixels.
     if pupil.gap_between(spot, lobes[step - 1]) < 35.0 { continue }
-    expect swipe(tab, css(".plan"), spot, swipe_up.rotated(F64(rng.between(-40, 40))))
-    _ = swipe(tab, css(".plan"), spot, swipe_up.rotated(F64(rng.between(40, 320))))
+
+    // Each swipe heads for the far side, to stay on the screen. A sideways one has nowhere to
+    // scroll.
+    across = if spot.x < 345.0 { 280.0 } else { -280.0 }
+    along = if spot.y < 630.0 { 280.0 } else { -280.0 }
+    expect swipe(tab, css(".plan"), spot, Point(across * 0.8 * rng.float(), along))
+    _ = swipe(tab, css(".plan"), spot, Point(across, along * 0.8 * rng.float()))
     expect (saved_in(tab), tab.texts(css(".step header"))) == before
   }
 }

@@ -27,7 +27,7 @@ pub view Plan() {
     on.pointerup={pen.release(plan.pointer_of(event, @drawn.tags))}
     on.pointercancel={pen.let_go()}
     on.pointerleave={pen.let_go()}
-    // A finger on open ice scrolls the page, but one on the tracing mustn't.
+    // A finger scrolls the page, unless it has hold of something.
     on.touchmove={if pen.is_reshaping { event.prevent_default() }}
   >
     <Ice judges={desk.current.judges}/>

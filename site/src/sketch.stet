@@ -13,11 +13,36 @@ pub type Grip = joint(Int) | lobe(Int) | label(Int) | open_ice
 
 // Finds what's within `reach` of a point. Joints come first, since each lies on a lobe.
 pub fn grip_at(tracing: Tracing, point: Point, reach: F64) -> Grip {
-  count = tracing.lobes.size
-  to_joints = List.filled_by(count + 1, i => Point.at(tracing.joint(i)).distance_to(point))
-  if nearest(to_joints, reach) is some(index) { return :joint(index) }
-  to_lobes = List.filled_by(count, i => arc_of(tracing, i).distance_to(point))
-  if nearest(to_lobes, reach) is some(index) { :lobe(index) } else { :open_ice }
+  if nearest(to_joints(tracing, point), reach) is some(index) { return :joint(index) }
+  if nearest(to_lobes(tracing, point), reach) is some(index) { :lobe(index) } else { :open_ice }
+}
+
+// The same, but only for one step's lobe and its two joints, which win a tie with any other's. On a
+// blank rink, all that step 0 has is the start.
+pub fn grip_on_step(tracing: Tracing, step: Int, point: Point, reach: F64) -> Grip? {
+  claim if result is some(grip) {
+    grip == :lobe(step) or grip == :joint(step) or grip == :joint(step + 1)
+  }
+
+  for joint in [step, step + 1] {
+    if is_nearest(to_joints(tracing, point), joint, reach) { return Grip.joint(joint) }
+  }
+
+  if is_nearest(to_lobes(tracing, point), step, reach) { Grip.lobe(step) } else { none }
+}
+
+fn to_joints(tracing: Tracing, point: Point) -> List<F64> {
+  List.filled_by(tracing.lobes.size + 1, i => Point.at(tracing.joint(i)).distance_to(point))
+}
+
+fn to_lobes(tracing: Tracing, point: Point) -> List<F64> {
+  List.filled_by(tracing.lobes.size, i => arc_of(tracing, i).distance_to(point))
+}
+
+// Two that are under 0.2 m apart look like one, and count as a tie.
+fn is_nearest(distances: [F64], index: Int, reach: F64) -> Bool {
+  own = distances.get(index) else return false
+  own <= reach and distances.all(other => own < other + 2.0)
 }
 
 fn nearest(distances: [F64], reach: F64) -> Int? {
