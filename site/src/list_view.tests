@@ -67,3 +67,22 @@ test "a reminder that begins with a number is set apart from its count" {
   expect tab.texts(css("{drawing} .plain"))[1] == "3–6 2 turns"
   expect tab.texts(css("{drawing} .bold")) == ["1–2", "3–6", "7–8"]
 }
+
+test "a phrase's name can be typed straight after ticking it, and no key there runs a shortcut" {
+  set_time_limit(120s)
+  tab = open_tab("/")
+  tab.click("Begin a phrase at step 2")
+  for letter in "Spiral and turn".chars {
+    tab.press(if letter == ' ' { "space" } else { "{letter}" })
+  }
+
+  expect tab.value("Name of phrase 2") == "Spiral and turn" and tab.is_visible("Step 2 of 12")
+  tab.click("Begin a phrase at step 7")
+  for key in ["a", "n", "delete"] { tab.press(key) }
+  expect not tab.is_checked("Begin a phrase at step 7") and tab.is_visible("Step 7 of 12")
+
+  // This is on step 7's lobe.
+  reading.click_at(tab, -27.5, 89.0)
+  tab.press("a")
+  expect tab.is_visible("Step 13 of 13")
+}
