@@ -136,3 +136,37 @@ test "Ctrl+Z in a mirrored reminder turns the mirror off, and Ctrl+Shift+Z lists
   expect tab.value("Reminder for step 2") == "turn left away"
   expect tab.texts(css(".rewordings .place button")) == ["Step 1", "Step 2", "Step 5"]
 }
+
+test "from any tick or box in the list of steps, no letter and no Delete runs a shortcut" {
+  set_time_limit(120s)
+  tab = open_with(straight([(:step, "LFO"), (:three, "LBI"), (:step, "RBO")]))
+  before = joints_in(tab)
+  controls = [
+    "Name of phrase 1",
+    "Begin a phrase at step 2",
+    "Counts for step 2",
+    "Reminder for step 2",
+  ]
+
+  // The first row's tick is disabled, and only that row has a name.
+  expect tab.count(css(".steps :is(input, select, button):enabled")) == 3 * 3
+  for control in controls {
+    tab.focus(control)
+    selected = tab.texts(css(".step header"))
+    for key in "a b c d e f g h i j k l m n o p q r s t u v w x y z A N P delete".words() {
+      tab.press(key)
+      expect joints_in(tab) == before and tab.texts(css(".step header")) == selected
+    }
+  }
+}
+
+test "Undo, Redo and the arrows still work from a tick in the list of steps" {
+  tab = open_with(straight([(:step, "LFO"), (:three, "LBI")]))
+  before = joints_in(tab)
+  tab.press_in("Begin a phrase at step 2", "shift+up")
+  expect joints_in(tab) != before
+  tab.press("ctrl+z")
+  expect joints_in(tab) == before
+  tab.press("ctrl+shift+z")
+  expect joints_in(tab) != before
+}

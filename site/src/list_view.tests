@@ -86,3 +86,27 @@ test "a phrase's name can be typed straight after ticking it, and no key there r
   tab.press("a")
   expect tab.is_visible("Step 13 of 13")
 }
+
+test "ticking a phrase by mouse or keyboard puts the cursor at the end of its name" {
+  set_time_limit(120s)
+  tab = open_tab("/")
+  tab.click("Begin a phrase at step 4")
+  (step, name) = each((2, ""), (4, "Center ice"))
+  tick = "Begin a phrase at step {step}"
+  if each(true, false) { tab.click(tick) } else { tab.press_in(tick, "space") }
+  tab.press("a")
+  expect tab.is_focused("Name of phrase 2") and tab.value("Name of phrase 2") == "{name}a"
+
+  // The name goes with the tick, and takes the focus with it.
+  for key in ["ctrl+z", "ctrl+z"] { tab.press(key) }
+  expect not tab.is_checked(tick)
+  for key in ["a", "ctrl+shift+z"] { tab.press(key) }
+  expect tab.is_checked(tick) and tab.is_visible("Step {step} of 12")
+}
+
+test "a finger ticks a phrase without bringing up the keyboard" {
+  tab = reading.open_phone()
+  tab.tap("Next step")
+  tab.tap("Begin a phrase at step 2")
+  expect tab.is_checked("Begin a phrase at step 2") and not tab.is_focused("Name of phrase 2")
+}
