@@ -51,6 +51,12 @@ pub fn press(event: KeyEvent) {
   }
 }
 
+// For a part of the page where she writes, so that a letter or Delete is never meant as a shortcut.
+pub fn hold_back_typing(event: KeyEvent) {
+  is_typing = event.key.char_count() == 1 or event.key is "Delete" | "Backspace"
+  if is_typing and not (event.ctrl or event.meta) { event.stop_propagation() }
+}
+
 // The angle is on the screen, where the rink may stand on its end.
 fn half_meter_toward(angle: F64) -> Point {
   Point.toward(angle - plan.stage.camera.angle).times(5.0)

@@ -4,6 +4,7 @@ import extra/data_table
 import ./desk
 import ./faces { phrase_panel }
 import ./form_view { TextField }
+import ./keys
 import ./panel { panel_height, panel_width }
 import ./panel_view { Face }
 import ./pen
@@ -74,6 +75,7 @@ view StepList() {
     empty="Steps are listed here as you draw them."
     cards={false}
     class="steps"
+    on.keydown={keys.hold_back_typing(event)}
   >
     view row(index, row) {
       <data_table.TableRow
@@ -116,6 +118,16 @@ view StepName(index: Int, lobe: Lobe) {
 }
 
 view PhraseMark(index: Int, lobe: Lobe, line: Line) {
+  var is_tapped = false
+
+  // A finger doesn't move on to the name, since that would bring up a phone's keyboard.
+  fn mark(begins: Bool) {
+    desk.change_lobe(index, it => it.begins_phrase = begins)
+    if not begins or @is_tapped { return }
+    Window.focus("phrase-name-{index}")
+    Window.place_caret("phrase-name-{index}", lobe.phrase_name.shown())
+  }
+
   begins = index == 0 or lobe.begins_phrase
 
   <input
@@ -123,11 +135,13 @@ view PhraseMark(index: Int, lobe: Lobe, line: Line) {
     aria-label="Begin a phrase at step {line.number}"
     checked={begins}
     disabled={index == 0}
-    on.change={desk.change_lobe(index, it => it.begins_phrase = checked)}
+    on.click={@is_tapped = event.touch}
+    on.change={mark(checked)}
   />
   if line.is_first { <span class="panel-number">{line.panel}</span> }
   if begins {
     <TextField
+      id="phrase-name-{index}"
       aria-label="Name of phrase {line.panel}"
       placeholder="Name it"
       maxlength="18"
