@@ -2,6 +2,7 @@
 import icons { Icon }
 import ./checks { Finding, Rewording }
 import ./desk
+import ./form_view { Slider }
 import ./pen
 import ./printing
 import ./sequence { least_wrist, most_wrist }
@@ -107,14 +108,13 @@ view WristSize() {
   <label class="box">
     <span class="caption">"Wrist, over the glove"</span>
     <span class="measure">"{wrist} mm ({(F64(wrist) / 25.4).to_fixed(1)} in)"</span>
-    <input
-      type="range"
+    <Slider
       aria-label="Wrist"
       min={least_wrist}
       max={most_wrist}
       step="5"
-      value={wrist}
-      on.input={desk.change(it => it.wrist = value, field: "wrist")}
+      amount={wrist}
+      on.slide={desk.change(it => it.wrist = value, field: "wrist")}
     />
   </label>
 }

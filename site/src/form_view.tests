@@ -10,25 +10,27 @@ fn on_track(tab: BrowserTab, slider: Str, part: F64) -> Point {
   Point(box.width * part, box.height / 2.0)
 }
 
+// This leaves a finger room to go up or down.
+fn scroll_to_middle(tab: BrowserTab, control: Str) {
+  tab.hover(control)
+  tab.scroll_by(control, 0.0, tab.bounding_box(control).y - 400.0)
+}
+
 test "a swipe up from a slider's track only scrolls, and a finger still drags its knob" {
   set_time_limit(120s)
   tab = open_phone()
   for (slider, was) in [("Wrist", "170"), ("Depth", "70")] {
+    scroll_to_middle(tab, slider)
     expect swipe(tab, slider, on_track(tab, slider, 0.9), Point(0.0, -200.0))
     expect tab.value(slider) == was and tab.is_disabled("Undo")
   }
 
   tab.reload()
   expect tab.is_visible("170 mm (6.7 in)") and tab.is_visible("Depth: 70° of a circle")
+  expect tab.value("Wrist") == "170"
   knob = on_track(tab, "Wrist", 50.0 / 115.0)
   expect not swipe(tab, "Wrist", knob, on_track(tab, "Wrist", 1.0).minus(knob))
   expect tab.is_visible("235 mm (9.3 in)")
-}
-
-// This leaves a finger room to go up or down.
-fn scroll_to_middle(tab: BrowserTab, control: Str) {
-  tab.hover(control)
-  tab.scroll_by(control, 0.0, tab.bounding_box(control).y - 400.0)
 }
 
 const sliders = ["Wrist", "Depth"]

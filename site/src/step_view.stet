@@ -2,7 +2,7 @@
 import icons { Icon }
 import ./desk
 import ./edges { Curve, Direction, Foot }
-import ./form_view { Ticks }
+import ./form_view { Slider, Ticks }
 import ./pen
 import ./sketch
 import ./tracing { Lobe, least_sweep, most_sweep }
@@ -94,13 +94,12 @@ view Choices(index: Int, lobe: Lobe) {
   />
   <label class="box">
     <span class="caption">"Depth: {lobe.sweep}° of a circle"</span>
-    <input
-      type="range"
+    <Slider
       aria-label="Depth"
       min={least_sweep}
       max={most_sweep}
-      value={lobe.sweep}
-      on.input={desk.change_lobe(index, it => it.sweep = value, field: "depth")}
+      amount={lobe.sweep}
+      on.slide={desk.change_lobe(index, it => it.sweep = value, field: "depth")}
     />
   </label>
 }
