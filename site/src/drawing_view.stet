@@ -62,9 +62,7 @@ view Legend() {
     <span class="line backward">"Backward"</span>
     <span class="hint">
       {pen.tool.hint}
-      if pen.tool == :draw {
-        " A finger drags only the selected step's lobe and its two joints, so tap a step first."
-      }
+      " With Draw, a finger drags only the selected step's lobe and its two joints. Tap a step first."
     </span>
   </p>
 }

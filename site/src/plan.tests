@@ -90,7 +90,7 @@ test "a swipe from a lobe scrolls a phone, until its step has been tapped" with 
   expect tab.is_visible("Step 7 of 12") and tab.value("Depth") == "150"
   expect tab.has_text(
     css(".hint"),
-    "A finger drags only the selected step's lobe and its two joints",
+    "a finger drags only the selected step's lobe and its two joints",
   )
   expect not swipe(tab, css(".plan"), on_lobe(7, 0.5), swipe_up)
   expect tab.texts(css(".step .edge-code")) == ["RBI"]
