@@ -16,7 +16,13 @@ const most_relabeled = 40
 pub data Pointer { id: Int, is_finger: Bool, at: Point, reach: F64, label: Int? }
 
 // `only_taps` is for a finger that may not drag what it's on, and scrolls the page if it moves.
-data Hold { grip: Grip, pressed: Pointer, tracing: Tracing, only_taps: Bool = false, has_moved: Bool = false }
+data Hold {
+  grip: Grip,
+  pressed: Pointer,
+  tracing: Tracing,
+  only_taps: Bool = false,
+  has_moved: Bool = false,
+}
 
 // What the pointer does on the rink. All but the first place the whole tracing.
 pub table Tool | label: Str | hint: Str {
@@ -134,7 +140,12 @@ pub fn press(pressed: Pointer) {
   @pointer = pressed
   if may_be_scrolling(pressed) {
     own = sketch.grip_on_step(@saved, @selected else 0, pressed.at, pressed.reach)
-    @hold = Hold { grip: own else grip_of(pressed), pressed, tracing: @saved, only_taps: own is none }
+    @hold = Hold {
+      grip: own else grip_of(pressed),
+      pressed,
+      tracing: @saved,
+      only_taps: own is none,
+    }
   } else {
     @hold = Hold { grip: grip_of(pressed), pressed, tracing: @saved }
     select_under(pressed)
