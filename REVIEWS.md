@@ -1,5 +1,8 @@
 # Reviews
 
+Fixed since: the first review's bugs 1, 2 and 3, and the second review's bug 2. So are two of the
+second's gaps, the swipe that reshapes the tracing and the phrase's name that runs shortcuts.
+
 ## 2027-01-08, at 46d383e
 
 I worked the built page in Chromium, with real key and pointer events where those matter.
