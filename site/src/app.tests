@@ -1,7 +1,7 @@
 import json
 import test_tabs { css, open_blank_tab, open_tab, role }
 import ./binder { Binder }
-import ./reading { mirrored_edges, plan_edges, sample_edges }
+import ./reading { mirrored_edges, names_in, pick, plan_edges, sample_edges }
 import ./samples
 
 with test_tabs
@@ -73,6 +73,19 @@ test "a run of typing is undone in one step, and can be redone" {
   tab.click("Redo")
   tab.click("Redo")
   expect tab.value("Skater") == "Mina" and tab.is_disabled("Redo")
+}
+
+test "a sample takes the coach but not the skater, and opening a sequence ends a run of typing" {
+  tab = open_tab("/")
+  tab.type("Coach", "Irina")
+  tab.type("Skater", "Mina")
+  pick(tab, "New", "Sample: Swing rolls")
+  expect tab.value("Coach") == "Irina" and tab.value("Skater") == ""
+  tab.type("Skater", "Theo")
+  pick(tab, "My sequences", "Serpentine steps for Mina")
+  tab.type("Skater", "Mina K")
+  tab.click("Undo")
+  expect names_in(tab) == ["Serpentine steps for Mina", "Swing rolls for Theo"]
 }
 
 test "Undo can't erase what was done in another tab" {

@@ -1,6 +1,6 @@
 import test_tabs { BrowserTab, css, open_tab }
 import ./helpers { straight }
-import ./reading { open_with, pick, plan_edges, point_at, sample_edges }
+import ./reading { expect_joint, open_with, pick, plan_edges, point_at, sample_edges }
 import ./tracing
 
 with test_tabs
@@ -28,6 +28,19 @@ test "the arrows move the end of the selected lobe by half a meter" {
 
   // That's from (-257, 5) to (-252, 0), at two units to the decimeter from (630, 345).
   expect tab.attribute(css(".highlight"), "d")?.ends_with("126.00 345.00") == true
+}
+
+test "a run of arrows at one joint is one step to undo" {
+  tab = open_tab("/")
+  for key in ["shift+right", "shift+right", "shift+right", "n", "shift+up"] { tab.press(key) }
+  expect_joint(tab, 1, -24.2, 0.5)
+  expect_joint(tab, 2, -22.4, -8.9)
+  tab.click("Undo")
+  expect_joint(tab, 1, -24.2, 0.5)
+  expect_joint(tab, 2, -22.4, -8.4)
+  tab.click("Undo")
+  expect_joint(tab, 1, -25.7, 0.5)
+  expect tab.is_disabled("Undo")
 }
 
 test "typing in a field doesn't draw" {

@@ -48,6 +48,16 @@ test "words that are touched up while mirrored come back with the sides that the
   expect tab.value(field) == "hip left after 4"
 }
 
+test "the cursor stays where it is while she types in front of mirrored words" {
+  tab = open_tab("/")
+  tab.click("Mirror everything")
+  tab.click("Reminder for step 1")
+  for key in ["home", "g", "o", "space"] { tab.press(key) }
+  expect tab.value("Reminder for step 1") == "go right arm leads"
+  tab.click("Mirror everything")
+  expect tab.value("Reminder for step 1") == "go left arm leads"
+}
+
 test "the panel for the step that's being written on is shown, with its counts and reminders" {
   tab = open_tab("/")
   tab.type("Reminder for step 6", "quick")

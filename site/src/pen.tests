@@ -3,6 +3,7 @@ import ./helpers
 import ./reading {
   click_at, edges_in, expect_joint, open_sample, plan_edges, point_at, sample_edges, saved_in,
 }
+import ./samples
 
 with test_tabs
 
@@ -49,6 +50,24 @@ test "a joint that's dropped on its neighbor goes back, and the page says why" {
   point_at(tab, -155.0, -50.0)
   tab.pointer_up()
   expect tab.is_visible("That would leave a lobe under 2 m long.") and tab.is_disabled("Undo")
+}
+
+test "a refused edit's warning stays for 5 s, and a refused placing's for 10 s" {
+  tab = open_tab("/")
+  tab.type("Meters to move", "0")
+  tab.click("Move it")
+  point_at(tab, -224.0, -84.0)
+  tab.pointer_down()
+  point_at(tab, -155.0, -50.0)
+  tab.pointer_up()
+  warnings = [
+    "That would leave a lobe under 2 m long.",
+    "That would leave the tracing just as it is.",
+  ]
+  for (pause, shown) in [(4s, [true, true]), (5s, [false, true]), (2s, [false, false])] {
+    test_tabs.wait(pause)
+    expect warnings.map(warning => tab.is_visible(warning)) == shown
+  }
 }
 
 test "a drag is dropped if another tab changes the tracing meanwhile" {
@@ -195,4 +214,31 @@ test "a blank rink is drawn on, whichever tool was last used" {
   click_at(tab, -180.0, 0.0)
   click_at(tab, -100.0, 0.0)
   expect plan_edges(tab) == "LFO RFO"
+}
+
+// Drags an edge's label 3 m to the right.
+fn drag_label(tab: BrowserTab, code: Str) {
+  label = css(".plan > :is(.left_edge, .right_edge)", text: code)
+  [left, baseline] =
+    ["x", "y"].filter_map(name => tab.attribute(label, name)?.to_float()) else panic("it's placed")
+  tab.point_at(css(".plan"), left + 18.0, baseline - 6.0)
+  tab.pointer_down()
+  tab.point_at(css(".plan"), left + 78.0, baseline - 6.0)
+  tab.pointer_up()
+}
+
+test "dragging a label only selects its step while drawing, but moves the tracing with Move" {
+  tab = open_sample("Waltz eight")
+  before = saved_in(tab)
+  drag_label(tab, "LBO")
+  expect tab.is_visible("Step 3 of 8") and saved_in(tab) == before
+  tab.click("Move")
+  drag_label(tab, "LBO")
+  for joint in 0..=8 {
+    was = Point.at(samples.all()[1].tracing.joint(joint)).times(0.1)
+    expect_joint(tab, joint, was.x + 3.0, was.y)
+  }
+
+  tab.press("a")
+  expect tab.is_visible("Step 9 of 9") and tab.attribute("Draw", "aria-pressed") == "true"
 }

@@ -65,6 +65,14 @@ test "each placing is one step to undo, and goes the way that it says with the m
   expect_joint(tab, 6, -25.5, 0.0)
 }
 
+test "a negative distance or angle goes the other way" {
+  tab = open_sample("Waltz eight")
+  move(tab, "-2", "up")
+  expect_joint(tab, 0, 0.0, 2.0)
+  turn(tab, "-10")
+  expect_joint(tab, 2, 15.76, -0.78)
+}
+
 test "where the rink stands upright, a move goes the way that it says on the screen" {
   tab = open_sample("Waltz eight")
   tab.resize(390, 800)

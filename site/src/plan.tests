@@ -170,6 +170,17 @@ test "a finger's tap selects by a joint or a label, even if it slips a little" w
   }
 }
 
+test "with Move ticked, a swipe from open ice only scrolls, and a tap there gets a hint"
+    with test_tabs {
+  (tab, spot) = (open_phone(), upright.camera.show(Point(-150.0, 90.0)))
+  hint = "Drag any lobe or joint to move the whole tracing. To add a lobe, tick Draw."
+  tab.tap("Move")
+  expect swipe(tab, css(".plan"), spot, swipe_up)
+  expect not tab.is_visible(hint) and tab.is_disabled("Undo")
+  tap_at(tab, spot)
+  expect tab.is_visible(hint) and tab.is_disabled("Undo")
+}
+
 test "on a blank rink, a finger drags the start" with test_tabs {
   tab = open_phone()
   reading.pick(tab, "New", "Blank rink")

@@ -41,6 +41,19 @@ test "a lobe is split by a step onto the other foot" {
   expect plan_edges(tab).starts_with("LFO RFI RFO") and tab.is_visible("Step 1 of 13")
 }
 
+test "a split step's halves share its depth and counts, and the first keeps its phrase" {
+  tab = open_tab("/")
+  tab.focus("Reminder for step 7")
+  tab.click("Split in two")
+  expect tab.texts(css(".steps .edge-code"))[6..8] == ["RBO", "LBI"] and tab.value("Depth") == "75"
+  expect tab.texts(css(".spoken"))[6..9] == ["on 1–2", "on 3", "on 4–5"]
+  expect tab.is_checked("Begin a phrase at step 7")
+  expect tab.value("Name of phrase 3") == "To the judges"
+  expect tab.texts(css(".checks li")) == ["Step 9: Mohawk from LBI comes out on RFI, not LFO."]
+  tab.click("Next step")
+  expect tab.is_visible("Step 8 of 13") and tab.value("Depth") == "75"
+}
+
 test "every step can be removed, and a new one drawn" {
   tab = open_tab("/")
   for _ in 0..12 { tab.click("Remove step") }
