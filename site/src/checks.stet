@@ -1,12 +1,12 @@
 // What a coach should know before she prints.
 import ./arc { arc_of }
+import ./boards { is_on_ice }
 import ./faces { cover_numbers, phrase_panel }
 import ./labels { any_overlap, first_overlap }
 import ./panel { Panel }
 import ./phrases { phrases_of }
 import ./point { normal_angle }
 import ./sequence { Sequence }
-import ./sketch { is_on_ice }
 import ./tracing { Tracing, Writing }
 import ./words { Words }
 

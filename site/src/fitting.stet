@@ -1,7 +1,7 @@
 // Puts a chain of joints, whose exact places are known, on the rink's whole decimeters.
+import ./boards { beyond_boards, is_on_ice }
 import ./point { Point }
 import ./rink { Across, Along, Spot }
-import ./sketch { beyond_boards, is_on_ice }
 import ./tracing { are_apart, shortest_lobe }
 
 // Arithmetic can be out by this much, which mustn't refuse a joint that's just at a limit.

@@ -1,9 +1,9 @@
 import random
 import ./arc { arc_of }
+import ./boards { spot_near }
 import ./edges { Curve, Direction, Edge, Foot }
 import ./point { Point }
 import ./rink { Across, Along, Spot }
-import ./sketch
 import ./tracing { Counts, Lobe, Sweep, Tracing }
 import ./turns { Turn }
 import ./words { Words }
@@ -77,7 +77,7 @@ pub fn flowing(seed: Int, steps: Int) -> Tracing {
     lobe = Lobe {
       turn,
       edge: next,
-      end: sketch.spot_near(from.moved(heading + veer, F64(rng.between(30, 90)))),
+      end: spot_near(from.moved(heading + veer, F64(rng.between(30, 90)))),
       sweep,
       counts: rng.between(1, 4),
       reminder: Words(if rng.chance(0.3) { "left arm up" } else { "" }),

@@ -1,6 +1,7 @@
 // The state of drawing: the step that's selected, the tool, the turn to draw next, and the drag in
 // progress. A drag only shows a draft, and nothing is saved until it's let go.
 import ./arc { Arc }
+import ./boards { is_on_ice, spot_near }
 import ./desk
 import ./placing { Placing }
 import ./point { Point }
@@ -122,7 +123,7 @@ fn tracing_placed() -> Tracing? {
   pattern.tracing
 }
 
-fn is_over_ice() -> Bool { @pointer is some(now) and sketch.is_on_ice(now.at) }
+fn is_over_ice() -> Bool { @pointer is some(now) and is_on_ice(now.at) }
 
 pub fn select(index: Int) { @chosen = max(index, 0) }
 
@@ -206,7 +207,7 @@ pub fn remove_selected() {
 }
 
 pub fn nudge(joint: Int, offset: Point) {
-  spot = sketch.spot_near(Point.at(@saved.joint(joint)).plus(offset))
+  spot = spot_near(Point.at(@saved.joint(joint)).plus(offset))
   desk.redraw(@saved.with_joint(joint, spot), field: "joint {joint}")
 }
 

@@ -1,7 +1,7 @@
 import random
+import ./boards { beyond_boards, is_on_ice }
 import ./helpers { flowing, lengthy }
 import ./samples
-import ./sketch { beyond_boards, is_on_ice }
 
 test "ninety turns of one degree come to the same as one of ninety" {
   smaller = Pattern(samples.all()[1].tracing).placed(:resize(0.75))

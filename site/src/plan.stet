@@ -1,5 +1,6 @@
 // Where the rink plan sits on the screen. On a phone it stands on its end, to be twice the size.
 import ./arc { arc_of }
+import ./boards { spot_near }
 import ./camera { Camera }
 import ./figure { Stage }
 import ./labels { Frame }
@@ -7,7 +8,6 @@ import ./pen { Pointer }
 import ./phrases { phrases_of }
 import ./point { Point }
 import ./rink { Judges }
-import ./sketch { spot_near }
 import ./tracing { Tracing }
 
 const lengthwise = Stage {

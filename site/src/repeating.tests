@@ -1,7 +1,7 @@
+import ./boards { beyond_boards, is_on_ice }
 import ./helpers { chained, flowing, lengthy }
 import ./phrases { whole_phrase_at }
 import ./samples
-import ./sketch { beyond_boards, is_on_ice }
 
 fn all_of(drawn: Tracing, copies: Copies, feet: Feet) -> Repeat {
   Repeat { original: Phrase { first: 0, end: drawn.lobes.size }, copies, feet }

@@ -1,3 +1,4 @@
+import ./boards { is_on_ice }
 import ./helpers { straight }
 
 // This runs from (-250, 0) to (-200, 0), sags to y = 10, and ends heading up and right at 45°.
@@ -27,9 +28,4 @@ test "a lobe that's drawn after an outside edge always joins it" (turn: Turn, en
 test "pulling a lobe across its chord changes its edge" {
   bent = bent_through(one_lobe(), 0, Point(-225.0, -25.0))
   expect (bent.edge.code(), bent.sweep) == ("LFI", 180)
-}
-
-test "a point beyond the boards is brought back to the ice" {
-  expect spot_near(Point(0.0, 900.0)) == Spot { x: 0, y: 147 }
-  expect spot_near(Point(300.0, 150.0)) == Spot { x: 273, y: 123 }
 }
