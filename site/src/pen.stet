@@ -1,8 +1,9 @@
-// The state of drawing: the step that's selected, the tool, the turn to draw next, and the drag in
-// progress. A drag only shows a draft, and nothing is saved until it's let go.
+// The state of drawing: the step that's selected, the tool, the turn to draw next, and the gesture
+// in progress. A drag only shows a draft, and nothing is saved until it's let go.
 import ./arc { Arc }
 import ./boards { is_on_ice, spot_near }
 import ./desk
+import ./gesture { Effect, Hold, Pointer, Tool, grip_under }
 import ./placing { Placing }
 import ./point { Point }
 import ./sketch { Grip }
@@ -11,27 +12,6 @@ import ./turns { Turn }
 
 // Finding room for more steps' labels than this can't keep up with a drag.
 const most_relabeled = 40
-
-// A pointer over the rink. `reach` is how near it has to be to take hold of something, and `label`
-// is the step whose label it's over.
-pub data Pointer { id: Int, is_finger: Bool, at: Point, reach: F64, label: Int? }
-
-// `only_taps` is for a finger that may not drag what it's on, and scrolls the page if it moves.
-data Hold {
-  grip: Grip,
-  pressed: Pointer,
-  tracing: Tracing,
-  only_taps: Bool = false,
-  has_moved: Bool = false,
-}
-
-// What the pointer does on the rink. All but the first place the whole tracing.
-pub table Tool | label: Str | hint: Str {
-  draw         | "Draw"     | "Drag a joint to move it, or a lobe to bend it either way."
-  move         | "Move"     | "Drag any lobe or joint to move the whole tracing."
-  turn         | "Turn"     | "Drag any lobe or joint round the start to turn it all."
-  resize       | "Resize"   | "Drag any lobe or joint toward the start, or away."
-}
 
 pub var turn = Turn.step
 var chosen_tool = Tool.draw
@@ -56,17 +36,16 @@ live held: Hold? = if @hold?.tracing == @saved { @hold } else { none }
 pub live grip: Grip? = if @held is some(held) {
   held.grip
 } else {
-  @pointer.map(now => grip_of(now))
+  @pointer.map(now => grip_under(now, @tool, @saved))
 }
 
-pub live is_reshaping = @held is some(held) and not held.only_taps and match held.grip {
-  :joint(_) | :lobe(_) => true
-  :label(_) => @tool != :draw
-  :open_ice => false
-}
+// Whether a drag would move some of the tracing, and so mustn't scroll the page.
+pub live has_hold = @held?.gesture.on_drag is some(:reshape | :place)
+
+live effect: Effect = @held?.effect else :nothing
 
 // What the drag in progress asks for, and the tracing that comes of it if that fits.
-live asked: Placing? = placing_dragged()
+live asked: Placing? = if @effect == :place { placing_dragged() } else { none }
 live placed: Tracing? = tracing_placed()
 pub live fits = @placed is not none
 
@@ -80,12 +59,10 @@ pub live outline: List<Arc> = if @asked is some(asked) and @is_outlined {
 }
 
 // The tracing as it should be shown just now.
-pub live shown = if @tool != :draw {
-  if not @is_outlined and @placed is some(placed) { placed } else { @saved }
-} else if @is_reshaping and @held?.has_moved == true {
-  draft() else @saved
-} else {
-  @saved
+pub live shown: Tracing = match @effect {
+  :reshape => draft() else @saved
+  :place if not @is_outlined => @placed else @saved
+  else => @saved
 }
 
 // The tracing with the lobe that a click would add.
@@ -95,28 +72,9 @@ pub live preview: Tracing? = if @tool == :draw and @grip == :open_ice and is_ove
   none
 }
 
-fn grip_of(now: Pointer) -> Grip {
-  // The start is the pivot, so it gives no purchase for turning or resizing.
-  is_at_start = now.at.distance_to(Point.at(@saved.start)) <= now.reach
-  if is_at_start and @tool is :turn | :resize { return :open_ice }
-  found = sketch.grip_at(@saved, now.at, now.reach)
-  if found == :open_ice and now.label is some(index) { :label(index) } else { found }
-}
-
 fn draft() -> Tracing? { sketch.pulled(@saved, try @grip, (try @pointer).at, @turn) }
 
-// The point that was taken hold of follows the pointer, as far as the tool lets it.
-fn placing_dragged() -> Placing? {
-  taken = try @held
-  if not (@is_reshaping and taken.has_moved) { return none }
-  (start, from, to) = (Point.at(@saved.start), taken.pressed.at, (try @pointer).at)
-  match @tool {
-    :draw => none
-    :move => Placing.move(to.minus(from).rounded())
-    :turn => Placing.turn(start.angle_to(to) - start.angle_to(from))
-    :resize => Placing.resize(start.distance_to(to) / start.distance_to(from))
-  }
-}
+fn placing_dragged() -> Placing? { (try @held).placing(@tool, (try @pointer).at) }
 
 fn tracing_placed() -> Tracing? {
   pattern = desk.pattern.placed(try @asked) catch _ { return none }
@@ -138,36 +96,16 @@ pub fn choose_tool(next: Tool) {
 }
 
 pub fn press(pressed: Pointer) {
+  taken = Hold(pressed, @tool, @saved, @selected else 0)
   @pointer = pressed
-  if may_be_scrolling(pressed) {
-    own = sketch.grip_on_step(@saved, @selected else 0, pressed.at, pressed.reach)
-    @hold = Hold {
-      grip: own else grip_of(pressed),
-      pressed,
-      tracing: @saved,
-      only_taps: own is none,
-    }
-  } else {
-    @hold = Hold { grip: grip_of(pressed), pressed, tracing: @saved }
-    select_under(pressed)
-  }
-}
-
-// The rink fills a phone's screen. So while drawing, a finger drags only the selected step, and
-// selects nothing until it turns out to be a tap.
-fn may_be_scrolling(pressed: Pointer) -> Bool { pressed.is_finger and @tool == :draw }
-
-fn select_under(pressed: Pointer) {
-  if grip_of(pressed) is :joint(index) | :lobe(index) | :label(index) { select(index) }
+  @hold = taken
+  carry_out(taken.gesture.on_press, taken.pressed)
 }
 
 pub fn move(now: Pointer) {
   if edit @hold is some(hold) {
     if now.id != hold.pressed.id { return }
-
-    // A hand shakes a little as it clicks, which shouldn't count as a drag, or end a tap.
-    play = if hold.only_taps { now.reach } else { now.reach / 3.0 }
-    if now.at.distance_to(hold.pressed.at) > play { hold.has_moved = true }
+    hold.follow(now.at)
   }
 
   @pointer = now
@@ -176,23 +114,25 @@ pub fn move(now: Pointer) {
 pub fn release(now: Pointer) {
   if @hold?.pressed.id != now.id { return }
   move(now)
-  if @held is some(held) and not (held.only_taps and held.has_moved) {
-    if @asked is some(asked) {
-      desk.place(asked)
-    } else if held.grip != :open_ice {
-      if held.has_moved {
-        desk.redraw(draft())
-      } else if may_be_scrolling(held.pressed) {
-        select_under(held.pressed)
-      }
-    } else if @tool != :draw {
-      desk.refuse("{@tool.hint} To add a lobe, tick Draw.")
-    } else if is_over_ice() {
-      add(draft())
-    }
-  }
-
+  if @held is some(held) { carry_out(held.effect, held.pressed) }
   let_go()
+}
+
+fn carry_out(due: Effect, pressed: Pointer) {
+  match due {
+    :nothing | :scroll => {}
+    :select => select_under(pressed)
+    :add_lobe => if is_over_ice() { add(draft()) }
+    :reshape => desk.redraw(draft())
+    :place => if @asked is some(asked) { desk.place(asked) }
+    :explain_tool => desk.refuse("{@tool.hint} To add a lobe, tick Draw.")
+  }
+}
+
+fn select_under(pressed: Pointer) {
+  if grip_under(pressed, @tool, @saved) is :joint(index) | :lobe(index) | :label(index) {
+    select(index)
+  }
 }
 
 pub fn let_go() {

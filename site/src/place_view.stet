@@ -2,7 +2,8 @@
 import ./desk
 import ./edges { Curve }
 import ./form_view { TextField, Ticks }
-import ./pen { Tool }
+import ./gesture { Tool }
+import ./pen
 import ./plan
 import ./point { Point }
 

@@ -3,8 +3,8 @@ import ./arc { arc_of }
 import ./boards { spot_near }
 import ./camera { Camera }
 import ./figure { Stage }
+import ./gesture { Pointer }
 import ./labels { Frame }
-import ./pen { Pointer }
 import ./phrases { phrases_of }
 import ./point { Point }
 import ./rink { Judges }

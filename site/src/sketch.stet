@@ -10,49 +10,32 @@ import ./turns { Turn }
 const usual_sweep = 80
 const usual_length = 70.0
 
+// Two joints or lobes that are under this many decimeters apart look like one.
+const least_visible = 2.0
+
 pub type Grip = joint(Int) | lobe(Int) | label(Int) | open_ice
 
-// Finds what's within `reach` of a point. Joints come first, since each lies on a lobe.
-pub fn grip_at(tracing: Tracing, point: Point, reach: F64) -> Grip {
-  if nearest(to_joints(tracing, point), reach) is some(index) { return :joint(index) }
-  if nearest(to_lobes(tracing, point), reach) is some(index) { :lobe(index) } else { :open_ice }
+// The joints and lobes that a point may be on, with the likeliest first. Joints come before lobes,
+// since each lies on a lobe.
+pub fn grips_at(tracing: Tracing, point: Point, reach: F64) -> List<Grip> {
+  steps = tracing.lobes.size
+  to_joints = List.filled_by(steps + 1, i => Point.at(tracing.joint(i)).distance_to(point))
+  to_lobes = List.filled_by(steps, i => arc_of(tracing, i).distance_to(point))
+  nearest(to_joints, reach).map(i => Grip.joint(i))
+    + nearest(to_lobes, reach).map(i => Grip.lobe(i))
 }
 
-// The same, but only for one step's lobe and its two joints, which win a tie with any other's. On a
-// blank rink, all that step 0 has is the start.
-pub fn grip_on_step(tracing: Tracing, step: Int, point: Point, reach: F64) -> Grip? {
-  claim if result is some(grip) {
-    grip == :lobe(step) or grip == :joint(step) or grip == :joint(step + 1)
+// The indexes of those within reach that look nearest, from the very nearest on. Of two that are
+// just as near, the later comes first.
+fn nearest(distances: [F64], reach: F64) -> List<Int> {
+  least = distances.min() else return []
+  var found = List<Int>()
+  for index, distance in reverse distances {
+    if distance <= reach and distance < least + least_visible { found.push(index) }
   }
 
-  for joint in [step, step + 1] {
-    if is_nearest(to_joints(tracing, point), joint, reach) { return Grip.joint(joint) }
-  }
-
-  if is_nearest(to_lobes(tracing, point), step, reach) { Grip.lobe(step) } else { none }
-}
-
-fn to_joints(tracing: Tracing, point: Point) -> List<F64> {
-  List.filled_by(tracing.lobes.size + 1, i => Point.at(tracing.joint(i)).distance_to(point))
-}
-
-fn to_lobes(tracing: Tracing, point: Point) -> List<F64> {
-  List.filled_by(tracing.lobes.size, i => arc_of(tracing, i).distance_to(point))
-}
-
-// Two that are under 0.2 m apart look like one, and count as a tie.
-fn is_nearest(distances: [F64], index: Int, reach: F64) -> Bool {
-  own = distances.get(index) else return false
-  own <= reach and distances.all(other => own < other + 2.0)
-}
-
-fn nearest(distances: [F64], reach: F64) -> Int? {
-  var best: Int? = none, least = reach
-  for index, distance in distances {
-    if distance <= least { (best, least) = (index, distance) }
-  }
-
-  best
+  found.sort_with((a, b) => distances[a] < distances[b])
+  found
 }
 
 // The tracing once a grip is let go at `point`, or none if that change is refused.

@@ -4,13 +4,18 @@ import ./helpers { straight }
 // This runs from (-250, 0) to (-200, 0), sags to y = 10, and ends heading up and right at 45°.
 fn one_lobe() -> Tracing { straight([(:step, "LFO")]) }
 
-test "a joint, a lobe or open ice is under the pointer" {
-  expect grip_at(one_lobe(), Point(-203.0, 2.0), 6.0) == :joint(1)
-  expect grip_at(one_lobe(), Point(-225.0, 14.0), 6.0) == :lobe(0)
-  expect grip_at(one_lobe(), Point(-225.0, 0.0), 6.0) == :open_ice
+test "a joint, a lobe or nothing is under the pointer" {
+  expect grips_at(one_lobe(), Point(-203.0, 2.0), 6.0) == [:joint(1), :lobe(0)]
+  expect grips_at(one_lobe(), Point(-225.0, 14.0), 6.0) == [:lobe(0)]
+  expect grips_at(one_lobe(), Point(-225.0, 0.0), 6.0) == []
 
   // This is on the lobe's circle, but not on the part of it that's skated.
-  expect grip_at(one_lobe(), Point(-225.0, -60.0), 6.0) == :open_ice
+  expect grips_at(one_lobe(), Point(-225.0, -60.0), 6.0) == []
+}
+
+test "all that look nearest are found, from the very nearest on, and the later wins a tie" {
+  expect nearest([3.0, 1.0, 2.5, 1.0, 1.5], 6.0) == [3, 1, 4, 2]
+  expect nearest([6.5, 6.0], 6.0) == [1]
 }
 
 test "a step curves toward the side that it ends on" {
