@@ -4,7 +4,7 @@ import ./camera { Camera }
 import ./figure { Figure, Stage }
 import ./labels { Frame, Label, any_overlap }
 import ./layout { Layout, layout_of }
-import ./lettering { Berth, Lettering, Standing, ring_round }
+import ./lettering { Berth, Lettering, Shape, Target, ring_round }
 import ./panel { Art, Inset, Panel, safe_area }
 import ./phrases { Phrase }
 import ./point { Point }
@@ -189,17 +189,18 @@ pub fn cover_numbers(tracing: Tracing, phrases: [Phrase]) -> Lettering {
   // Numbers stop short of the judges' table, which is solid black and would hide them.
   beside_rink = Frame { ..safe_area, top: 296, height: 228 }
   var letters = Lettering(beside_rink, arcs.flat_map(arc => arc.points(8)))
+  dots = phrases.map(phrase => Shape.dot(arcs[phrase.first].from))
   for at, phrase in phrases {
     first = arcs[phrase.first]
     angles = [0.0, 180.0, 60.0, -60.0, 120.0, -120.0].map(offset => first.inward(0.0) + offset)
     berths = angles.map(angle => Berth { subject: first.from, angle, gap: 10.0 })
       + [40.0, 80.0].flat_map(gap => ring_round(first.from, gap))
 
-    // Phrases that start on the very same spot share a dot.
-    others = phrases.map(other => arcs[other.first].from).filter(dot => dot != first.from)
-    _ = letters.place([Label(:heading, "{at + 1}", 36)], berths, middle => {
-      Standing(first.from.distance_to(middle), others.map(dot => dot.distance_to(middle)).min())
-    })
+    // Phrases that start on the very same spot share a dot. On so small a rink, the usual lead
+    // would give a line to many more numbers, so here one only has to be nearest.
+    own = Shape.dot(first.from)
+    target = Target { own, rivals: dots.filter(dot => dot != own), least_lead: 0.0 }
+    _ = letters.place([Label(:heading, "{at + 1}", 36)], berths, target)
   }
 
   letters

@@ -3,13 +3,10 @@
 import ./arc { Arc }
 import ./camera { Camera }
 import ./labels { Frame, Label, Leader }
-import ./lettering { Berth, Lettering, Standing, blot }
+import ./lettering { Berth, Lettering, Shape, Target, blot }
 import ./point { Point }
 import ./strokes { Stroke, stroke_of }
 import ./tracing { Tracing }
-
-// Letters aren't quite centered in their frame, so a label has to be nearest by more than this.
-const least_lead = 2.0
 
 // For each stroke, `tags` has the frame round its edge's label and its note.
 pub data Figure {
@@ -85,23 +82,15 @@ pub spec fn shows(drawn: [Stroke], tracing: Tracing, first: Int, end: Int) -> Bo
 }
 
 fn letter_turns(edit letters: Lettering, tracing: Tracing, drawn: [Stroke], stage: Stage) {
+  // A turn's name can be taken for any joint that's drawn, including the first and the last.
+  var joints = drawn.map(stroke => Shape.dot(stroke.arc.from))
+  if drawn.last() is some(last) { joints.push(:dot(last.arc.to)) }
   for i, stroke in drawn {
     if i == 0 and not stage.names_first_turn { continue }
     label = turn_label(tracing, stroke, stage.small_size()) else continue
-    berths = round_joint(stroke.arc, stage)
-    _ = letters.place([label], berths, middle => standing_by_joint(middle, stroke, drawn))
+    target = Target { own: joints[i], rivals: joints[..i] + joints[i + 1..] }
+    _ = letters.place([label], round_joint(stroke.arc, stage), target)
   }
-}
-
-// A turn's name can be taken for any joint that's drawn, including the first and the last.
-fn standing_by_joint(middle: Point, own: Stroke, all: [Stroke]) -> Standing {
-  var others = all.filter_map(other => {
-    if other.index == own.index { return none }
-    other.arc.from.distance_to(middle)
-  })
-
-  others.push(all[all.size - 1].arc.to.distance_to(middle))
-  Standing(own.arc.from.distance_to(middle), others.min(), margin: least_lead)
 }
 
 fn letter_edges(
@@ -110,25 +99,18 @@ fn letter_edges(
   notes: [Text],
   stage: Stage,
 ) -> List<Frame> {
+  lobes = drawn.map(stroke => Shape.line(stroke.arc))
   var tags = List<Frame>()
   for i, stroke in drawn {
     lines = [edge_label(stroke, stage.size), Label(:note, notes[i], stage.small_size())]
-    berths = beside_lobe(stroke.arc, stage)
-    tags.push(letters.place(lines, berths, middle => standing_by_lobe(middle, stroke, drawn)))
+
+    // A lobe's line stops short of its joints. The gap may be read as part of another lobe, but a
+    // label can't count on its being read as part of its own.
+    target = Target { own: :line(stroke.line), rivals: lobes[..i] + lobes[i + 1..] }
+    tags.push(letters.place(lines, beside_lobe(stroke.arc, stage), target))
   }
 
   tags
-}
-
-// A lobe's line stops short of its joints. The gap may be read as part of another lobe, but a label
-// can't count on its being read as part of its own.
-fn standing_by_lobe(middle: Point, own: Stroke, all: [Stroke]) -> Standing {
-  others = all.filter_map(other => {
-    if other.index == own.index { return none }
-    other.arc.distance_to(middle)
-  })
-
-  Standing(own.line.distance_to(middle), others.min(), margin: least_lead)
 }
 
 fn edge_label(stroke: Stroke, size: Size) -> Label {

@@ -1,28 +1,50 @@
 // Finds room for labels beside a tracing, clear of its lines and of each other.
+import ./arc { Arc }
 import ./labels { Frame, Label, Leader }
 import ./point { Point }
 
 const word_gap = 16
 
-// A place that a label could go. It stretches away from `subject` toward `angle`, after a gap.
-// `cost` is on the scale of `Lettering.cost`.
-pub data Berth { subject: Point, angle: F64, gap: F64, cost: Int = 0 }
-
-data Choice { berth: Berth, block: Frame, standing: Standing }
-
-// A reader takes a label to name whatever it's nearest. So a label is `clear` if that's plainly its
-// own lobe or joint, and `astray` if it's another. The costs are on the scale of `Lettering.cost`.
-pub table Standing | cost: Int {
-  clear            | 0
-  doubtful         | 2
-  astray           | 100
+// All that can be wrong with where a label stands. It takes the place whose flaws cost the least.
+pub table Flaw | cost: Int {
+  flawless     | 0
+  // This is for each point of ink under it, and each label that it's too close beside.
+  touching     | 1
+  // It's nearest what it names, but not plainly.
+  doubtful     | 2
+  // It would be taken to name something else.
+  astray       | 100
+  // It's in none of its usual berths.
+  displaced    | 500
+  // It's over another label.
+  covering     | 1000
+  // It's on something solid black.
+  hidden       | 100_000
 }
 
-// Takes a label's distance from what it names, and from the nearest other thing of that kind. It
-// has to be nearer by more than `margin`.
-pub fn Standing.new(own: F64, other: F64?, margin: F64 = 0.0) -> Standing {
-  rival = other else return :clear
-  if rival <= own + margin { :astray } else if rival < own * 1.3 { :doubtful } else { :clear }
+// A place that a label could go. It stretches away from `subject` toward `angle`, after a gap.
+pub data Berth { subject: Point, angle: F64, gap: F64, flaw: Flaw = :flawless }
+
+data Choice { berth: Berth, block: Frame, standing: Flaw }
+
+pub type Shape = dot(Point) | line(Arc)
+
+fn Shape.distance_to(self, point: Point) -> F64 {
+  match self {
+    :dot(at) => at.distance_to(point)
+    :line(arc) => arc.distance_to(point)
+  }
+}
+
+// What a label names, and the others of that kind. A reader takes it to name the nearest. Letters
+// aren't quite centered in their frame, so it has to be nearest by more than `least_lead`.
+pub data Target { own: Shape, rivals: List<Shape>, least_lead: F64 = 2.0 }
+
+fn Target.standing_at(self, middle: Point) -> Flaw {
+  rival = @rivals.map(shape => shape.distance_to(middle)).min() else return :flawless
+  own = @own.distance_to(middle)
+  if rival <= own + @least_lead { return :astray }
+  if rival < own * 1.3 { :doubtful } else { :flawless }
 }
 
 pub type Lettering {
@@ -47,20 +69,15 @@ pub fn Lettering.new(
 }
 
 // Stacks the lines in the first berth that's clear, or else in the one that does least harm, and
-// returns the frame round them all. `standing_at` judges where the first line's middle would be.
-pub fn Lettering.place(
-  edit self,
-  lines: [Label],
-  berths: [Berth],
-  standing_at: fn(Point) -> Standing,
-) -> Frame {
-  var choice = @choose(lines, berths, standing_at)
+// returns the frame round them all. It's the first line's middle that has to be nearest the target.
+pub fn Lettering.place(edit self, lines: [Label], berths: [Berth], target: Target) -> Frame {
+  var choice = @choose(lines, berths, target)
 
   // If every berth is hidden, as beside a lobe that runs over the judges' table, it looks further
   // out.
   for gap in 20..=400 by 20 {
     if not @solids.any(solid => solid.overlaps(choice.block)) { break }
-    choice = @choose(lines, ring_round(choice.berth.subject, F64(gap)), standing_at)
+    choice = @choose(lines, ring_round(choice.berth.subject, F64(gap)), target)
   }
 
   Choice { berth, block, standing } = choice
@@ -80,21 +97,16 @@ pub fn Lettering.place(
 }
 
 // A berth is judged by where its frame ends up, since the area's edge can push that a long way.
-fn Lettering.choose(
-  self,
-  lines: [Label],
-  berths: [Berth],
-  standing_at: fn(Point) -> Standing,
-) -> Choice {
+fn Lettering.choose(self, lines: [Label], berths: [Berth], target: Target) -> Choice {
   width = lines.map(line => line.frame.width).max() else 0
   height = lines.sum(line => line.frame.height)
   var best: Choice? = none, least = Int.max_value()
   for berth in berths {
     block = @fitted(berth.frame(width, height))
     left = block.left + (block.width - lines[0].frame.width) / 2
-    standing = standing_at(Frame { ..lines[0].frame, left, top: block.top }.middle())
-    if berth.cost + standing.cost >= least { continue }
-    cost = berth.cost + standing.cost + @cost(block)
+    standing = target.standing_at(Frame { ..lines[0].frame, left, top: block.top }.middle())
+    if berth.flaw.cost + standing.cost >= least { continue }
+    cost = berth.flaw.cost + standing.cost + @cost(block)
     if cost < least { (best, least) = (Choice { berth, block, standing }, cost) }
     if cost == 0 { break }
   }
@@ -117,15 +129,16 @@ fn Lettering.fitted(self, wanted: Frame) -> Frame {
   frame
 }
 
-// It's far worse to cover another label than to touch a line, and worse still to be hidden. Two
-// labels that are side by side also need a gap, or they're read as one.
+// Two labels that are side by side need a gap, or they're read as one.
 fn Lettering.cost(self, frame: Frame) -> Int {
   wider = spaced(frame)
   crowded = @placed.count(label => label.frame.overlaps(wider))
   touched = @ink.count(point => frame.covers(point))
   covered = @placed.count(label => label.frame.overlaps(frame))
   hidden = @solids.count(solid => solid.overlaps(frame))
-  touched + crowded + 1000 * covered + 100_000 * hidden
+  Flaw.touching.cost * (touched + crowded)
+    + Flaw.covering.cost * covered
+    + Flaw.hidden.cost * hidden
 }
 
 fn spaced(frame: Frame) -> Frame {
@@ -134,7 +147,7 @@ fn spaced(frame: Frame) -> Frame {
 
 // These are a last resort, and only better than covering another label.
 pub fn ring_round(subject: Point, gap: F64) -> List<Berth> {
-  List.filled_by(12, i => Berth { subject, angle: 30.0 * F64(i), gap, cost: 500 })
+  List.filled_by(12, i => Berth { subject, angle: 30.0 * F64(i), gap, flaw: :displaced })
 }
 
 fn Berth.frame(self, width: Size, height: Size) -> Frame {
