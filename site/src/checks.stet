@@ -1,7 +1,8 @@
 // What a coach should know before she prints.
 import ./arc { arc_of }
 import ./boards { is_on_ice }
-import ./faces { cover_numbers, phrase_panel }
+import ./cover { cover_numbers }
+import ./faces { phrase_panel }
 import ./labels { any_overlap, first_overlap }
 import ./panel { Panel }
 import ./phrases { phrases_of }

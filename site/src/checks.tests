@@ -119,14 +119,6 @@ test "each label on any panel is nearest what it names, or has a line to it and 
   }
 }
 
-fn is_cover_crowded(drawn: Tracing) -> Bool {
-  any_overlap(faces.cover_panel(Sequence { tracing: drawn }, phrases_of(drawn)).labels)
-}
-
-test "where several phrases start close together, the cover's numbers don't overlap" {
-  expect not is_cover_crowded(flowing(each(71, 80), 24))
-}
-
 test "any card gets a caution about overlapping just when some panel's labels overlap" (
   seed: u32,
   steps: u8,

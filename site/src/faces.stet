@@ -1,10 +1,9 @@
-// What's printed on each kind of panel.
-import ./arc { arc_of, arcs_of }
+// What's printed on a phrase's panel, and on the panel for notes.
+import ./arc { arcs_of }
 import ./camera { Camera }
 import ./figure { Figure, Stage }
 import ./labels { Frame, Label, any_overlap }
 import ./layout { Layout, layout_of }
-import ./lettering { Berth, Lettering, Shape, Target, ring_round }
 import ./panel { Art, Inset, Panel, safe_area }
 import ./phrases { Phrase }
 import ./point { Point }
@@ -15,7 +14,6 @@ import ./tracing { Tracing }
 const heading_bottom = 160
 const reminder_height = 34
 const smallest_type = 30
-const cover_camera = Camera { scale: 0.72, center: Point(250.0, 410.0) }
 
 pub fn phrase_panel(sequence: Sequence, phrase: Phrase, number: Int) -> Panel {
   // Each of the phrase's steps is drawn, and a line leads from the arrow to the start of the first.
@@ -54,7 +52,7 @@ pub fn phrase_panel(sequence: Sequence, phrase: Phrase, number: Int) -> Panel {
   // The tiny rink is turned with the phrase, so the judges are where the skater will find them.
   inset = inset_of(sequence, phrase, Camera { ..camera, scale: 0.19, center: Point(410.0, 90.0) })
   rules: List<Int> = if reminders.is_empty() { [heading_bottom] } else { [heading_bottom, floor] }
-  others = heading_of(sequence.tracing, phrase, number) + [judges_label(inset, "J")] + drawn.labels
+  others = heading_of(sequence.tracing, phrase, number) + [inset.judges_label("J")] + drawn.labels
   spec (first, last) = (others.size, others.size + seam_lines.size - 1)
   made = Panel(
     Art { rules, strokes: drawn.strokes, leaders: drawn.leaders, inset, way_in: (way_in, entry) },
@@ -143,69 +141,6 @@ fn reminders_of(tracing: Tracing, phrase: Phrase) -> List<Label> {
   })
 }
 
-// The top of the folded stack says whose card it is, and where on the rink each phrase is skated.
-pub fn cover_panel(sequence: Sequence, phrases: [Phrase]) -> Panel {
-  inset = cover_inset(sequence, phrases)
-  steps = sequence.tracing.lobes.size.with_noun("step", "steps")
-  particulars: List<Label> = [
-    Label(:note, "SEQUENCE", 24, top: 28),
-    Label(:heading, sequence.title.trim(), 50, top: 56),
-    Label(:note, "SKATER", 24, top: 126),
-    Label(:plain, sequence.skater.trim(), 44, top: 154),
-    judges_label(inset, "JUDGES"),
-    Label(:note, if sequence.is_mirrored { "{steps} · MIRRORED" } else { steps }, 28, top: 616),
-    Label(:note, "dashed lines go backward", 28, top: 646),
-  ]
-
-  numbers = cover_numbers(sequence.tracing, phrases)
-  Panel(
-    Art { rules: [116, 210, 606], leaders: numbers.leaders, inset },
-    particulars + numbers.placed,
-  )
-}
-
-// This has no faint line under its tracing, since that would fill the gaps between the dashes.
-fn cover_inset(sequence: Sequence, phrases: [Phrase]) -> Inset {
-  var forward = List<Text>(), backward = List<Text>()
-  for index, lobe in sequence.tracing.lobes {
-    line = cover_camera.show_arc(arc_of(sequence.tracing, index)).svg()
-    if lobe.edge.direction == :forward { forward.push(line) } else { backward.push(line) }
-  }
-
-  starts = phrases.map(phrase => cover_camera.show(Point.at(sequence.tracing.joint(phrase.first))))
-  Inset {
-    camera: cover_camera,
-    judges: sequence.judges,
-    part: forward.join(" "),
-    dashed: backward.join(" "),
-    entries: starts,
-  }
-}
-
-// There's one label for each phrase, in order.
-pub fn cover_numbers(tracing: Tracing, phrases: [Phrase]) -> Lettering {
-  arcs = arcs_of(tracing, all_of(tracing)).map(arc => cover_camera.show_arc(arc))
-
-  // Numbers stop short of the judges' table, which is solid black and would hide them.
-  beside_rink = Frame { ..safe_area, top: 296, height: 228 }
-  var letters = Lettering(beside_rink, arcs.flat_map(arc => arc.points(8)))
-  dots = phrases.map(phrase => Shape.dot(arcs[phrase.first].from))
-  for at, phrase in phrases {
-    first = arcs[phrase.first]
-    angles = [0.0, 180.0, 60.0, -60.0, 120.0, -120.0].map(offset => first.inward(0.0) + offset)
-    berths = angles.map(angle => Berth { subject: first.from, angle, gap: 10.0 })
-      + [40.0, 80.0].flat_map(gap => ring_round(first.from, gap))
-
-    // Phrases that start on the very same spot share a dot. On so small a rink, the usual lead
-    // would give a line to many more numbers, so here one only has to be nearest.
-    own = Shape.dot(first.from)
-    target = Target { own, rivals: dots.filter(dot => dot != own), least_lead: 0.0 }
-    _ = letters.place([Label(:heading, "{at + 1}", 36)], berths, target)
-  }
-
-  letters
-}
-
 pub fn notes_panel() -> Panel {
   Panel(Art { rules: List.filled_by(8, i => 140 + 72 * i) }, [
     Label(:note, "LESSON NOTES", 24, top: 28),
@@ -216,20 +151,12 @@ fn inset_of(sequence: Sequence, phrase: Phrase, camera: Camera) -> Inset {
   Inset {
     camera,
     judges: sequence.judges,
-    whole: path_of(sequence.tracing, all_of(sequence.tracing), camera),
+    whole: path_of(sequence.tracing, Phrase.whole(sequence.tracing), camera),
     part: path_of(sequence.tracing, phrase, camera),
     entries: [camera.show(Point.at(sequence.tracing.joint(phrase.first)))],
   }
 }
 
-fn all_of(tracing: Tracing) -> Phrase { Phrase { first: 0, end: tracing.lobes.size } }
-
 fn path_of(tracing: Tracing, phrase: Phrase, camera: Camera) -> Text {
   arcs_of(tracing, phrase).map(arc => camera.show_arc(arc).svg()).join(" ")
-}
-
-// This sits just behind the judges' table.
-fn judges_label(inset: Inset, text: Str) -> Label {
-  distance = 195.0 + 15.0 / inset.camera.scale
-  Label(:heading, text, 28).centered_on(inset.camera.show(Point(0.0, inset.judges.sign * distance)))
 }

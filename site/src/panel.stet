@@ -27,6 +27,12 @@ pub data Inset {
   entries: List<Point>,
 }
 
+// This sits just behind the judges' table.
+pub fn Inset.judges_label(self, text: Str) -> Label {
+  distance = 195.0 + 15.0 / @camera.scale
+  Label(:heading, text, 28).centered_on(@camera.show(Point(0.0, @judges.sign * distance)))
+}
+
 // Everything on a panel but its lettering. `rules` has the y of each line that's ruled across it,
 // and `way_in` is a line from the bottom of the drawing up to where the phrase begins.
 pub data Art {

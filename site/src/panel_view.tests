@@ -1,6 +1,7 @@
 // The other tests and the claims are about a Panel. These see that a browser draws what it holds.
 import test_tabs { BrowserTab, css, open_tab }
 import ./arc { arc_of }
+import ./cover { cover_panel }
 import ./faces { phrase_panel }
 import ./helpers { hook, retraced }
 import ./phrases { phrases_of }
@@ -62,7 +63,7 @@ fn steps_on_cover(tab: BrowserTab, drawn: Tracing, selector: Str) -> List<Int> {
   target = css(".sheet:first-of-type .panel:first-of-type > {selector}")
   if tab.count(target) == 0 { return [] }
   path = tab.attribute(target, "d") else panic("a line has a path")
-  inset = faces.cover_panel(Sequence { tracing: drawn }, []).art.inset else panic("there's no rink")
+  inset = cover_panel(Sequence { tracing: drawn }, []).art.inset else panic("there's no rink")
   List.filled_by(drawn.lobes.size, i => i + 1).filter(step => {
     path.contains(inset.camera.show_arc(arc_of(drawn, step - 1)).svg())
   })

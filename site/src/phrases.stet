@@ -7,6 +7,8 @@ pub const most_steps = 5
 // The lobes from `first` up to, but not including, `end`.
 pub data Phrase { first: Int, end: Int }
 
+pub fn Phrase.whole(tracing: Tracing) -> Phrase { Phrase { first: 0, end: tracing.lobes.size } }
+
 pub fn Phrase.has(self, index: Int) -> Bool { @first <= index < @end }
 
 pub fn phrases_of(tracing: Tracing) -> List<Phrase> {

@@ -18,7 +18,7 @@ var typed_copies = "1"
 // This is none on a blank rink.
 live footwork: Phrase? = pen.selected.map(index => match @extent {
   :phrase => whole_phrase_at(desk.current.tracing, index)
-  :sequence => Phrase { first: 0, end: desk.current.tracing.lobes.size }
+  :sequence => Phrase.whole(desk.current.tracing)
 })
 
 fn add_copies() {

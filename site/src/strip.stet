@@ -1,5 +1,6 @@
 // The accordion strip and its cuff. As on a panel, lengths are in tenths of a millimeter.
-import ./faces { cover_panel, notes_panel, phrase_panel }
+import ./cover { cover_panel }
+import ./faces { notes_panel, phrase_panel }
 import ./panel { Panel, panel_width }
 import ./phrases { phrases_of }
 import ./sequence { Sequence, Wrist }
