@@ -17,7 +17,7 @@ pub fn arc_of(tracing: Tracing, index: Int) -> Arc {
 }
 
 pub fn arcs_of(tracing: Tracing, phrase: Phrase) -> List<Arc> {
-  List.filled_by(phrase.end - phrase.first, i => arc_of(tracing, phrase.first + i))
+  List.filled_by(phrase.size(), i => arc_of(tracing, phrase.first + i))
 }
 
 fn Arc.spin(self) -> F64 {

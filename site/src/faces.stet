@@ -11,9 +11,30 @@ import ./seams { is_from_line, is_next_line }
 import ./sequence { Sequence }
 import ./tracing { Tracing }
 
+// From the top, a phrase's panel has its heading, its diagram and any reminders, with a line ruled
+// between each and the next.
 const heading_bottom = 160
+const rule_to_diagram = 4
+const rule_to_reminders = 6
 const reminder_height = 34
-const smallest_type = 30
+
+// The tiny rink stands at the right of the heading.
+const inset_camera = Camera { scale: 0.19, center: Point(410.0, 90.0) }
+
+// Labels keep this far from the middle of the entry arrow.
+const arrow_reach = Point { x: 14.0, y: 18.0 }
+
+// The sizes of type to try, in order. After them all comes one more try, in `cramped_size`.
+table roomy_sizes(steps: Int) -> List<Size> {
+  1..=3 => [42, 38, 34]
+  4     => [38, 34]
+  else  => [34]
+}
+
+const cramped_size = 30
+
+// The middle of a panel, turned by `angle`. `way_in` runs from the arrow up to the first joint.
+data Diagram { drawn: Figure, angle: F64, way_in: (Point, Point), next: Label?, from: Label? }
 
 pub fn phrase_panel(sequence: Sequence, phrase: Phrase, number: Int) -> Panel {
   // Each of the phrase's steps is drawn, and a line leads from the arrow to the start of the first.
@@ -29,50 +50,52 @@ pub fn phrase_panel(sequence: Sequence, phrase: Phrase, number: Int) -> Panel {
     or any label in result.labels { is_next_line(label.text, sequence.tracing, phrase.end) }
 
   reminders = reminders_of(sequence.tracing, phrase)
-  floor = safe_area.bottom() - reminders.size * reminder_height - 6
-  area = Frame { ..safe_area, top: heading_bottom + 4, height: floor - heading_bottom - 8 }
-  size = type_size(phrase.end - phrase.first)
-  Layout { camera, arrow_y, next, from } =
-    layout_of(sequence.tracing, phrase, area, figure.mark_size_for(size))
+  floor = safe_area.bottom() - reminders.size * reminder_height - rule_to_reminders
+  rules: List<Int> = if reminders.is_empty() { [heading_bottom] } else { [heading_bottom, floor] }
+  Diagram { drawn, angle, way_in, next, from } =
+    diagram_of(sequence.tracing, phrase, area_above(floor))
+  inset = inset_of(sequence, phrase, angle)
+  others = heading_of(sequence.tracing, phrase, number) + [inset.judges_label("J")] + drawn.labels
   seam_lines = [next, from].filter_map(line => line)
-  entry = camera.show(Point.at(sequence.tracing.joint(phrase.first)))
-  way_in = Point(entry.x, arrow_y)
+  spec (next_at, from_at) = (others.size, others.size + seam_lines.size - 1)
+  made = Panel(
+    Art { rules, strokes: drawn.strokes, leaders: drawn.leaders, inset, way_in },
+    others + seam_lines + reminders,
+  )
+
+  prove phrase.end == sequence.tracing.lobes.size
+    or is_next_line(made.labels[next_at].text, sequence.tracing, phrase.end)
+  prove phrase.first == 0 or is_from_line(made.labels[from_at].text, sequence.tracing, phrase.first)
+  made
+}
+
+fn area_above(floor: Int) -> Frame {
+  (top, bottom) = (heading_bottom + rule_to_diagram, floor - rule_to_diagram)
+  Frame { ..safe_area, top, height: bottom - top }
+}
+
+fn diagram_of(tracing: Tracing, phrase: Phrase, area: Frame) -> Diagram {
+  size = roomy_sizes(phrase.size())[0]
+  Layout { camera, arrow_y, next, from } =
+    layout_of(tracing, phrase, area, figure.mark_size_for(size))
+  entry = camera.show(Point.at(tracing.joint(phrase.first)))
+  arrow = Point(entry.x, arrow_y)
   stage = Stage {
     camera,
     area,
     size,
     names_first_turn: false,
-    keep_clear: points_between(way_in, entry),
-    solids: [Frame.around(way_in, Point(14.0, 18.0))],
-    reserved: seam_lines.map(line => line.frame),
+    keep_clear: points_between(arrow, entry),
+    solids: [Frame.around(arrow, arrow_reach)],
+    reserved: [next, from].filter_map(line => line?.frame),
   }
 
-  drawn = legible_figure(sequence.tracing, phrase, stage)
-
-  // The tiny rink is turned with the phrase, so the judges are where the skater will find them.
-  inset = inset_of(sequence, phrase, Camera { ..camera, scale: 0.19, center: Point(410.0, 90.0) })
-  rules: List<Int> = if reminders.is_empty() { [heading_bottom] } else { [heading_bottom, floor] }
-  others = heading_of(sequence.tracing, phrase, number) + [inset.judges_label("J")] + drawn.labels
-  spec (first, last) = (others.size, others.size + seam_lines.size - 1)
-  made = Panel(
-    Art { rules, strokes: drawn.strokes, leaders: drawn.leaders, inset, way_in: (way_in, entry) },
-    others + seam_lines + reminders,
-  )
-
-  prove phrase.end == sequence.tracing.lobes.size
-    or is_next_line(made.labels[first].text, sequence.tracing, phrase.end)
-  prove phrase.first == 0 or is_from_line(made.labels[last].text, sequence.tracing, phrase.first)
-  made
+  drawn = legible_figure(tracing, phrase, stage)
+  Diagram { drawn, angle: camera.angle, way_in: (arrow, entry), next, from }
 }
 
 fn points_between(from: Point, to: Point) -> List<Point> {
   List.filled_by(24, i => from.plus(to.minus(from).times(F64(i) / 24.0)))
-}
-
-table type_size(steps: Int) -> Size {
-  1..=3 => 42
-  4     => 38
-  else  => 34
 }
 
 // If labels would overlap or go astray, this tries placing them in another order, and then in
@@ -84,17 +107,15 @@ fn legible_figure(tracing: Tracing, phrase: Phrase, take stage: Stage) -> Figure
 
   counts = phrase.counts(tracing)
   var tries = List<Figure>()
-  while stage.size >= smallest_type {
+  for size in roomy_sizes(phrase.size()) + [cramped_size] {
     invariant every tried in tries { is_figure_of(tried, tracing, phrase, camera) }
 
-    stage.is_cramped = stage.size == smallest_type
+    (stage.size, stage.is_cramped) = (size, size == cramped_size)
     for turns_first in [true, false] {
       drawn = figure.draw(tracing, phrase.first, counts, stage, turns_first: turns_first)
       if faults_of(drawn) == (false, 0) { return drawn }
       tries.push(drawn)
     }
-
-    stage.size -= 4
   }
 
   tries.min_by(faults_of) else panic("nothing was tried")
@@ -141,13 +162,9 @@ fn reminders_of(tracing: Tracing, phrase: Phrase) -> List<Label> {
   })
 }
 
-pub fn notes_panel() -> Panel {
-  Panel(Art { rules: List.filled_by(8, i => 140 + 72 * i) }, [
-    Label(:note, "LESSON NOTES", 24, top: 28),
-  ])
-}
-
-fn inset_of(sequence: Sequence, phrase: Phrase, camera: Camera) -> Inset {
+// The tiny rink is turned with the phrase, so the judges are where the skater will find them.
+fn inset_of(sequence: Sequence, phrase: Phrase, angle: F64) -> Inset {
+  camera = Camera { ..inset_camera, angle }
   Inset {
     camera,
     judges: sequence.judges,
@@ -159,4 +176,10 @@ fn inset_of(sequence: Sequence, phrase: Phrase, camera: Camera) -> Inset {
 
 fn path_of(tracing: Tracing, phrase: Phrase, camera: Camera) -> Text {
   arcs_of(tracing, phrase).map(arc => camera.show_arc(arc).svg()).join(" ")
+}
+
+pub fn notes_panel() -> Panel {
+  Panel(Art { rules: List.filled_by(8, i => 140 + 72 * i) }, [
+    Label(:note, "LESSON NOTES", 24, top: 28),
+  ])
 }

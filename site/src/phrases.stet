@@ -9,6 +9,8 @@ pub data Phrase { first: Int, end: Int }
 
 pub fn Phrase.whole(tracing: Tracing) -> Phrase { Phrase { first: 0, end: tracing.lobes.size } }
 
+pub fn Phrase.size(self) -> Int { @end - @first }
+
 pub fn Phrase.has(self, index: Int) -> Bool { @first <= index < @end }
 
 pub fn phrases_of(tracing: Tracing) -> List<Phrase> {
