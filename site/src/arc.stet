@@ -1,6 +1,6 @@
 // The shape of a lobe, which is part of a circle.
 import ./edges { Curve }
-import ./phrases { Phrase }
+import ./phrases { Stretch }
 import ./point { Point, normal_angle }
 import ./tracing { Tracing }
 
@@ -16,8 +16,8 @@ pub fn arc_of(tracing: Tracing, index: Int) -> Arc {
   }
 }
 
-pub fn arcs_of(tracing: Tracing, phrase: Phrase) -> List<Arc> {
-  List.filled_by(phrase.size(), i => arc_of(tracing, phrase.first + i))
+pub fn arcs_of(tracing: Tracing, stretch: Stretch) -> List<Arc> {
+  List.filled_by(stretch.size(), i => arc_of(tracing, stretch.first + i))
 }
 
 fn Arc.spin(self) -> F64 {

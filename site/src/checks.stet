@@ -5,7 +5,7 @@ import ./cover { cover_numbers }
 import ./faces { phrase_panel }
 import ./labels { any_overlap, first_overlap }
 import ./panel { Panel }
-import ./phrases { phrases_of }
+import ./phrases { panel_stretches }
 import ./point { normal_angle }
 import ./sequence { Sequence }
 import ./tracing { Tracing, Writing }
@@ -37,7 +37,7 @@ pub fn cautions(sequence: Sequence) -> List<Finding> {
     }
   }
 
-  all = phrases_of(sequence.tracing)
+  all = panel_stretches(sequence.tracing)
   if first_overlap(cover_numbers(sequence.tracing, all).placed) is some(at) {
     found.push(Finding {
       index: all[at].first,
@@ -45,10 +45,10 @@ pub fn cautions(sequence: Sequence) -> List<Finding> {
     })
   }
 
-  for at, phrase in all {
-    trouble = crowding_of(phrase_panel(sequence, phrase, at + 1)) else continue
+  for at, stretch in all {
+    trouble = crowding_of(phrase_panel(sequence, stretch, at + 1)) else continue
     text = "{trouble} on panel {at + 1}. Try a shorter phrase."
-    found.push(Finding { index: phrase.first, text })
+    found.push(Finding { index: stretch.first, text })
   }
 
   found

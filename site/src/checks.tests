@@ -47,8 +47,8 @@ test "no panel has an edge's label nearer another lobe without a caution" {
   var misleading = 0
   for seed in 0..150 {
     sequence = Sequence { tracing: flowing(seed, 12) }
-    for at, phrase in phrases_of(sequence.tracing) {
-      shown = phrase_panel(sequence, phrase, at + 1)
+    for at, stretch in panel_stretches(sequence.tracing) {
+      shown = phrase_panel(sequence, stretch, at + 1)
       if misread_edges(shown.art.strokes, shown.labels).is_empty() { continue }
       misleading += 1
       expect cautions(sequence).any(finding => finding.text.contains("on panel {at + 1}."))
@@ -62,7 +62,7 @@ test "no panel has an edge's label nearer another lobe without a caution" {
 fn panel_of(drawn: Tracing, number: Int) -> (Panel, Bool) {
   sequence = Sequence { tracing: drawn }
   has_caution = cautions(sequence).any(finding => finding.text.contains("on panel {number}."))
-  (phrase_panel(sequence, phrases_of(drawn)[number - 1], number), has_caution)
+  (phrase_panel(sequence, panel_stretches(drawn)[number - 1], number), has_caution)
 }
 
 fn middle_of_label(shown: Panel, text: Str) -> point.Point {
@@ -110,8 +110,8 @@ test "each label on any panel is nearest what it names, or has a line to it and 
   seed = each(0..150)
   drawn = each(flowing(seed, 12), scribbled(seed))
   found = cautions(Sequence { tracing: drawn })
-  for at, phrase in phrases_of(drawn) {
-    shown = phrase_panel(Sequence { tracing: drawn }, phrase, at + 1)
+  for at, stretch in panel_stretches(drawn) {
+    shown = phrase_panel(Sequence { tracing: drawn }, stretch, at + 1)
     has_caution = found.any(finding => finding.text.contains("on panel {at + 1}."))
     leaders = if has_caution { shown.art.leaders } else { [] }
     expect misread_edges(shown.art.strokes, shown.labels, leaders: leaders) == []

@@ -4,16 +4,16 @@ import ./camera { Camera }
 import ./labels { Frame, Label }
 import ./lettering { Berth, Lettering, Shape, Target, ring_round }
 import ./panel { Art, Inset, Panel, safe_area }
-import ./phrases { Phrase }
+import ./phrases { Stretch }
 import ./point { Point }
 import ./sequence { Sequence }
 import ./tracing { Tracing }
 
 const cover_camera = Camera { scale: 0.72, center: Point(250.0, 410.0) }
 
-// The top of the folded stack says whose card it is, and where on the rink each phrase is skated.
-pub fn cover_panel(sequence: Sequence, phrases: [Phrase]) -> Panel {
-  inset = cover_inset(sequence, phrases)
+// The top of the folded stack says whose card it is, and where on the rink each panel is skated.
+pub fn cover_panel(sequence: Sequence, stretches: [Stretch]) -> Panel {
+  inset = cover_inset(sequence, stretches)
   steps = sequence.tracing.lobes.size.with_noun("step", "steps")
   particulars: List<Label> = [
     Label(:note, "SEQUENCE", 24, top: 28),
@@ -25,7 +25,7 @@ pub fn cover_panel(sequence: Sequence, phrases: [Phrase]) -> Panel {
     Label(:note, "dashed lines go backward", 28, top: 646),
   ]
 
-  numbers = cover_numbers(sequence.tracing, phrases)
+  numbers = cover_numbers(sequence.tracing, stretches)
   Panel(
     Art { rules: [116, 210, 606], leaders: numbers.leaders, inset },
     particulars + numbers.placed,
@@ -33,14 +33,15 @@ pub fn cover_panel(sequence: Sequence, phrases: [Phrase]) -> Panel {
 }
 
 // This has no faint line under its tracing, since that would fill the gaps between the dashes.
-fn cover_inset(sequence: Sequence, phrases: [Phrase]) -> Inset {
+fn cover_inset(sequence: Sequence, stretches: [Stretch]) -> Inset {
   var forward = List<Text>(), backward = List<Text>()
   for index, lobe in sequence.tracing.lobes {
     line = cover_camera.show_arc(arc_of(sequence.tracing, index)).svg()
     if lobe.edge.direction == :forward { forward.push(line) } else { backward.push(line) }
   }
 
-  starts = phrases.map(phrase => cover_camera.show(Point.at(sequence.tracing.joint(phrase.first))))
+  starts =
+    stretches.map(stretch => cover_camera.show(Point.at(sequence.tracing.joint(stretch.first))))
   Inset {
     camera: cover_camera,
     judges: sequence.judges,
@@ -50,21 +51,21 @@ fn cover_inset(sequence: Sequence, phrases: [Phrase]) -> Inset {
   }
 }
 
-// There's one label for each phrase, in order.
-pub fn cover_numbers(tracing: Tracing, phrases: [Phrase]) -> Lettering {
-  arcs = arcs_of(tracing, Phrase.whole(tracing)).map(arc => cover_camera.show_arc(arc))
+// There's one label for each stretch, in order.
+pub fn cover_numbers(tracing: Tracing, stretches: [Stretch]) -> Lettering {
+  arcs = arcs_of(tracing, Stretch.whole(tracing)).map(arc => cover_camera.show_arc(arc))
 
   // Numbers stop short of the judges' table, which is solid black and would hide them.
   beside_rink = Frame { ..safe_area, top: 296, height: 228 }
   var letters = Lettering(beside_rink, arcs.flat_map(arc => arc.points(8)))
-  dots = phrases.map(phrase => Shape.dot(arcs[phrase.first].from))
-  for at, phrase in phrases {
-    first = arcs[phrase.first]
+  dots = stretches.map(stretch => Shape.dot(arcs[stretch.first].from))
+  for at, stretch in stretches {
+    first = arcs[stretch.first]
     angles = [0.0, 180.0, 60.0, -60.0, 120.0, -120.0].map(offset => first.inward(0.0) + offset)
     berths = angles.map(angle => Berth { subject: first.from, angle, gap: 10.0 })
       + [40.0, 80.0].flat_map(gap => ring_round(first.from, gap))
 
-    // Phrases that start on the very same spot share a dot. On so small a rink, the usual lead
+    // Stretches that start on the very same spot share a dot. On so small a rink, the usual lead
     // would give a line to many more numbers, so here one only has to be nearest.
     own = Shape.dot(first.from)
     target = Target { own, rivals: dots.filter(dot => dot != own), least_lead: 0.0 }

@@ -1,10 +1,10 @@
 import ./helpers { flowing }
 import ./labels { any_overlap }
-import ./phrases { phrases_of }
+import ./phrases { panel_stretches }
 import ./pupil { middle_of }
 import ./samples
 
-test "on the cover, each phrase's number is nearest its own dot, or has a line to it" (seed: u32) {
+test "on the cover, each panel's number is nearest its own dot, or has a line to it" (seed: u32) {
   expect_numbers_by_their_dots(flowing(seed, 24))
 }
 
@@ -14,13 +14,13 @@ test "the numbers keep to their dots on a cover where one used to stray, and on 
 }
 
 fn expect_numbers_by_their_dots(drawn: Tracing) {
-  cover = cover_panel(Sequence { tracing: drawn }, phrases_of(drawn))
+  cover = cover_panel(Sequence { tracing: drawn }, panel_stretches(drawn))
   inset = cover.art.inset else panic("there's no rink")
 
   // The judges' table is solid black, and would hide a number.
   bench = Frame { left: 171, top: 525, width: 158, height: 23 }
-  for at, phrase in phrases_of(drawn) {
-    own = inset.camera.show(Point.at(drawn.joint(phrase.first)))
+  for at, stretch in panel_stretches(drawn) {
+    own = inset.camera.show(Point.at(drawn.joint(stretch.first)))
     number = cover.labels.first_where(label => label.text == "{at + 1}") else panic("no number")
     middle = middle_of(number.frame)
     expect inset.entries[at] == own and not number.frame.overlaps(bench)
@@ -30,7 +30,7 @@ fn expect_numbers_by_their_dots(drawn: Tracing) {
 }
 
 fn is_cover_crowded(drawn: Tracing) -> Bool {
-  any_overlap(cover_panel(Sequence { tracing: drawn }, phrases_of(drawn)).labels)
+  any_overlap(cover_panel(Sequence { tracing: drawn }, panel_stretches(drawn)).labels)
 }
 
 test "where several phrases start close together, the cover's numbers don't overlap" {

@@ -5,7 +5,7 @@ import ./figure { Figure, Stage }
 import ./labels { Frame, Label, any_overlap }
 import ./layout { Layout, layout_of }
 import ./panel { Art, Inset, Panel, safe_area }
-import ./phrases { Phrase }
+import ./phrases { Stretch }
 import ./point { Point }
 import ./seams { is_from_line, is_next_line }
 import ./sequence { Sequence }
@@ -36,26 +36,26 @@ const cramped_size = 30
 // The middle of a panel, turned by `angle`. `way_in` runs from the arrow up to the first joint.
 data Diagram { drawn: Figure, angle: F64, way_in: (Point, Point), next: Label?, from: Label? }
 
-pub fn phrase_panel(sequence: Sequence, phrase: Phrase, number: Int) -> Panel {
-  // Each of the phrase's steps is drawn, and a line leads from the arrow to the start of the first.
-  claim figure.shows(result.art.strokes, sequence.tracing, phrase.first, phrase.end)
+pub fn phrase_panel(sequence: Sequence, stretch: Stretch, number: Int) -> Panel {
+  // Each of its steps is drawn, and a line leads from the arrow to the start of the first.
+  claim figure.shows(result.art.strokes, sequence.tracing, stretch.first, stretch.end)
   claim result.art.way_in is some((arrow, start))
     and identical(start, result.art.strokes[0].arc.from)
     and identical(arrow.x, start.x)
 
   // It names the turn at each end that has another panel beyond it.
-  claim phrase.first == 0
-    or any label in result.labels { is_from_line(label.text, sequence.tracing, phrase.first) }
-  claim phrase.end == sequence.tracing.lobes.size
-    or any label in result.labels { is_next_line(label.text, sequence.tracing, phrase.end) }
+  claim stretch.first == 0
+    or any label in result.labels { is_from_line(label.text, sequence.tracing, stretch.first) }
+  claim stretch.end == sequence.tracing.lobes.size
+    or any label in result.labels { is_next_line(label.text, sequence.tracing, stretch.end) }
 
-  reminders = reminders_of(sequence.tracing, phrase)
+  reminders = reminders_of(sequence.tracing, stretch)
   floor = safe_area.bottom() - reminders.size * reminder_height - rule_to_reminders
   rules: List<Int> = if reminders.is_empty() { [heading_bottom] } else { [heading_bottom, floor] }
   Diagram { drawn, angle, way_in, next, from } =
-    diagram_of(sequence.tracing, phrase, area_above(floor))
-  inset = inset_of(sequence, phrase, angle)
-  others = heading_of(sequence.tracing, phrase, number) + [inset.judges_label("J")] + drawn.labels
+    diagram_of(sequence.tracing, stretch, area_above(floor))
+  inset = inset_of(sequence, stretch, angle)
+  others = heading_of(sequence.tracing, stretch, number) + [inset.judges_label("J")] + drawn.labels
   seam_lines = [next, from].filter_map(line => line)
   spec (next_at, from_at) = (others.size, others.size + seam_lines.size - 1)
   made = Panel(
@@ -63,9 +63,10 @@ pub fn phrase_panel(sequence: Sequence, phrase: Phrase, number: Int) -> Panel {
     others + seam_lines + reminders,
   )
 
-  prove phrase.end == sequence.tracing.lobes.size
-    or is_next_line(made.labels[next_at].text, sequence.tracing, phrase.end)
-  prove phrase.first == 0 or is_from_line(made.labels[from_at].text, sequence.tracing, phrase.first)
+  prove stretch.end == sequence.tracing.lobes.size
+    or is_next_line(made.labels[next_at].text, sequence.tracing, stretch.end)
+  prove stretch.first == 0
+    or is_from_line(made.labels[from_at].text, sequence.tracing, stretch.first)
   made
 }
 
@@ -74,11 +75,11 @@ fn area_above(floor: Int) -> Frame {
   Frame { ..safe_area, top, height: bottom - top }
 }
 
-fn diagram_of(tracing: Tracing, phrase: Phrase, area: Frame) -> Diagram {
-  size = roomy_sizes(phrase.size())[0]
+fn diagram_of(tracing: Tracing, stretch: Stretch, area: Frame) -> Diagram {
+  size = roomy_sizes(stretch.size())[0]
   Layout { camera, arrow_y, next, from } =
-    layout_of(tracing, phrase, area, figure.mark_size_for(size))
-  entry = camera.show(Point.at(tracing.joint(phrase.first)))
+    layout_of(tracing, stretch, area, figure.mark_size_for(size))
+  entry = camera.show(Point.at(tracing.joint(stretch.first)))
   arrow = Point(entry.x, arrow_y)
   stage = Stage {
     camera,
@@ -90,7 +91,7 @@ fn diagram_of(tracing: Tracing, phrase: Phrase, area: Frame) -> Diagram {
     reserved: [next, from].filter_map(line => line?.frame),
   }
 
-  drawn = legible_figure(tracing, phrase, stage)
+  drawn = legible_figure(tracing, stretch, stage)
   Diagram { drawn, angle: camera.angle, way_in: (arrow, entry), next, from }
 }
 
@@ -101,18 +102,18 @@ fn points_between(from: Point, to: Point) -> List<Point> {
 // If labels would overlap or go astray, this tries placing them in another order, and then in
 // smaller type, and last of all closer in. If no try is faultless, it takes the first of those that
 // come nearest.
-fn legible_figure(tracing: Tracing, phrase: Phrase, take stage: Stage) -> Figure {
+fn legible_figure(tracing: Tracing, stretch: Stretch, take stage: Stage) -> Figure {
   spec camera = (old stage).camera
-  claim is_figure_of(result, tracing, phrase, camera)
+  claim is_figure_of(result, tracing, stretch, camera)
 
-  counts = phrase.counts(tracing)
+  counts = stretch.counts(tracing)
   var tries = List<Figure>()
-  for size in roomy_sizes(phrase.size()) + [cramped_size] {
-    invariant every tried in tries { is_figure_of(tried, tracing, phrase, camera) }
+  for size in roomy_sizes(stretch.size()) + [cramped_size] {
+    invariant every tried in tries { is_figure_of(tried, tracing, stretch, camera) }
 
     (stage.size, stage.is_cramped) = (size, size == cramped_size)
     for turns_first in [true, false] {
-      drawn = figure.draw(tracing, phrase.first, counts, stage, turns_first: turns_first)
+      drawn = figure.draw(tracing, stretch.first, counts, stage, turns_first: turns_first)
       if faults_of(drawn) == (false, 0) { return drawn }
       tries.push(drawn)
     }
@@ -121,22 +122,23 @@ fn legible_figure(tracing: Tracing, phrase: Phrase, take stage: Stage) -> Figure
   tries.min_by(faults_of) else panic("nothing was tried")
 }
 
-spec fn is_figure_of(drawn: Figure, tracing: Tracing, phrase: Phrase, camera: Camera) -> Bool {
-  figure.shows(drawn.strokes, tracing, phrase.first, phrase.end) and every stroke in drawn.strokes {
-    identical(stroke.arc.from, camera.show(Point.at(tracing.joint(stroke.index))))
-  }
+spec fn is_figure_of(drawn: Figure, tracing: Tracing, stretch: Stretch, camera: Camera) -> Bool {
+  figure.shows(drawn.strokes, tracing, stretch.first, stretch.end)
+    and every stroke in drawn.strokes {
+      identical(stroke.arc.from, camera.show(Point.at(tracing.joint(stroke.index))))
+    }
 }
 
 // Overlapping is worse than any number of labels astray.
 fn faults_of(drawn: Figure) -> (Bool, Int) { (any_overlap(drawn.labels), drawn.leaders.size) }
 
-fn heading_of(tracing: Tracing, phrase: Phrase, number: Int) -> List<Label> {
-  name = phrase.name(tracing)
-  counts = tracing.lobes[phrase.first..phrase.end].sum(lobe => lobe.counts)
+fn heading_of(tracing: Tracing, stretch: Stretch, number: Int) -> List<Label> {
+  name = stretch.phrase_name(tracing)
+  counts = tracing.lobes[stretch.first..stretch.end].sum(lobe => lobe.counts)
   beside_inset = Frame { ..safe_area, width: 312 }
 
   // A phrase with no name goes by the number of its first panel.
-  began_on = number - phrase.panels_before(tracing)
+  began_on = number - stretch.panels_before(tracing)
   var lines: List<Label> = [
     Label(:note, "No.{number} · {counts.with_noun("count", "counts")}", 30, top: 40),
     Label(:heading, if name.is_blank() { "Phrase {began_on}" } else { name.trim() }, 50, top: 80),
@@ -147,10 +149,10 @@ fn heading_of(tracing: Tracing, phrase: Phrase, number: Int) -> List<Label> {
 }
 
 // Reminders fill the foot of the panel, each after the count that it belongs to, which is bold.
-fn reminders_of(tracing: Tracing, phrase: Phrase) -> List<Label> {
+fn reminders_of(tracing: Tracing, stretch: Stretch) -> List<Label> {
   var lines = List<(Text, Text)>()
-  for i, spoken in phrase.counts(tracing) {
-    words = tracing.lobes[phrase.first + i].reminder.shown()
+  for i, spoken in stretch.counts(tracing) {
+    words = tracing.lobes[stretch.first + i].reminder.shown()
     if not words.is_blank() { lines.push((spoken, words.trim())) }
   }
 
@@ -162,20 +164,20 @@ fn reminders_of(tracing: Tracing, phrase: Phrase) -> List<Label> {
   })
 }
 
-// The tiny rink is turned with the phrase, so the judges are where the skater will find them.
-fn inset_of(sequence: Sequence, phrase: Phrase, angle: F64) -> Inset {
+// The tiny rink is turned with the diagram, so the judges are where the skater will find them.
+fn inset_of(sequence: Sequence, stretch: Stretch, angle: F64) -> Inset {
   camera = Camera { ..inset_camera, angle }
   Inset {
     camera,
     judges: sequence.judges,
-    whole: path_of(sequence.tracing, Phrase.whole(sequence.tracing), camera),
-    part: path_of(sequence.tracing, phrase, camera),
-    entries: [camera.show(Point.at(sequence.tracing.joint(phrase.first)))],
+    whole: path_of(sequence.tracing, Stretch.whole(sequence.tracing), camera),
+    part: path_of(sequence.tracing, stretch, camera),
+    entries: [camera.show(Point.at(sequence.tracing.joint(stretch.first)))],
   }
 }
 
-fn path_of(tracing: Tracing, phrase: Phrase, camera: Camera) -> Text {
-  arcs_of(tracing, phrase).map(arc => camera.show_arc(arc).svg()).join(" ")
+fn path_of(tracing: Tracing, stretch: Stretch, camera: Camera) -> Text {
+  arcs_of(tracing, stretch).map(arc => camera.show_arc(arc).svg()).join(" ")
 }
 
 pub fn notes_panel() -> Panel {

@@ -1,7 +1,7 @@
 import ./arc { arc_of }
 import ./helpers { chained, flowing, hook }
 import ./labels { any_overlap }
-import ./phrases { phrases_of }
+import ./phrases { panel_stretches }
 import ./pupil { middle_of, misread_edges, misread_turns }
 import ./rink { Spot }
 import ./samples
@@ -9,14 +9,14 @@ import ./words { Words }
 
 test "no two labels overlap on any sample's panel, mirrored or not" {
   for sample in samples.all().flat_map(plain => [plain, plain.mirrored()]) {
-    for phrase in phrases_of(sample.tracing) {
-      expect not any_overlap(phrase_panel(sample, phrase, 1).labels)
+    for stretch in panel_stretches(sample.tracing) {
+      expect not any_overlap(phrase_panel(sample, stretch, 1).labels)
     }
   }
 }
 
 fn judges_side(sequence: Sequence) -> Text {
-  shown = phrase_panel(sequence, Phrase { first: 0, end: 3 }, 1)
+  shown = phrase_panel(sequence, Stretch { first: 0, end: 3 }, 1)
   mark = shown.labels.first_where(label => label.text == "J") else panic("there's no J")
   if mark.frame.left > 440 {
     "right"
@@ -44,7 +44,7 @@ test "five steps with five reminders still fit one panel, with nothing overlappi
   }
 
   first = each(0..=7)
-  shown = phrase_panel(full, Phrase { first, end: first + 5 }, 1)
+  shown = phrase_panel(full, Stretch { first, end: first + 5 }, 1)
   expect shown.labels.count(label => label.role == :plain) == 5 and not any_overlap(shown.labels)
 }
 
@@ -52,11 +52,11 @@ fn reads_rightly(shown: Panel) -> Bool { misread_edges(shown.art.strokes, shown.
 
 fn panels_for(drawn: Tracing) -> List<Panel> {
   sequence = Sequence { tracing: drawn }
-  phrases_of(drawn).map(phrase => phrase_panel(sequence, phrase, 1))
+  panel_stretches(drawn).map(stretch => phrase_panel(sequence, stretch, 1))
 }
 
 test "where five steps curl round, each edge's label is still nearest its own lobe" {
-  [shown] = panels_for(each(hook(), hook().mirrored())) else panic("it's one phrase")
+  [shown] = panels_for(each(hook(), hook().mirrored())) else panic("it's one panel")
   expect shown.art.strokes.size == 5 and reads_rightly(shown) and not any_overlap(shown.labels)
 }
 
@@ -93,7 +93,7 @@ test "in any tangle, each label is nearest what it names, or has a line to it" (
   expect_no_misreading(chained(start, lobes))
 }
 
-test "on any panel, a line leads up to the start from an arrow that's below the whole phrase" (
+test "on any panel, a line leads up to the start from an arrow that's below the whole stretch" (
   seed: u32,
   start: Spot,
   lobes: [tracing.Lobe; 7],
@@ -146,14 +146,14 @@ test "on all but one in fifty panels, the dotted line from the arrow misses ever
 
 fn is_same_way(one: F64, other: F64) -> Bool { point.normal_angle(one - other).abs() < 2.0 }
 
-test "on any panel, the tiny rink and its J are turned just as the phrase is" (
+test "on any panel, the tiny rink and its J are turned just as the diagram is" (
   seed: u32,
   judges: rink.Judges,
 ) {
   drawn = flowing(seed, 12)
-  for phrase in phrases_of(drawn) {
-    shown = phrase_panel(Sequence { tracing: drawn, judges }, phrase, 1)
-    (on_ice, on_card) = (arc_of(drawn, phrase.first), shown.art.strokes[0].arc)
+  for stretch in panel_stretches(drawn) {
+    shown = phrase_panel(Sequence { tracing: drawn, judges }, stretch, 1)
+    (on_ice, on_card) = (arc_of(drawn, stretch.first), shown.art.strokes[0].arc)
     turned_by = on_card.from.angle_to(on_card.to) - on_ice.from.angle_to(on_ice.to)
     inset = shown.art.inset else panic("there's no tiny rink")
     letter = shown.labels.first_where(label => label.text == "J") else panic("there's no J")
@@ -162,9 +162,9 @@ test "on any panel, the tiny rink and its J are turned just as the phrase is" (
     expect is_same_way(inset.camera.center.angle_to(middle_of(letter.frame)), toward_judges)
     expect inset.entries == [inset.camera.show(on_ice.from)]
 
-    // Just this phrase is picked out from the whole tracing.
+    // Just this stretch is picked out from the whole tracing.
     expect inset.part.starts_with("M {inset.entries[0].svg()}") and inset.whole.contains(inset.part)
-    expect inset.part.words().list().count(word => word == "A") == phrase.end - phrase.first
+    expect inset.part.words().list().count(word => word == "A") == stretch.end - stretch.first
   }
 }
 
@@ -195,9 +195,9 @@ test "every step's counts stand under its edge, and again before its reminder" (
 
 // Each panel's name, with whatever is written under that.
 fn headings_of(drawn: Tracing) -> List<Text> {
-  phrases_of(drawn).map(phrase => {
-    number = 1 + phrases_of(drawn).count(other => other.first < phrase.first)
-    top = phrase_panel(Sequence { tracing: drawn }, phrase, number).labels
+  panel_stretches(drawn).map(stretch => {
+    number = 1 + panel_stretches(drawn).count(other => other.first < stretch.first)
+    top = phrase_panel(Sequence { tracing: drawn }, stretch, number).labels
       .filter(label => label.frame.bottom() <= heading_bottom)
     expect not any_overlap(top)
     top[1..].map(label => label.text).filter(text => text != "J").join(", ")

@@ -1,4 +1,4 @@
-// Turns and scales a phrase to fill its panel, with the skater coming in from the bottom.
+// Turns and scales a stretch to fill its panel, with the skater coming in from the bottom.
 import ./arc { Arc }
 import ./camera { Camera }
 import ./labels { Frame }
@@ -11,7 +11,7 @@ const most_tilt = 85
 
 data Extent { low: Point, high: Point }
 
-// How a phrase is turned, and how far it then reaches.
+// How a stretch is turned, and how far it then reaches.
 pub type Framing { angle: F64, extent: Extent }
 
 pub fn Framing.new(arcs: [Arc]) -> Framing {
@@ -26,11 +26,11 @@ pub fn Framing.camera_in(self, area: Frame) -> Camera {
   Extent { low, high } = @extent
   scale = min(F64(area.width) / (high.x - low.x), F64(area.height) / (high.y - low.y))
   foot_of_area = Point(F64(area.left + area.width / 2), F64(area.bottom()))
-  foot_of_phrase = Point((low.x + high.x) / 2.0, high.y).times(scale)
-  Camera { angle: @angle, scale, center: foot_of_area.minus(foot_of_phrase) }
+  foot_of_stretch = Point((low.x + high.x) / 2.0, high.y).times(scale)
+  Camera { angle: @angle, scale, center: foot_of_area.minus(foot_of_stretch) }
 }
 
-// How far the phrase could slide to either side, and still be in the area.
+// How far the stretch could slide to either side, and still be in the area.
 pub fn Framing.play_in(self, area: Frame) -> F64 {
   (F64(area.width) - (@extent.high.x - @extent.low.x) * @camera_in(area).scale) / 2.0
 }
@@ -41,12 +41,12 @@ fn best_angle(points: [Point], heading: F64) -> F64 {
   angles.min_by(angle => (dip(points, angle), lean(points, angle))) else up - heading
 }
 
-// How far the phrase goes below its entry. One that curls round behind its entry has to dip.
+// How far the stretch goes below its entry. One that curls round behind its entry has to dip.
 fn dip(points: [Point], angle: F64) -> Int {
   (extent_of(points, angle).high.y - points[0].rotated(angle).y).round().to_int_clamped()
 }
 
-// How many degrees the middle of the phrase is from straight above its entry.
+// How many degrees the middle of the stretch is from straight above its entry.
 fn lean(points: [Point], angle: F64) -> Int {
   var total = Point(0.0, 0.0)
   for point in points { total = total.plus(point) }

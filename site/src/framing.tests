@@ -1,23 +1,23 @@
 import ./arc { arc_of }
 import ./helpers { chained }
-import ./phrases { phrases_of }
+import ./phrases { panel_stretches }
 import ./rink { Spot }
 import ./samples
 import ./tracing { Lobe }
 
 const area = Frame { left: 100, top: 200, width: 300, height: 400 }
 
-test "in every sample, each phrase is entered at the very bottom of its panel" {
+test "in every sample, each stretch is entered at the very bottom of its panel" {
   for sample in samples.all() {
-    for phrase in phrases_of(sample.tracing) {
+    for stretch in panel_stretches(sample.tracing) {
       arcs =
-        List.filled_by(phrase.end - phrase.first, i => arc_of(sample.tracing, phrase.first + i))
+        List.filled_by(stretch.end - stretch.first, i => arc_of(sample.tracing, stretch.first + i))
       expect Framing(arcs).camera_in(area).show(arcs[0].from).y.is_near(600.0, 1.0)
     }
   }
 }
 
-test "any phrase fits its area, and sets off upward" (start: Spot, lobes: [Lobe; 5], count: u8) {
+test "any stretch fits its area, and sets off upward" (start: Spot, lobes: [Lobe; 5], count: u8) {
   drawn = chained(start, lobes[..Int(count) % 5 + 1])
   if drawn.lobes.is_empty() { return }
   arcs = List.filled_by(drawn.lobes.size, i => arc_of(drawn, i))

@@ -1,9 +1,9 @@
-// Shares the middle of a panel between a phrase, its arrow, and the lines about its seams.
+// Shares the middle of a panel between a stretch, its arrow, and the lines about its seams.
 import ./arc { arcs_of }
 import ./camera { Camera }
 import ./framing { Framing }
 import ./labels { Frame, Label }
-import ./phrases { Phrase }
+import ./phrases { Stretch }
 import ./point { Point }
 import ./seams { from_line, next_line }
 import ./strokes { cover_of }
@@ -14,30 +14,30 @@ import ./tracing { Tracing }
 const clearance = 7.0
 const arrow_clearance = Point { x: 22.0, y: 16.0 }
 
-// The phrase gives up this much height at a time.
+// The stretch gives up this much height at a time.
 const notch = 4
 
-// The arrow is straight below the start of the phrase, with its middle at `arrow_y`.
+// The arrow is straight below the start of the stretch, with its middle at `arrow_y`.
 pub data Layout { camera: Camera, arrow_y: F64, next: Label?, from: Label? }
 
-// The phrase starts with all the room, and gives way at the top or the foot until both lines fit.
-pub fn layout_of(tracing: Tracing, phrase: Phrase, area: Frame, mark_size: F64) -> Layout {
+// The stretch starts with all the room, and gives way at the top or the foot until both lines fit.
+pub fn layout_of(tracing: Tracing, stretch: Stretch, area: Frame, mark_size: F64) -> Layout {
   // Both lines are kept, with their words.
-  claim result.next?.text == next_line(tracing, phrase.end)?.text
-  claim result.from?.text == from_line(tracing, phrase.first)?.text
+  claim result.next?.text == next_line(tracing, stretch.end)?.text
+  claim result.from?.text == from_line(tracing, stretch.first)?.text
 
-  framed = Framing(arcs_of(tracing, phrase))
-  start = Point.at(tracing.joint(phrase.first))
-  (next, from) = (next_line(tracing, phrase.end), from_line(tracing, phrase.first))
+  framed = Framing(arcs_of(tracing, stretch))
+  start = Point.at(tracing.joint(stretch.first))
+  (next, from) = (next_line(tracing, stretch.end), from_line(tracing, stretch.first))
   var top = area.top, foot = area.bottom()
   loop {
-    room = room_for_phrase(Frame { ..area, top, height: foot - top })
+    room = room_for_stretch(Frame { ..area, top, height: foot - top })
     var camera = framed.camera_in(room)
     slide = from.map(line => slide_past(line, camera.show(start).x, area)) else 0.0
     if slide.abs() <= framed.play_in(room) { camera.center.x += slide }
 
     arrow = Point(camera.show(start).x, F64(foot - 16))
-    ink = cover_of_phrase(tracing, phrase, camera, mark_size)
+    ink = cover_of_phrase(tracing, stretch, camera, mark_size)
       + [Frame.around(arrow, arrow_clearance)]
     above = next.map(line => at_clear_side(line, area, area.top, ink))
     below = from.map(line => at_clear_side(line, area, area.bottom() - line.frame.height, ink))
@@ -52,7 +52,7 @@ pub fn layout_of(tracing: Tracing, phrase: Phrase, area: Frame, mark_size: F64) 
 }
 
 // Leaves room at the sides for labels, and underneath for the arrow that shows the way in.
-fn room_for_phrase(area: Frame) -> Frame {
+fn room_for_stretch(area: Frame) -> Frame {
   Frame {
     left: area.left + 70,
     top: area.top + 24,
@@ -70,12 +70,12 @@ fn slide_past(line: Label, arrow_x: F64, area: Frame) -> F64 {
 
 fn cover_of_phrase(
   tracing: Tracing,
-  phrase: Phrase,
+  stretch: Stretch,
   camera: Camera,
   mark_size: F64,
 ) -> List<Frame> {
   var frames = List<Frame>()
-  for index in phrase.first..phrase.end {
+  for index in stretch.first..stretch.end {
     frames.append(cover_of(tracing, index, camera, mark_size, clearance))
   }
 

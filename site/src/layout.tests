@@ -2,7 +2,7 @@ import ./faces { phrase_panel }
 import ./helpers { chained, flowing, hook }
 import ./labels { any_overlap }
 import ./panel { Panel }
-import ./phrases { phrases_of }
+import ./phrases { panel_stretches }
 import ./pupil { ink_of }
 import ./rink { Spot }
 import ./samples
@@ -20,9 +20,9 @@ fn with_reminders(drawn: Tracing) -> Tracing {
 }
 
 fn expect_clear_lines(drawn: Tracing) {
-  all = phrases_of(drawn)
-  for at, phrase in all {
-    shown = phrase_panel(Sequence { tracing: drawn }, phrase, at + 1)
+  all = panel_stretches(drawn)
+  for at, stretch in all {
+    shown = phrase_panel(Sequence { tracing: drawn }, stretch, at + 1)
     (arrow, entry) = shown.art.way_in else panic("there's no way in")
     ink = shown.art.strokes.flat_map(ink_of)
     expect lines_on(shown).size == [at > 0, at + 1 < all.size].count(is_wanted => is_wanted)
@@ -65,32 +65,32 @@ test "on any panel, the lines are clear of the tracing, the arrow and other lett
 
 const middle = Frame { left: 25, top: 164, width: 450, height: 400 }
 
-// How large the phrase is drawn, as a part of what it would be if there were no lines.
-fn share_kept(drawn: Tracing, phrase: Phrase) -> F64 {
-  whole = Framing(arcs_of(drawn, phrase)).camera_in(room_for_phrase(middle))
-  layout_of(drawn, phrase, middle, 25.0).camera.scale / whole.scale
+// How large the stretch is drawn, as a part of what it would be if there were no lines.
+fn share_kept(drawn: Tracing, stretch: Stretch) -> F64 {
+  whole = Framing(arcs_of(drawn, stretch)).camera_in(room_for_stretch(middle))
+  layout_of(drawn, stretch, middle, 25.0).camera.scale / whole.scale
 }
 
-test "a phrase loses no room if it has no lines, or they fit beside it" {
-  expect share_kept(hook(), Phrase { first: 0, end: 5 }) == 1.0
+test "a stretch loses no room if it has no lines, or they fit beside it" {
+  expect share_kept(hook(), Stretch { first: 0, end: 5 }) == 1.0
   serpentine = samples.serpentine().tracing
   for drawn in [serpentine, serpentine.mirrored()] {
-    expect phrases_of(drawn)[2..].all(phrase => share_kept(drawn, phrase) == 1.0)
+    expect panel_stretches(drawn)[2..].all(stretch => share_kept(drawn, stretch) == 1.0)
   }
 }
 
-test "a phrase slides aside, so that the line at its foot can stand level with the arrow" {
+test "a stretch slides aside, so that the line at its foot can stand level with the arrow" {
   serpentine = samples.serpentine().tracing
   drawn = each(serpentine, serpentine.mirrored())
-  Layout { arrow_y, from, .. } = layout_of(drawn, Phrase { first: 3, end: 6 }, middle, 25.0)
+  Layout { arrow_y, from, .. } = layout_of(drawn, Stretch { first: 3, end: 6 }, middle, 25.0)
   frame = from?.frame else panic("there's no line")
   expect F64(frame.top) < arrow_y < F64(frame.bottom())
 }
 
-// Two whole rows of 28 would cost a tall phrase a sixth of its size.
-test "on average, the lines cost a phrase less than a twenty-fifth of its size" {
+// Two whole rows of 28 would cost a tall stretch a sixth of its size.
+test "on average, the lines cost a stretch less than a twenty-fifth of its size" {
   shares = List
     .filled_by(150, seed => flowing(seed, 24))
-    .flat_map(drawn => phrases_of(drawn).map(phrase => share_kept(drawn, phrase)))
+    .flat_map(drawn => panel_stretches(drawn).map(stretch => share_kept(drawn, stretch)))
   expect shares.sum() > 0.96 * F64(shares.size)
 }

@@ -8,7 +8,7 @@ import ./keys
 import ./panel { panel_height, panel_width }
 import ./panel_view { Face }
 import ./pen
-import ./phrases { phrases_of }
+import ./phrases { panel_stretches }
 import ./tracing { Lobe, Tracing, most_counts }
 
 data Line { number: Int, panel: Int, is_first: Bool, spoken: Text }
@@ -17,9 +17,9 @@ pub Line is fields.Fields
 
 fn lines_of(drawn: Tracing) -> List<Line> {
   var lines = List<Line>()
-  for at, phrase in phrases_of(drawn) {
-    for i, spoken in phrase.counts(drawn) {
-      lines.push(Line { number: phrase.first + i + 1, panel: at + 1, is_first: i == 0, spoken })
+  for at, stretch in panel_stretches(drawn) {
+    for i, spoken in stretch.counts(drawn) {
+      lines.push(Line { number: stretch.first + i + 1, panel: at + 1, is_first: i == 0, spoken })
     }
   }
 
@@ -45,8 +45,8 @@ pub view Phrasing() {
 
 view SelectedPanel() {
   index = pen.selected else return
-  all = phrases_of(desk.current.tracing)
-  at = all.find_where(phrase => phrase.has(index)) else return
+  all = panel_stretches(desk.current.tracing)
+  at = all.find_where(stretch => stretch.has(index)) else return
 
   <figure>
     <figcaption class="caption">"Panel {at + 1} of {all.size}, enlarged"</figcaption>

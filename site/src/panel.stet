@@ -17,7 +17,7 @@ pub const safe_area = Frame {
 }
 
 // A small rink. `whole`, `part` and `dashed` are SVG paths, of which the first is faint and the
-// others are bold. `entries` are where phrases begin.
+// others are bold. `entries` are where stretches begin.
 pub data Inset {
   camera: Camera,
   judges: Judges,
@@ -34,7 +34,7 @@ pub fn Inset.judges_label(self, text: Str) -> Label {
 }
 
 // Everything on a panel but its lettering. `rules` has the y of each line that's ruled across it,
-// and `way_in` is a line from the bottom of the drawing up to where the phrase begins.
+// and `way_in` is a line from the bottom of the drawing up to where the stretch begins.
 pub data Art {
   rules: List<Int> = [],
   strokes: List<Stroke> = [],

@@ -4,7 +4,7 @@ import ./arc { arc_of }
 import ./cover { cover_panel }
 import ./faces { phrase_panel }
 import ./helpers { hook, retraced }
-import ./phrases { phrases_of }
+import ./phrases { panel_stretches }
 import ./point { Point }
 import ./pupil { middle_of }
 import ./reading { open_with }
@@ -15,7 +15,7 @@ import ./tracing { Tracing }
 with test_tabs
 
 fn first_panel(drawn: Tracing) -> Panel {
-  phrase_panel(Sequence { tracing: drawn }, phrases_of(drawn)[0], 1)
+  phrase_panel(Sequence { tracing: drawn }, panel_stretches(drawn)[0], 1)
 }
 
 // The top left and bottom right of each match on the first phrase's printed panel. They're in

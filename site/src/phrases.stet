@@ -1,27 +1,28 @@
-// Divides a tracing into phrases, each of which gets one panel of the strip.
+// Divides a tracing into the coach's phrases, and those into the stretches that fit on one panel.
 import ./tracing { Tracing }
 
 // No more steps than this can be read on one panel, so a longer phrase runs on to the next.
 pub const most_steps = 5
 
-// The lobes from `first` up to, but not including, `end`.
-pub data Phrase { first: Int, end: Int }
+// Any lobes in a row, from `first` up to, but not including, `end`.
+pub data Stretch { first: Int, end: Int }
 
-pub fn Phrase.whole(tracing: Tracing) -> Phrase { Phrase { first: 0, end: tracing.lobes.size } }
+pub fn Stretch.whole(tracing: Tracing) -> Stretch { Stretch { first: 0, end: tracing.lobes.size } }
 
-pub fn Phrase.size(self) -> Int { @end - @first }
+pub fn Stretch.size(self) -> Int { @end - @first }
 
-pub fn Phrase.has(self, index: Int) -> Bool { @first <= index < @end }
+pub fn Stretch.has(self, index: Int) -> Bool { @first <= index < @end }
 
-pub fn phrases_of(tracing: Tracing) -> List<Phrase> {
+// The steps of each panel. A phrase has one of these, or several if it runs on.
+pub fn panel_stretches(tracing: Tracing) -> List<Stretch> {
   // Every step is on exactly one panel, in the order that they're skated.
   claim are_in_line(result, tracing.lobes.size)
-  claim every phrase in result { is_as_marked(phrase, tracing) }
+  claim every stretch in result { is_as_marked(stretch, tracing) }
 
-  var found = List<Phrase>(), first = 0
+  var found = List<Stretch>(), first = 0
   for end in 1..=tracing.lobes.size {
     if end == tracing.lobes.size or tracing.begins_phrase_at(end) or end - first == most_steps {
-      found.push(Phrase { first, end })
+      found.push(Stretch { first, end })
       first = end
     }
   }
@@ -29,26 +30,26 @@ pub fn phrases_of(tracing: Tracing) -> List<Phrase> {
   found
 }
 
-// Each phrase begins where the one before it ended, and together they reach `end`.
-spec fn are_in_line(phrases: [Phrase], end: Int) -> Bool {
-  (phrases.last()?.end else 0) == end and every i, phrase in phrases {
-    phrase.first == if i == 0 { 0 } else { phrases[i - 1].end }
+// Each stretch begins where the one before it ended, and together they reach `end`.
+spec fn are_in_line(stretches: [Stretch], end: Int) -> Bool {
+  (stretches.last()?.end else 0) == end and every i, stretch in stretches {
+    stretch.first == if i == 0 { 0 } else { stretches[i - 1].end }
   }
 }
 
-// A phrase fits its panel, never runs past one of the coach's marks, and only stops short of one
+// A stretch fits its panel, never runs past one of the coach's marks, and only stops short of one
 // when its panel is full.
-spec fn is_as_marked(phrase: Phrase, tracing: Tracing) -> Bool {
-  0 <= phrase.first < phrase.end <= tracing.lobes.size
-    and phrase.end - phrase.first <= most_steps
-    and (every i in phrase.first + 1..phrase.end { not tracing.lobes[i].begins_phrase })
-    and (phrase.end == tracing.lobes.size
-      or tracing.lobes[phrase.end].begins_phrase
-      or phrase.end - phrase.first == most_steps)
+spec fn is_as_marked(stretch: Stretch, tracing: Tracing) -> Bool {
+  0 <= stretch.first < stretch.end <= tracing.lobes.size
+    and stretch.end - stretch.first <= most_steps
+    and (every i in stretch.first + 1..stretch.end { not tracing.lobes[i].begins_phrase })
+    and (stretch.end == tracing.lobes.size
+      or tracing.lobes[stretch.end].begins_phrase
+      or stretch.end - stretch.first == most_steps)
 }
 
 // The phrase that a lobe is in, as the coach marked it, however many panels that runs on to.
-pub fn whole_phrase_at(tracing: Tracing, index: Int) -> Phrase {
+pub fn phrase_at(tracing: Tracing, index: Int) -> Stretch {
   require 0 <= index < tracing.lobes.size
   claim result.has(index) and tracing.begins_phrase_at(result.first)
   claim every i in result.first + 1..result.end { not tracing.lobes[i].begins_phrase }
@@ -57,20 +58,21 @@ pub fn whole_phrase_at(tracing: Tracing, index: Int) -> Phrase {
   var first = index, end = index + 1
   while not tracing.begins_phrase_at(first) { first -= 1 }
   while end < tracing.lobes.size and not tracing.begins_phrase_at(end) { end += 1 }
-  Phrase { first, end }
+  Stretch { first, end }
 }
 
-pub fn Phrase.name(self, tracing: Tracing) -> Text {
-  tracing.lobes[whole_phrase_at(tracing, @first).first].phrase_name.shown()
+// This and the methods below are for a panel's stretch, which is all in one phrase.
+pub fn Stretch.phrase_name(self, tracing: Tracing) -> Text {
+  tracing.lobes[phrase_at(tracing, @first).first].phrase_name.shown()
 }
 
 // How many panels the phrase had filled before it ran on to this one.
-pub fn Phrase.panels_before(self, tracing: Tracing) -> Int {
-  (@first - whole_phrase_at(tracing, @first).first) / most_steps
+pub fn Stretch.panels_before(self, tracing: Tracing) -> Int {
+  (@first - phrase_at(tracing, @first).first) / most_steps
 }
 
 // What's counted aloud on each step, such as "1–2", "3" and "4–6".
-pub fn Phrase.counts(self, tracing: Tracing) -> List<Text> {
+pub fn Stretch.counts(self, tracing: Tracing) -> List<Text> {
   claim result.size == @end - @first
 
   var spoken = List<Text>(), done = @counts_before(tracing)
@@ -83,6 +85,6 @@ pub fn Phrase.counts(self, tracing: Tracing) -> List<Text> {
 }
 
 // The count starts again at each of the coach's marks, but not where a phrase only runs on.
-pub fn Phrase.counts_before(self, tracing: Tracing) -> Int {
-  tracing.lobes[whole_phrase_at(tracing, @first).first..@first].sum(lobe => lobe.counts)
+pub fn Stretch.counts_before(self, tracing: Tracing) -> Int {
+  tracing.lobes[phrase_at(tracing, @first).first..@first].sum(lobe => lobe.counts)
 }

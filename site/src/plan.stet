@@ -5,7 +5,7 @@ import ./camera { Camera }
 import ./figure { Stage }
 import ./gesture { Pointer }
 import ./labels { Frame }
-import ./phrases { phrases_of }
+import ./phrases { panel_stretches }
 import ./point { Point }
 import ./rink { Judges }
 import ./tracing { Tracing }
@@ -49,10 +49,10 @@ pub fn pointer_of(event: PointerEvent, tags: [Frame]) -> Pointer {
   }
 }
 
-// A phrase's number stands just inside the start of its first lobe.
+// A panel's number stands just inside the start of its first lobe.
 pub fn flags_of(drawn: Tracing, camera: Camera) -> List<Point> {
-  phrases_of(drawn).map(phrase => {
-    lobe = camera.show_arc(arc_of(drawn, phrase.first))
+  panel_stretches(drawn).map(stretch => {
+    lobe = camera.show_arc(arc_of(drawn, stretch.first))
     lobe.from.moved(lobe.inward(0.0), 36.0)
   })
 }

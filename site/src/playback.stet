@@ -1,7 +1,7 @@
 // Skates through the sequence in time with its counts, so that a coach can see how it moves.
 import ./arc { arc_of }
 import ./desk
-import ./phrases { phrases_of }
+import ./phrases { panel_stretches }
 import ./point { Point }
 import ./tracing { Tracing }
 
@@ -43,9 +43,9 @@ task skate {
 // Returns none once the sequence is over.
 fn pose_after(drawn: Tracing, counts: F64) -> Pose? {
   var lobe_start = 0
-  for phrase in phrases_of(drawn) {
-    phrase_start = lobe_start - phrase.counts_before(drawn)
-    for index in phrase.first..phrase.end {
+  for stretch in panel_stretches(drawn) {
+    phrase_start = lobe_start - stretch.counts_before(drawn)
+    for index in stretch.first..stretch.end {
       lobe = drawn.lobes[index]
       part = (counts - F64(lobe_start)) / F64(lobe.counts)
       lobe_start += lobe.counts

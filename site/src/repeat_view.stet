@@ -3,7 +3,7 @@ import widgets/toasts
 import ./desk
 import ./form_view { TextField, Ticks }
 import ./pen
-import ./phrases { Phrase, whole_phrase_at }
+import ./phrases { Stretch, phrase_at }
 import ./repeating { Copies, Feet, Repeat, repeated }
 
 table Extent | label: Str {
@@ -16,9 +16,9 @@ var feet = Feet.same
 var typed_copies = "1"
 
 // This is none on a blank rink.
-live footwork: Phrase? = pen.selected.map(index => match @extent {
-  :phrase => whole_phrase_at(desk.current.tracing, index)
-  :sequence => Phrase.whole(desk.current.tracing)
+live footwork: Stretch? = pen.selected.map(index => match @extent {
+  :phrase => phrase_at(desk.current.tracing, index)
+  :sequence => Stretch.whole(desk.current.tracing)
 })
 
 fn add_copies() {
@@ -36,8 +36,8 @@ fn add_copies() {
 
 fn copies_in(typed: Str) -> Copies? { Copies.of(try typed.trim().to_int()) }
 
-fn caption_for(original: Phrase?) -> Text {
-  Phrase { first, end } = original else return "Repeat"
+fn caption_for(original: Stretch?) -> Text {
+  Stretch { first, end } = original else return "Repeat"
   if end - first == 1 { "Repeat step {end}" } else { "Repeat steps {first + 1} to {end}" }
 }
 

@@ -2,7 +2,7 @@
 import ./arc { arc_of }
 import ./edges { Edge }
 import ./fitting { Fault, fitted }
-import ./phrases { Phrase }
+import ./phrases { Stretch }
 import ./point { Point }
 import ./rink { Spot }
 import ./tracing { Lobe, Tracing, most_lobes }
@@ -15,7 +15,7 @@ pub table Feet | label: Str {
 
 pub type Copies = Int where it >= 1
 
-pub data Repeat { original: Phrase, copies: Copies, feet: Feet }
+pub data Repeat { original: Stretch, copies: Copies, feet: Feet }
 
 pub type Obstacle = misfit(Fault) | step_limit
 
@@ -69,7 +69,7 @@ fn exact_joints(tracing: Tracing, repeat: Repeat, copies: Size) -> List<Point> {
   require repeat.steps() > 0
   claim result.size == 1 + copies * repeat.steps()
 
-  Phrase { first, end } = repeat.original
+  Stretch { first, end } = repeat.original
   way_in = arc_of(tracing, first)
   veer = arc_of(tracing, end - 1).heading(1.0) - way_in.heading(0.0)
   last = arc_of(tracing, tracing.lobes.size - 1)
@@ -111,7 +111,7 @@ fn copied_lobe(tracing: Tracing, repeat: Repeat, added: Size, entry: Edge, end: 
 // A copy is the same footwork as its original, begins a phrase, and is entered by a turn that
 // joins.
 spec fn is_copied(now: Lobe, entry: Edge, tracing: Tracing, repeat: Repeat, added: Int) -> Bool {
-  Phrase { first, end } = repeat.original
+  Stretch { first, end } = repeat.original
   (earlier_copies, step) = (added / (end - first), added % (end - first))
   was = tracing.lobes[first + step]
   is_swapped = repeat.feet == :alternate and earlier_copies % 2 == 0

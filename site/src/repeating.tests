@@ -1,29 +1,29 @@
 import ./boards { beyond_boards, is_on_ice }
 import ./helpers { chained, flowing, lengthy }
-import ./phrases { whole_phrase_at }
+import ./phrases { phrase_at }
 import ./samples
 
-fn all_of(drawn: Tracing, copies: Copies, feet: Feet) -> Repeat {
-  Repeat { original: Phrase { first: 0, end: drawn.lobes.size }, copies, feet }
+fn repeat_of_all(drawn: Tracing, copies: Copies, feet: Feet) -> Repeat {
+  Repeat { original: Stretch.whole(drawn), copies, feet }
 }
 
 test "a refusal counts the copies that fit, whether the ice or the limit runs out first" {
   (eight, rolls) = (samples.all()[1].tracing, samples.all()[2].tracing)
   roll = chained(rolls.start, rolls.lobes[..1])
   copies = each(25, 300, Int.max_value())
-  expect repeated(roll, all_of(roll, copies, :alternate)) fails NoRoom {
+  expect repeated(roll, repeat_of_all(roll, copies, :alternate)) fails NoRoom {
     obstacle: :misfit(:off_ice),
     would_fit: 5,
   }
 
-  expect repeated(eight, all_of(eight, copies, :same)) fails NoRoom {
+  expect repeated(eight, repeat_of_all(eight, copies, :same)) fails NoRoom {
     obstacle: :step_limit,
     would_fit: 24,
   }
 }
 
 test "a sequence of 200 steps or more takes no copy" {
-  one_step = Repeat { original: Phrase { first: 1, end: 2 }, copies: 1, feet: :same }
+  one_step = Repeat { original: Stretch { first: 1, end: 2 }, copies: 1, feet: :same }
   expect repeated(lengthy(each(200, 205)), one_step) fails NoRoom {
     obstacle: :step_limit,
     would_fit: 0,
@@ -67,7 +67,7 @@ test "copies go where a skater would take them, and are refused from the first t
   var accepted = 0
   for seed in 0..600 {
     drawn = flowing(seed, 1 + seed % 7)
-    original = whole_phrase_at(drawn, seed % drawn.lobes.size)
+    original = phrase_at(drawn, seed % drawn.lobes.size)
     repeat = Repeat { original, copies: 12, feet: Feet.all[seed / 7 % 2] }
     var fits = 12
     _ = repeated(drawn, repeat) catch refusal { fits = refusal.would_fit }
@@ -90,5 +90,5 @@ test "the last of 199 copies is as near its exact place as the first" {
   drawn = flowing(0, 1)
   lobe = Lobe { ..drawn.lobes[0], end: Spot { x: 31, y: 17 }, sweep: each(37, 101, 239) }
   curl = chained(Spot { x: 0, y: 0 }, [lobe])
-  expect_as_skated(curl, all_of(curl, 199, :same))
+  expect_as_skated(curl, repeat_of_all(curl, 199, :same))
 }

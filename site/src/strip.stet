@@ -2,7 +2,7 @@
 import ./cover { cover_panel }
 import ./faces { notes_panel, phrase_panel }
 import ./panel { Panel, panel_width }
-import ./phrases { phrases_of }
+import ./phrases { panel_stretches }
 import ./sequence { Sequence, Wrist }
 
 pub const units_per_mm = 10
@@ -20,16 +20,16 @@ pub const cuff_overlap = 200
 pub fn panels_of(sequence: Sequence) -> List<Panel> {
   claim result.size % 2 == 1
 
-  // After the cover, each phrase has its panel, in order.
-  spec all = phrases_of(sequence.tracing)
+  // After the cover, each stretch has its panel, in order.
+  spec all = panel_stretches(sequence.tracing)
   claim all.size + 1 <= result.size <= all.size + 2
-  claim every at, phrase in all {
-    identical(result[at + 1], phrase_panel(sequence, phrase, at + 1))
+  claim every at, stretch in all {
+    identical(result[at + 1], phrase_panel(sequence, stretch, at + 1))
   }
 
-  found = phrases_of(sequence.tracing)
+  found = panel_stretches(sequence.tracing)
   var panels: List<Panel> = [cover_panel(sequence, found)]
-  for at, phrase in found { panels.push(phrase_panel(sequence, phrase, at + 1)) }
+  for at, stretch in found { panels.push(phrase_panel(sequence, stretch, at + 1)) }
   if panels.size % 2 == 0 { panels.push(notes_panel()) }
   panels
 }
