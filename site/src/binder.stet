@@ -1,7 +1,7 @@
 // All of a coach's sequences, one of which is open.
 import json { Json }
 import ./sequence { Sequence }
-import ./tracing { most_lobes }
+import ./tracing { most_steps_per_sequence }
 
 pub type Binder { pub readonly sequences: List<Sequence>, pub readonly open_at: Int }
   claim 0 <= @open_at < @sequences.size
@@ -14,7 +14,8 @@ pub fn Binder.current(self) -> Sequence { @sequences[@open_at] }
 
 // An open sequence that's already over the limit can be changed or copied, but can't grow.
 fn Binder.has_room_for(self, sequence: Sequence) -> Bool {
-  sequence.tracing.lobes.size <= max(most_lobes, @sequences[@open_at].tracing.lobes.size)
+  sequence.tracing.lobes.size
+    <= max(most_steps_per_sequence, @sequences[@open_at].tracing.lobes.size)
 }
 
 pub fn Binder.set_current(edit self, take changed: Sequence) {

@@ -9,7 +9,7 @@ import ./desk
 import ./pen
 import ./samples
 import ./sequence { Sequence }
-import ./tracing { most_lobes }
+import ./tracing { most_steps_per_sequence }
 
 var files_read = 0
 
@@ -60,9 +60,9 @@ action open_file(file: File) {
 
 fn start_from_file(found: Sequence) {
   steps = found.tracing.lobes.size
-  if steps <= most_lobes { return start(found) }
+  if steps <= most_steps_per_sequence { return start(found) }
   toasts.show(
-    "That file has {steps} steps. A sequence can have at most {most_lobes}.",
+    "That file has {steps} steps. A sequence can have at most {most_steps_per_sequence}.",
     kind: :error,
   )
 }

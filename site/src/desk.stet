@@ -6,7 +6,7 @@ import ./binder { Binder }
 import ./placing { Pattern, Placing, refusal_for }
 import ./samples
 import ./sequence { Sequence }
-import ./tracing { Lobe, Tracing, most_lobes }
+import ./tracing { Lobe, Tracing, most_steps_per_sequence }
 
 const slot_name = "wrist-cards"
 
@@ -85,7 +85,7 @@ pub fn redraw(drawn: Tracing?, field: Text? = none) {
 pub fn lengthen(longer: Tracing?) {
   if @current.tracing.is_full() {
     toasts.show(
-      "No step was added. A sequence can have at most {most_lobes} steps.",
+      "No step was added. A sequence can have at most {most_steps_per_sequence} steps.",
       kind: :warning,
     )
   } else {

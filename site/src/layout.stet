@@ -6,7 +6,7 @@ import ./labels { Frame, Label }
 import ./phrases { Stretch }
 import ./point { Point }
 import ./seams { from_line, next_line }
-import ./strokes { cover_of }
+import ./strokes { frames_round_stroke }
 import ./tracing { Tracing }
 
 // A line's frame keeps this far from the middle of a stroke's ink, and from the middle of the
@@ -37,7 +37,7 @@ pub fn layout_of(tracing: Tracing, stretch: Stretch, area: Frame, mark_size: F64
     if slide.abs() <= framed.play_in(room) { camera.center.x += slide }
 
     arrow = Point(camera.show(start).x, F64(foot - 16))
-    ink = cover_of_phrase(tracing, stretch, camera, mark_size)
+    ink = frames_round_stretch(tracing, stretch, camera, mark_size)
       + [Frame.around(arrow, arrow_clearance)]
     above = next.map(line => at_clear_side(line, area, area.top, ink))
     below = from.map(line => at_clear_side(line, area, area.bottom() - line.frame.height, ink))
@@ -68,7 +68,7 @@ fn slide_past(line: Label, arrow_x: F64, area: Frame) -> F64 {
   min(F64(area.right()) - needed - arrow_x, 0.0)
 }
 
-fn cover_of_phrase(
+fn frames_round_stretch(
   tracing: Tracing,
   stretch: Stretch,
   camera: Camera,
@@ -76,7 +76,7 @@ fn cover_of_phrase(
 ) -> List<Frame> {
   var frames = List<Frame>()
   for index in stretch.first..stretch.end {
-    frames.append(cover_of(tracing, index, camera, mark_size, clearance))
+    frames.append(frames_round_stroke(tracing, index, camera, mark_size, clearance))
   }
 
   frames

@@ -2,7 +2,7 @@
 import ./tracing { Tracing }
 
 // No more steps than this can be read on one panel, so a longer phrase runs on to the next.
-pub const most_steps = 5
+pub const most_steps_per_panel = 5
 
 // Any lobes in a row, from `first` up to, but not including, `end`.
 pub data Stretch { first: Int, end: Int }
@@ -21,7 +21,9 @@ pub fn panel_stretches(tracing: Tracing) -> List<Stretch> {
 
   var found = List<Stretch>(), first = 0
   for end in 1..=tracing.lobes.size {
-    if end == tracing.lobes.size or tracing.begins_phrase_at(end) or end - first == most_steps {
+    if end == tracing.lobes.size
+        or tracing.begins_phrase_at(end)
+        or end - first == most_steps_per_panel {
       found.push(Stretch { first, end })
       first = end
     }
@@ -41,11 +43,11 @@ spec fn are_in_line(stretches: [Stretch], end: Int) -> Bool {
 // when its panel is full.
 spec fn is_as_marked(stretch: Stretch, tracing: Tracing) -> Bool {
   0 <= stretch.first < stretch.end <= tracing.lobes.size
-    and stretch.end - stretch.first <= most_steps
+    and stretch.end - stretch.first <= most_steps_per_panel
     and (every i in stretch.first + 1..stretch.end { not tracing.lobes[i].begins_phrase })
     and (stretch.end == tracing.lobes.size
       or tracing.lobes[stretch.end].begins_phrase
-      or stretch.end - stretch.first == most_steps)
+      or stretch.end - stretch.first == most_steps_per_panel)
 }
 
 // The phrase that a lobe is in, as the coach marked it, however many panels that runs on to.
@@ -68,7 +70,7 @@ pub fn Stretch.phrase_name(self, tracing: Tracing) -> Text {
 
 // How many panels the phrase had filled before it ran on to this one.
 pub fn Stretch.panels_before(self, tracing: Tracing) -> Int {
-  (@first - phrase_at(tracing, @first).first) / most_steps
+  (@first - phrase_at(tracing, @first).first) / most_steps_per_panel
 }
 
 // What's counted aloud on each step, such as "1–2", "3" and "4–6".

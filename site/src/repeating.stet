@@ -5,7 +5,7 @@ import ./fitting { Fault, fitted }
 import ./phrases { Stretch }
 import ./point { Point }
 import ./rink { Spot }
-import ./tracing { Lobe, Tracing, most_lobes }
+import ./tracing { Lobe, Tracing, most_steps_per_sequence }
 import ./turns { Turn }
 
 pub table Feet | label: Str {
@@ -47,7 +47,7 @@ pub fn repeated(tracing: Tracing, repeat: Repeat) -> Tracing {
   }
 
   // The ice may run out before the limit does, so the copies that it allows are tried first.
-  allowed = max(most_lobes - tracing.lobes.size, 0) / repeat.steps()
+  allowed = max(most_steps_per_sequence - tracing.lobes.size, 0) / repeat.steps()
   if allowed == 0 { fail NoRoom { obstacle: :step_limit, would_fit: 0 } }
   joints = fitted(exact_joints(tracing, repeat, min(repeat.copies, allowed))) catch misfit {
     fail NoRoom { obstacle: :misfit(misfit.fault), would_fit: misfit.index / repeat.steps() }
@@ -150,7 +150,7 @@ fn one_of(turn: Turn) -> Text {
 pub fn NoRoom.in_words(self) -> Text {
   reason = match @obstacle {
     :misfit(fault) => "That would {fault.outcome}."
-    :step_limit => "A sequence can have at most {most_lobes} steps."
+    :step_limit => "A sequence can have at most {most_steps_per_sequence} steps."
   }
 
   room = if @would_fit == 0 { "No copies" } else { "Only {@would_fit.with_noun("copy", "copies")}" }

@@ -4,7 +4,7 @@ import ./labels { Frame, Label }
 import ./panel { panel_height, panel_width }
 import ./panel_view { Face }
 import ./sequence { Sequence, Wrist }
-import ./sheets { cuff_top, directions_top, full_width, inset, top_of }
+import ./sheets { cuff_top, directions_top, full_width, sheet_margin, top_of }
 import ./strip { Piece, cuff_for, left_of, sheet_height, sheet_width, tab_width, units_per_mm }
 
 const directions = [
@@ -19,7 +19,7 @@ pub view Sheet(sequence: Sequence, pieces: [Piece], number: Int, count: Int) {
     class="sheet"
     width="{sheet_width / units_per_mm}mm"
     height="{sheet_height / units_per_mm}mm"
-    viewBox="{-inset} {-inset} {sheet_width} {sheet_height}"
+    viewBox="{-sheet_margin} {-sheet_margin} {sheet_width} {sheet_height}"
     role="img"
     aria-label="Sheet {number} of {count}"
   >

@@ -4,8 +4,8 @@ import ./sequence { Sequence }
 import ./strip { Piece, left_of, panels_of, pieces_of, sheet_height, sheet_width, tab_width }
 
 // The drawing starts a little way in from the sheet's edge, so that its outermost lines are whole.
-pub const inset = 5
-pub const full_width = sheet_width - 2 * inset
+pub const sheet_margin = 5
+pub const full_width = sheet_width - 2 * sheet_margin
 
 // Only the first sheet has these.
 pub const cuff_top = 1070
@@ -29,7 +29,8 @@ pub fn sheets_for(sequence: Sequence) -> List<List<Piece>> {
 spec fn has_room(piece: Piece, row: Int, has_cuff: Bool) -> Bool {
   left_of(piece.panels.size) + tab_width <= full_width
     and 0 <= top_of(row)
-    and top_of(row) + panel_height < if has_cuff { cuff_top } else { sheet_height - 2 * inset }
+    and top_of(row) + panel_height
+      < if has_cuff { cuff_top } else { sheet_height - 2 * sheet_margin }
 }
 
 claim cuff_top + panel_width < directions_top < sheet_height

@@ -40,8 +40,8 @@ pub fn stroke_of(tracing: Tracing, index: Int, camera: Camera, size: F64) -> Str
   }
 }
 
-// Frames that cover a stroke's line, arrow and mark, with a margin.
-pub fn cover_of(
+// Frames that hold a stroke's line, arrow and mark, with a margin.
+pub fn frames_round_stroke(
   tracing: Tracing,
   index: Int,
   camera: Camera,

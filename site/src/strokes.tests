@@ -52,11 +52,11 @@ test "any lobe's path follows its arc, and its arrow points the way that it's sk
   }
 }
 
-test "any stroke's cover hides all of its ink" (start: Spot, lobes: [Lobe; 3], angle: u8) {
+test "the frames round any stroke hold all of its ink" (start: Spot, lobes: [Lobe; 3], angle: u8) {
   drawn = chained(start, lobes)
   camera = Camera { angle: 1.5 * F64(angle), scale: 0.5, center: Point(30.0, 40.0) }
   for index in 0..drawn.lobes.size {
-    frames = cover_of(drawn, index, camera, 25.0, 0.5)
+    frames = frames_round_stroke(drawn, index, camera, 25.0, 0.5)
     for point in ink_of(stroke_of(drawn, index, camera, 25.0)) {
       expect frames.any(frame => frame.covers(point))
     }

@@ -10,7 +10,7 @@ pub const shortest_lobe = 20
 
 // A longer tracing would stall the page. This isn't a rule of the type, since longer ones that a
 // browser already holds still have to open.
-pub const most_lobes = 200
+pub const most_steps_per_sequence = 200
 
 // How many degrees of a circle a lobe covers.
 pub const least_sweep = 30
@@ -90,7 +90,7 @@ pub fn Tracing.of(start: Spot, take lobes: List<Lobe>) -> Tracing? {
 // Joint 0 is the start, and joint n is the end of the nth lobe. So a lobe starts at its own index.
 pub fn Tracing.joint(self, index: Int) -> Spot { start_of(@start, @lobes, index) }
 
-pub fn Tracing.is_full(self) -> Bool { @lobes.size >= most_lobes }
+pub fn Tracing.is_full(self) -> Bool { @lobes.size >= most_steps_per_sequence }
 
 pub fn Tracing.with_added(self, lobe: Lobe) -> Tracing? {
   claim (result is not none) == (@lobes.size < 200 and are_apart(@joint(@lobes.size), lobe.end))
