@@ -37,7 +37,7 @@ action delete() {
     desk.remove(index)
     toasts.show("Deleted “{name}”. Undo brings it back.")
   } else {
-    toasts.show("Nothing was deleted, since another tab changed your sequences.", kind: :warning)
+    desk.refuse("Nothing was deleted, since another tab changed your sequences.", is_brief: true)
   }
 }
 

@@ -10,13 +10,14 @@ import ./tracing { Lobe, Tracing, most_steps_per_sequence }
 
 const slot_name = "wrist-cards"
 
+// Some changes come in runs. A run in one field, such as typing, is one step to undo. A run of
+// placings carries on from the exact result of the last.
+type Run = in_field(name: Text) | placings(result: Pattern)
+
 var history = undo.History<Binder>.new(max_steps: 200)
 
-// The field that made the latest change, if any. A run of typing in one field is one step to undo.
-var last_field: Text? = none
-
-// The result of the latest change, if that was a placing. A run of placings carries on from it.
-var last_placed: Pattern? = none
+// The run that the latest change was part of, if any. Anything else that happens ends it.
+var run: Run? = none
 
 // The sequences as this tab last saved them, which is what its history leads back from.
 var last_saved: List<Sequence> = []
@@ -32,7 +33,7 @@ pub live everything = @saved.value
 pub live sequences = @saved.value.sequences
 pub live open_at = @saved.value.open_at
 pub live current = @saved.value.current()
-pub live pattern = @last_placed else Pattern(@current.tracing)
+pub live pattern = if @run is some(:placings(last)) { last } else { Pattern(@current.tracing) }
 pub live can_undo = @history.can_undo()
 pub live can_redo = @history.can_redo()
 
@@ -46,51 +47,50 @@ pub fn saved_text() -> Text? {
 // there doesn't.
 fn hear_other_tab() {
   if @sequences != @last_saved { @history.clear() }
-  @last_field = none
-  @last_placed = none
+  @run = none
 }
 
-fn save(changed: Binder, field: Text? = none) {
+fn save(changed: Binder, part_of: Run? = none) {
   @last_saved = changed.sequences
-  @last_field = field
-  @last_placed = none
+  @run = part_of
   @saved.set(changed)
 }
 
-fn change_binder(make_change: fn(edit Binder), field: Text? = none) {
+fn change_binder(make_change: fn(edit Binder), part_of: Run? = none) {
   var changed = copy @saved.value
   make_change(edit changed)
-  if changed == @saved.value { return }
-  if field is none or field != @last_field { @history.record(@saved.value) }
-  save(changed, field: field)
+
+  // A placing counts even if it moves no joint, or Undo would take the edit before it.
+  if part_of is not some(:placings(_)) and changed == @saved.value { return }
+  is_same_step = part_of is some(:in_field(_)) and part_of == @run
+  if not is_same_step { @history.record(@saved.value) }
+  save(changed, part_of: part_of)
 }
 
 pub fn change(make_change: fn(edit Sequence), field: Text? = none) {
   var changed = @current
   make_change(edit changed)
-  change_binder(it => it.set_current(changed), field: field)
+  change_binder(it => it.set_current(changed), part_of: field.map(name => Run.in_field(name)))
 }
 
-// This stays up long enough to read a number from.
-pub fn refuse(why: Str) { toasts.show(why, kind: :warning, duration: 10s) }
+// Every warning goes through here. Unless it's brief, there's time to read a number from it.
+pub fn refuse(why: Str, is_brief: Bool = false) {
+  toasts.show(why, kind: :warning, duration: if is_brief { 5s } else { 10s })
+}
 
 // Takes the result of one of Tracing's changes, which is none if it was refused.
 pub fn redraw(drawn: Tracing?, field: Text? = none) {
-  accepted =
-    drawn else return toasts.show("That would leave a lobe under 2 m long.", kind: :warning)
+  accepted = drawn else return refuse("That would leave a lobe under 2 m long.", is_brief: true)
   change(it => it.tracing = accepted, field: field)
 }
 
 // The same, for a change that adds a step.
 pub fn lengthen(longer: Tracing?) {
-  if @current.tracing.is_full() {
-    toasts.show(
-      "No step was added. A sequence can have at most {most_steps_per_sequence} steps.",
-      kind: :warning,
-    )
-  } else {
-    redraw(longer)
-  }
+  if not @current.tracing.is_full() { return redraw(longer) }
+  refuse(
+    "No step was added. A sequence can have at most {most_steps_per_sequence} steps.",
+    is_brief: true,
+  )
 }
 
 pub fn change_lobe(index: Int, make_change: fn(edit Lobe), field: Text? = none) {
@@ -102,13 +102,8 @@ pub fn change_lobe(index: Int, make_change: fn(edit Lobe), field: Text? = none) 
 pub fn place(placing: Placing) {
   if placing.does_nothing() { return refuse("That would leave the tracing just as it is.") }
   placed = @pattern.placed(placing) catch misfit { return refuse(refusal_for(misfit)) }
-  var changed = copy @saved.value
-  changed.set_current(Sequence { ..@current, tracing: placed.tracing })
-
-  // This is a step even if it's too slight to move a joint, or Undo would take the edit before it.
-  @history.record(@saved.value)
-  save(changed)
-  @last_placed = placed
+  changed = Sequence { ..@current, tracing: placed.tracing }
+  change_binder(it => it.set_current(changed), part_of: Run.placings(placed))
 }
 
 pub fn mirror() { change(it => it = it.mirrored()) }
@@ -120,8 +115,7 @@ pub fn remove(index: Int) { change_binder(it => it.remove(index)) }
 // Opening a sequence isn't a step to undo.
 pub fn open(index: Int) {
   @saved.change(it => it.open(index))
-  @last_field = none
-  @last_placed = none
+  @run = none
 }
 
 pub fn undo_change() {
