@@ -35,6 +35,35 @@ pub view TextField(text: Str, on.write: Text, ...input) {
 
 fn is_from_history(event: TextEvent) -> Bool { event.input_type is "historyUndo" | "historyRedo" }
 
+// A box for a number, with the button that acts on it. The field starts with `first` in it, and
+// `children` go after it, as its unit does.
+pub view Amount(
+  caption: Str,
+  label: Str,
+  first: Str,
+  verb: Str,
+  children: view(),
+  on.send: Text,
+  inputmode: Str = "decimal",
+) {
+  var typed: Text = first
+
+  <form class="box" on.submit={on.send(@typed.trim())}>
+    <span class="caption">{caption}</span>
+    <div class="request">
+      <TextField
+        aria-label={label}
+        inputmode={inputmode}
+        autocomplete="off"
+        text={@typed}
+        on.write={@typed = value}
+      />
+      children()
+      <button class="small">{verb}</button>
+    </div>
+  </form>
+}
+
 // The browser moves a slider's knob as soon as a finger lands, even one that's about to scroll. So
 // that's only passed on once the finger goes sideways, or lifts where it landed.
 pub view Slider(amount: Int, on.slide: Int, ...input) {

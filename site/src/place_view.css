@@ -1,5 +1,5 @@
-.boxes > form.box { flex-basis: auto }
-.request select.typed { flex: 1 1 auto; width: auto; min-width: 0; font-size: 0.9rem }
+.boxes > :global(form.box) { flex-basis: auto }
+:global(.request) select.typed { flex: 1 1 auto; width: auto; min-width: 0; font-size: 0.9rem }
 
 /* The tools have a line to themselves, which leaves room for the three amounts side by side. */
 .boxes > :global([role="group"]) {

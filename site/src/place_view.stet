@@ -1,7 +1,7 @@
 // The boxes for moving, turning and resizing the whole tracing.
 import ./desk
 import ./edges { Curve }
-import ./form_view { TextField, Ticks }
+import ./form_view { Amount, Ticks }
 import ./gesture { Tool }
 import ./pen
 import ./plan
@@ -87,23 +87,4 @@ pub view PlacingBoxes() {
       "% of its size"
     </Amount>
   </fieldset>
-}
-
-view Amount(caption: Str, label: Str, first: Str, verb: Str, children: view(), on.send: Text) {
-  var typed: Text = first
-
-  <form class="box" on.submit={on.send(@typed.trim())}>
-    <span class="caption">{caption}</span>
-    <div class="request">
-      <TextField
-        aria-label={label}
-        inputmode="decimal"
-        autocomplete="off"
-        text={@typed}
-        on.write={@typed = value}
-      />
-      children()
-      <button class="small">{verb}</button>
-    </div>
-  </form>
 }

@@ -1,7 +1,7 @@
 // The boxes for repeating a phrase, or the whole sequence.
 import widgets/toasts
 import ./desk
-import ./form_view { TextField, Ticks }
+import ./form_view { Amount, Ticks }
 import ./pen
 import ./phrases { Stretch, phrase_at }
 import ./repeating { Copies, Feet, Repeat, repeated }
@@ -13,7 +13,6 @@ table Extent | label: Str {
 
 var extent = Extent.phrase
 var feet = Feet.same
-var typed_copies = "1"
 
 // This is none on a blank rink.
 live footwork: Stretch? = pen.selected.map(index => match @extent {
@@ -21,9 +20,9 @@ live footwork: Stretch? = pen.selected.map(index => match @extent {
   :sequence => Stretch.whole(desk.current.tracing)
 })
 
-fn add_copies() {
+fn add_copies(typed: Str) {
   original = @footwork else return
-  copies = copies_in(@typed_copies)
+  copies = copies_in(typed)
     else return desk.refuse("Nothing was added. Give a whole number of copies, from 1 up.")
   repeat = Repeat { original, copies, feet: @feet }
   longer = repeated(desk.current.tracing, repeat) catch no_room {
@@ -34,7 +33,7 @@ fn add_copies() {
   desk.redraw(longer)
 }
 
-fn copies_in(typed: Str) -> Copies? { Copies.of(try typed.trim().to_int()) }
+fn copies_in(typed: Str) -> Copies? { Copies.of(try typed.to_int()) }
 
 fn caption_for(original: Stretch?) -> Text {
   Stretch { first, end } = original else return "Repeat"
@@ -57,18 +56,13 @@ pub view Repeating() {
       name={choice => choice.label}
       on.choose={@feet = value}
     />
-    <form class="box" on.submit={add_copies()}>
-      <span class="caption">"Copies to add at the end"</span>
-      <div class="request">
-        <TextField
-          aria-label="Copies"
-          inputmode="numeric"
-          autocomplete="off"
-          text={@typed_copies}
-          on.write={@typed_copies = value}
-        />
-        <button class="small">"Repeat"</button>
-      </div>
-    </form>
+    <Amount
+      caption="Copies to add at the end"
+      label="Copies"
+      inputmode="numeric"
+      first="1"
+      verb="Repeat"
+      on.send={add_copies(value)}
+    />
   </fieldset>
 }
