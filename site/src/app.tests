@@ -48,8 +48,8 @@ test "every kind of change is kept in the storage that outlasts a crash" {
 
 test "the sequences that an earlier version of the page saved are all kept" {
   set_time_limit(120s)
-  var earlier = Binder(samples.all()[1])
-  earlier.add(samples.all()[2])
+  var earlier = Binder(samples.waltz_eight())
+  earlier.add(samples.swing_rolls())
   tab = open_blank_tab()
   tab.store(:local, "wrist-cards", json.encode(earlier))
   tab.visit("/")

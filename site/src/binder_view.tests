@@ -156,7 +156,7 @@ test "the page says so if it can't read what was saved" {
 }
 
 test "whatever was saved, in either area, is shown or else offered whole as a file" {
-  whole = json.encode(Binder(samples.all()[1]))
+  whole = json.encode(Binder(samples.waltz_eight()))
   text = each(
     whole,
     whole[..200],

@@ -3,7 +3,7 @@ import random
 import test_tabs { BrowserTab, css, in_row, open_tab, role }
 import ./binder { Binder }
 import ./helpers { chained, straight }
-import ./reading { edges_in, open_with, pick }
+import ./reading { edges_in, nth_panel, on_panel, open_with, pick }
 import ./samples
 import ./tracing { Lobe }
 
@@ -38,10 +38,10 @@ test "the question counts every broken turn, including the last, and one that op
   }
 
   expect tab.texts(css(".fault button")) == ["Step 4", "Step 12"]
-  marks = List.filled_by(5, i => tab.count(css(".panel:nth-of-type({i + 1}) .broken_turn")))
+  marks = List.filled_by(5, i => tab.count(on_panel(i, ".broken_turn")))
   expect marks == [0, 0, 0, 0, 1] and tab.count(css(".panel .mark.broken")) == 2
-  expect tab.texts(css(".panel:nth-of-type(2) .broken_seam")) == ["next: ✗ loop to LFO"]
-  expect tab.texts(css(".panel:nth-of-type(3) .broken_seam")) == ["from RBI by ✗ loop"]
+  expect tab.texts(on_panel(1, ".broken_seam")) == ["next: ✗ loop to LFO"]
+  expect tab.texts(on_panel(2, ".broken_seam")) == ["from RBI by ✗ loop"]
   tab.click("Print")
   expect tab.has_text(role(:dialog), "Print with 2 turns that can't be skated?")
 }
@@ -106,10 +106,10 @@ test "ticked words read as typed either way round, and the tick is one step to u
 }
 
 test "a phrase's name keeps its tick in a file, and in a copy for another skater" {
-  (tab, panel) = (open_tab("/"), ".panel:nth-of-type(3)")
+  tab = open_tab("/")
   tab.type("Name of phrase 2", "Right away")
   tab.click("Mirror everything")
-  expect tab.texts(css("{panel} .heading"))[0] == "Left away"
+  expect tab.texts(on_panel(2, ".heading"))[0] == "Left away"
   tab.click(tick_for("Step 4"))
   if each(true, false) {
     pick(tab, "My sequences", "Save this one to a file")
@@ -118,10 +118,10 @@ test "a phrase's name keeps its tick in a file, and in a copy for another skater
     pick(tab, "New", "Copy for another skater")
   }
 
-  expect tab.texts(css("{panel} .heading"))[0] == "Right away"
-  expect edges_in(tab, panel).starts_with("RFO")
+  expect tab.texts(on_panel(2, ".heading"))[0] == "Right away"
+  expect edges_in(tab, nth_panel(2)).starts_with("RFO")
   tab.click(tick_for("Step 4"))
-  expect tab.texts(css("{panel} .heading"))[0] == "Left away"
+  expect tab.texts(on_panel(2, ".heading"))[0] == "Left away"
   tab.click("My sequences")
   expect tab.count(role(:menuitemradio)) == 2
 }

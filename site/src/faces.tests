@@ -28,7 +28,7 @@ fn judges_side(sequence: Sequence) -> Text {
 }
 
 test "skating from left to right, judges at the bottom of the plan are on the skater's right" {
-  rolls = samples.all()[2]
+  rolls = samples.swing_rolls()
   expect judges_side(rolls) == "right"
   expect judges_side(rolls.mirrored()) == "left"
   expect judges_side(Sequence { ..rolls, judges: :top }) == "left"

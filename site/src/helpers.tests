@@ -24,6 +24,11 @@ pub fn curve_of(code: Str) -> Curve {
   }
 }
 
+// The numbers in an SVG path, without its commands.
+pub fn numbers_in(path: Str) -> List<F64> {
+  path.words().list().filter_map(word => word.to_float())
+}
+
 // Lobes of five meters each, from left to right down the middle of the rink.
 pub fn straight(steps: [(Turn, Str)]) -> Tracing {
   lobes = List.filled_by(steps.size, i => Lobe {

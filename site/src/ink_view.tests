@@ -1,8 +1,8 @@
 // These hold the drawings to the page's rules, by reading the SVG that the browser is given.
 import test_tabs { BrowserTab, css, open_tab }
 import ./edges { Curve }
-import ./helpers { chained, curve_of, edge_of, retraced, straight }
-import ./reading { edges_in, open_with }
+import ./helpers { chained, curve_of, edge_of, numbers_in, retraced, straight }
+import ./reading { edges_in, nth_panel, open_with }
 import ./rink { Spot }
 import ./tracing { Lobe }
 
@@ -13,13 +13,13 @@ fn curves_in(tab: BrowserTab, drawing: Str) -> List<Curve> {
   List.filled_by(tab.count(css("{drawing} > .ink")), i => {
     // The first group in each drawing is its rink.
     path = tab.attribute(css("{drawing} > g:nth-of-type({i + 2}) .lobe"), "d") else panic("no path")
-    if path.words().list()[8] == "1" { Curve.clockwise } else { Curve.counterclockwise }
+    if numbers_in(path)[6] == 1.0 { Curve.clockwise } else { Curve.counterclockwise }
   })
 }
 
 fn expect_labels_to_agree(tab: BrowserTab) {
   panels = tab.count(css(".panel"))
-  var drawings = List.filled_by(panels, i => ".panel:nth-of-type({i + 1})")
+  var drawings = List.filled_by(panels, i => nth_panel(i))
   drawings.push(".plan")
   for drawing in drawings {
     expect edges_in(tab, drawing).words().list().map(curve_of) == curves_in(tab, drawing)

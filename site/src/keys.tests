@@ -1,6 +1,6 @@
 import test_tabs { BrowserTab, css, open_tab }
 import ./helpers { straight }
-import ./reading { expect_joint, open_with, pick, plan_edges, point_at, sample_edges }
+import ./reading { expect_joint, joint_in, open_with, pick, plan_edges, point_at, sample_edges }
 import ./tracing
 
 with test_tabs
@@ -70,13 +70,7 @@ test "where the rink stands upright, the right arrow still moves a lobe's end to
 
 // Where each joint is on the screen, from the start on.
 fn joints_in(tab: BrowserTab) -> List<Point> {
-  List.filled_by(tab.count(css(".joint")), i => {
-    [x, y] = ["cx", "cy"].filter_map(name => {
-      tab.attribute(css(".joint:nth-of-type({i + 1})"), name)?.to_float()
-    }) else panic("a joint has a center")
-
-    Point(x.round(), y.round())
-  })
+  List.filled_by(tab.count(css(".joint")), i => joint_in(tab, i).rounded())
 }
 
 // Presses each arrow with these keys held, in a wide window and a narrow one.

@@ -1,5 +1,5 @@
 import test_tabs { css, open_tab }
-import ./reading { sample_edges }
+import ./reading { nth_panel, sample_edges }
 
 with test_tabs
 
@@ -73,7 +73,7 @@ test "the panel for the step that's being written on is shown, with its counts a
 test "a reminder that begins with a number is set apart from its count" {
   tab = open_tab("/")
   tab.type("Reminder for step 2", "2 turns")
-  drawing = each(".close-up", ".panel:nth-of-type(2)")
+  drawing = each(".close-up", nth_panel(1))
   expect tab.texts(css("{drawing} .plain"))[1] == "3–6 2 turns"
   expect tab.texts(css("{drawing} .bold")) == ["1–2", "3–6", "7–8"]
 }

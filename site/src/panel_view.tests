@@ -7,7 +7,7 @@ import ./helpers { hook, retraced }
 import ./phrases { panel_stretches }
 import ./point { Point }
 import ./pupil { middle_of }
-import ./reading { open_with }
+import ./reading { on_panel, open_with }
 import ./samples
 import ./sequence { Sequence }
 import ./tracing { Tracing }
@@ -22,7 +22,7 @@ fn first_panel(drawn: Tracing) -> Panel {
 // tenths of a millimeter, from the top of the fold where that panel begins.
 fn corners_of(tab: BrowserTab, selector: Str) -> List<(Point, Point)> {
   fold = tab.bounding_boxes(css(".fold"))[0]
-  tab.bounding_boxes(css(".panel:nth-of-type(2) {selector}")).map(box => {
+  tab.bounding_boxes(on_panel(1, selector)).map(box => {
     corner = Point(box.x - fold.x, box.y - fold.y).times(254.0 / 96.0)
     (corner, corner.plus(Point(box.width, box.height).times(254.0 / 96.0)))
   })
@@ -60,7 +60,7 @@ test "each label, arrow and leader is printed where its panel has it" {
 
 // The steps, counting from 1, whose lobes are part of the cover's lines that match `selector`.
 fn steps_on_cover(tab: BrowserTab, drawn: Tracing, selector: Str) -> List<Int> {
-  target = css(".sheet:first-of-type .panel:first-of-type > {selector}")
+  target = on_panel(0, "> {selector}")
   if tab.count(target) == 0 { return [] }
   path = tab.attribute(target, "d") else panic("a line has a path")
   inset = cover_panel(Sequence { tracing: drawn }, []).art.inset else panic("there's no rink")

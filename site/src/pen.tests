@@ -1,7 +1,8 @@
 import test_tabs { BrowserTab, css, open_blank_tab, open_tab }
-import ./helpers
+import ./helpers { lengthy, numbers_in }
 import ./reading {
-  click_at, edges_in, expect_joint, open_sample, plan_edges, point_at, sample_edges, saved_in,
+  click_at, edges_in, expect_joint, joint_in, open_sample, plan_edges, point_at, point_in,
+  sample_edges, saved_in,
 }
 import ./samples
 
@@ -106,7 +107,7 @@ test "a joint that's dragged right off the plan stops at the boards" {
   tab.pointer_up()
 
   // That's 147 decimeters up from center ice.
-  expect tab.attribute(css(".joint.start"), "cy") == "51"
+  expect joint_in(tab, 0).y == 51.0
 }
 
 // Takes the waltz eight by the end of step 2, at (160, 0), and drags it by way of the boards.
@@ -162,7 +163,7 @@ test "a drag that doesn't fit is shown in outline, and refused when it's let go"
   // The joint that's held is under the pointer.
   under_pointer = to.times(2.0).plus(Point(630.0, 345.0))
   path = tab.attribute(css(".misplaced"), "d") else panic("a line has a path")
-  joint = path.split('M').list()[3].words().list().filter_map(word => word.to_float())
+  joint = numbers_in(path.split('M').list()[3])
   expect Point(joint[0], joint[1]).rounded() == under_pointer
   tab.pointer_up()
   expect tab.is_visible("Nothing was changed. At {why}.")
@@ -171,7 +172,7 @@ test "a drag that doesn't fit is shown in outline, and refused when it's let go"
 
 test "a long tracing follows a drag in outline, and is labeled afresh when it's let go" {
   set_time_limit(120s)
-  tab = reading.open_with(helpers.lengthy(41))
+  tab = reading.open_with(lengthy(41))
   tab.click("Move")
   point_at(tab, -250.0, -60.0)
   tab.pointer_down()
@@ -219,8 +220,7 @@ test "a blank rink is drawn on, whichever tool was last used" {
 // Drags an edge's label 3 m to the right.
 fn drag_label(tab: BrowserTab, code: Str) {
   label = css(".plan > :is(.left_edge, .right_edge)", text: code)
-  [left, baseline] =
-    ["x", "y"].filter_map(name => tab.attribute(label, name)?.to_float()) else panic("it's placed")
+  Point { x: left, y: baseline } = point_in(tab, label, "x", "y")
   tab.point_at(css(".plan"), left + 18.0, baseline - 6.0)
   tab.pointer_down()
   tab.point_at(css(".plan"), left + 78.0, baseline - 6.0)
@@ -235,7 +235,7 @@ test "dragging a label only selects its step while drawing, but moves the tracin
   tab.click("Move")
   drag_label(tab, "LBO")
   for joint in 0..=8 {
-    was = Point.at(samples.all()[1].tracing.joint(joint)).times(0.1)
+    was = Point.at(samples.waltz_eight().tracing.joint(joint)).times(0.1)
     expect_joint(tab, joint, was.x + 3.0, was.y)
   }
 

@@ -1,6 +1,6 @@
 import test_tabs { BrowserTab, css, open_tab }
 import ./helpers { lengthy, straight }
-import ./reading { expect_joint, open_sample, open_with, pick, plan_edges, saved_in }
+import ./reading { expect_joint, joint_in, open_sample, open_with, pick, plan_edges, saved_in }
 import ./rink { Spot }
 
 with test_tabs
@@ -78,8 +78,7 @@ test "where the rink stands upright, a move goes the way that it says on the scr
   tab.resize(390, 800)
   move(tab, "0.1", "right")
   move(tab, "2", "down")
-  expect tab.attribute(css(".joint.start"), "cx")?.to_float()?.round() == 347.0
-  expect tab.attribute(css(".joint.start"), "cy")?.to_float()?.round() == 670.0
+  expect joint_in(tab, 0).rounded() == Point(347.0, 670.0)
 }
 
 // One lobe of 2 m, which ends at (-23, 0).

@@ -4,7 +4,7 @@ import ./helpers { flowing, lengthy }
 import ./samples
 
 test "ninety turns of one degree come to the same as one of ninety" {
-  smaller = Pattern(samples.all()[1].tracing).placed(:resize(0.75))
+  smaller = Pattern(samples.waltz_eight().tracing).placed(:resize(0.75))
   var turned = smaller
   for _ in 0..90 { turned = turned.placed(:turn(1.0)) }
   for joint, exact in smaller.joints_after(:turn(90.0)) {
@@ -16,7 +16,7 @@ test "ninety turns of one degree come to the same as one of ninety" {
 }
 
 test "a run of placings that cancel out gives back the very tracing" {
-  drawn = samples.all()[each(0..3)].tracing
+  drawn = each(samples.all()).tracing
   var pattern = Pattern(drawn)
   for placing in [Placing.resize(0.4), :turn(7.0), :turn(-7.0), :resize(2.5)] {
     pattern = pattern.placed(placing)

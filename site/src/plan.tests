@@ -4,7 +4,7 @@ import test_tabs { BrowserTab, css, open_blank_tab }
 import ./binder { Binder }
 import ./helpers { chained, flowing, straight }
 import ./pupil
-import ./reading { open_phone, open_with, plan_edges, sample_edges, saved_in, swipe }
+import ./reading { joint_in, open_phone, open_with, plan_edges, sample_edges, saved_in, swipe }
 import ./rink { Spot }
 import ./samples
 import ./sequence { Sequence }
@@ -44,9 +44,7 @@ test "on a phone, a finger moves, turns and resizes the whole tracing" with test
   }
 
   tab.finger_up()
-  center =
-    ["cx", "cy"].filter_map(name => tab.attribute(css(".joint:nth-of-type(7)"), name)?.to_float())
-  expect Point(center[0], center[1]).distance_to(far_end) < 3.0
+  expect joint_in(tab, 6).distance_to(far_end) < 3.0
 }
 
 test "a finger keeps hold of the tracing when the highlight that it landed on goes" with test_tabs {
@@ -61,7 +59,7 @@ test "a finger keeps hold of the tracing when the highlight that it landed on go
   tab.finger_down(css(".plan"), 196.0, 398.0)
   for i in 1..=4 { tab.finger_move(css(".plan"), 196.0, 398.0 + 40.0 * F64(i)) }
   tab.finger_up()
-  expect tab.attribute(css(".joint.start"), "cy")?.to_float()?.round() == 790.0
+  expect joint_in(tab, 0).y.round() == 790.0
 }
 
 // That's 150 pixels on a phone.
@@ -115,7 +113,7 @@ fn open_on_phone(sample: Sequence, step: Int) -> BrowserTab {
 
 test "a swipe from anywhere off the selected step scrolls, and changes nothing" with test_tabs {
   set_time_limit(480s)
-  (sample, step) = each((samples.serpentine(), 7), (samples.all()[1], 2))
+  (sample, step) = each((samples.serpentine(), 7), (samples.waltz_eight(), 2))
   tab = open_on_phone(sample, step)
   lobes = List.filled_by(
     sample.tracing.lobes.size,
@@ -144,7 +142,7 @@ test "a swipe from anywhere off the selected step scrolls, and changes nothing" 
 // Three of the waltz eight's joints are on one spot, where steps 1, 4, 5 and 8 meet.
 test "a finger drags the selected lobe and its two joints, and no others there" with test_tabs {
   set_time_limit(240s)
-  (eight, step) = (samples.all()[1], each(1, 4, 5, 8))
+  (eight, step) = (samples.waltz_eight(), each(1, 4, 5, 8))
   tab = open_on_phone(eight, step)
   for part in [0.0, 0.5, 1.0] {
     spot = upright.camera.show(arc_of(eight.tracing, step - 1).point(part))
@@ -185,7 +183,7 @@ test "on a blank rink, a finger drags the start" with test_tabs {
   tab = open_phone()
   reading.pick(tab, "New", "Blank rink")
   expect not swipe(tab, css(".plan"), Point(345.0, 1130.0), swipe_up)
-  expect tab.attribute(css(".joint.start"), "cy")?.to_float()?.round() == 850.0
+  expect joint_in(tab, 0).y.round() == 850.0
 }
 
 test "turns that are skated just in front of the judges are named off their table" with test_tabs {

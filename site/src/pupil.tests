@@ -2,7 +2,7 @@
 // leads from it to something else. This shares none of the page's ways of measuring.
 import ./arc { Arc }
 import ./edges { Curve }
-import ./helpers { curve_of }
+import ./helpers { curve_of, numbers_in }
 import ./labels { Frame, Label, Leader }
 import ./point { Point }
 import ./strokes { Stroke }
@@ -92,11 +92,8 @@ fn bend_of(line: Arc) -> Curve {
 
 // The part of a lobe that's printed, which is read from its SVG path.
 pub fn printed(line: Stroke) -> Arc {
-  [from_x, from_y, radius, _, _, large_flag, clockwise_flag, to_x, to_y] = line.line.svg()
-      .words()
-      .list()
-      .filter_map(word => word.to_float())
-    else panic("it isn't one arc")
+  [from_x, from_y, radius, _, _, large_flag, clockwise_flag, to_x, to_y] =
+    numbers_in(line.line.svg()) else panic("it isn't one arc")
   (from, to) = (Point(from_x, from_y), Point(to_x, to_y))
   short_way = 2.0 * min(from.distance_to(to) / (2.0 * radius), 1.0).asin().to_degrees()
   Arc {

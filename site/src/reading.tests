@@ -80,13 +80,26 @@ pub fn open_sample(title: Str, steps: Int = 12) -> BrowserTab {
   tab
 }
 
+// Where the plan draws a joint, in the plan's own units. Joint 0 is the start.
+pub fn joint_in(tab: BrowserTab, joint: Int) -> Point {
+  point_in(tab, css(".joint:nth-of-type({joint + 1})"), "cx", "cy")
+}
+
+// The point that two of an element's attributes give.
+pub fn point_in(tab: BrowserTab, target: Str, x: Str, y: Str) -> Point {
+  [left, top] = [x, y].filter_map(name => tab.attribute(target, name)?.to_float())
+    else panic("{target} has no {x} and {y}")
+  Point(left, top)
+}
+
 // Sees that a wide screen draws a joint within 0.1 m of a place, in meters from center ice.
 pub fn expect_joint(tab: BrowserTab, joint: Int, x: F64, y: F64) {
-  [left, top] = ["cx", "cy"].filter_map(name => {
-    tab.attribute(css(".joint:nth-of-type({joint + 1})"), name)?.to_float()
-  }) else panic("a joint has a center")
-
-  expect Point(left - 630.0, top - 345.0).times(0.05).distance_to(Point(x, y)) <= 0.1
+  expect joint_in(tab, joint).minus(Point(630.0, 345.0)).times(0.05).distance_to(Point(x, y)) <= 0.1
 }
+
+// The selector for a panel on the first sheet, by the number that's printed on it. The cover is 0.
+pub fn nth_panel(number: Int) -> Text { ".sheet:first-of-type .panel:nth-of-type({number + 1})" }
+
+pub fn on_panel(number: Int, selector: Str) -> Text { css("{nth_panel(number)} {selector}") }
 
 pub fn saved_in(tab: BrowserTab) -> Text? { tab.stored(:unsent, "wrist-cards") }

@@ -1,5 +1,5 @@
 import test_tabs { BrowserTab, css, in_row }
-import ./reading { expect_joint, open_sample, pick, plan_edges, saved_in }
+import ./reading { expect_joint, on_panel, open_sample, pick, plan_edges, saved_in }
 
 with test_tabs
 
@@ -95,9 +95,8 @@ test "a phrase is copied with the panel that it runs on to, and with its marked 
   marked = turns_in(tab).map(name => name.starts_with("✗"))
   expect marked == List.filled_by(16, i => i + 1 is 2 | 10)
   for at, steps in [5, 3, 5, 3] {
-    panel = ".sheet:first-of-type .panel:nth-of-type({at + 2})"
-    words = tab.texts(css("{panel} text"))
-    expect tab.count(css("{panel} .lobe")) == steps
+    words = tab.texts(on_panel(at + 1, "text"))
+    expect tab.count(on_panel(at + 1, ".lobe")) == steps
     expect words.has("First circle") and words.has("continued") == (steps == 3)
   }
 }

@@ -8,7 +8,7 @@ fn repeat_of_all(drawn: Tracing, copies: Copies, feet: Feet) -> Repeat {
 }
 
 test "a refusal counts the copies that fit, whether the ice or the limit runs out first" {
-  (eight, rolls) = (samples.all()[1].tracing, samples.all()[2].tracing)
+  (eight, rolls) = (samples.waltz_eight().tracing, samples.swing_rolls().tracing)
   roll = chained(rolls.start, rolls.lobes[..1])
   copies = each(25, 300, Int.max_value())
   expect repeated(roll, repeat_of_all(roll, copies, :alternate)) fails NoRoom {

@@ -25,7 +25,7 @@ pub fn serpentine() -> Sequence {
   ])
 }
 
-fn waltz_eight() -> Sequence {
+pub fn waltz_eight() -> Sequence {
   sample("Waltz eight", :right, Spot { x: 0, y: 0 }, [
     step(:step, 120, -69, 120, counts: 3, curve: :clockwise, phrase: "First circle"),
     step(:three, 160, 0, 60, counts: 3, reminder: "turn on four"),
@@ -38,7 +38,7 @@ fn waltz_eight() -> Sequence {
   ])
 }
 
-fn swing_rolls() -> Sequence {
+pub fn swing_rolls() -> Sequence {
   sample("Swing rolls", :right, Spot { x: -255, y: 0 }, [
     step(:step, -170, 0, 170, counts: 4, curve: :clockwise, phrase: "Outside"),
     step(:cross_roll, -85, 0, 170, counts: 4, reminder: "swing from the hip"),

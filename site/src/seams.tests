@@ -1,7 +1,7 @@
 import random
 import test_tabs { BrowserTab, css, open_tab }
 import ./helpers { straight }
-import ./reading { edges_in, open_sample }
+import ./reading { edges_in, nth_panel, on_panel, open_sample }
 import ./turns { Turn }
 
 fn lines_between(before: Str, turn: Turn, after: Str) -> List<Text> {
@@ -41,10 +41,6 @@ fn lines_in(tab: BrowserTab) -> List<Text> {
   }
 
   panels.map(lines => lines.sorted().join(" / "))
-}
-
-fn on_panel(number: Int, selector: Str) -> Text {
-  css(".sheet:first-of-type .panel:nth-of-type({number + 1}) {selector}")
 }
 
 const serpentine_lines: List<Text> = [
@@ -91,7 +87,7 @@ test "changing the turn between two panels changes both, and so does Undo" with 
   set_time_limit(120s)
   tab = open_tab("/")
   tab.click("Begin a phrase at step 5")
-  expect edges_in(tab, ".sheet:first-of-type .panel:nth-of-type(3)") == "LFO"
+  expect edges_in(tab, nth_panel(2)) == "LFO"
   with_rocker = lines_in(tab)
   expect with_rocker[2..4]
     == ["from RBI by choctaw / next: rocker to LBO", "from LFO by rocker / next: change to RBO"]

@@ -1,6 +1,6 @@
 import test_tabs { BoundingBox, BrowserTab, css, open_tab }
 import ./point { Point, normal_angle }
-import ./reading { edges_in, mirrored_edges, open_with, sample_edges }
+import ./reading { edges_in, mirrored_edges, nth_panel, open_with, sample_edges }
 import ./helpers
 import ./tracing
 
@@ -115,8 +115,8 @@ fn middle_of(box: BoundingBox) -> Point { Point(box.x + box.width / 2.0, box.y +
 test "each tiny rink has its judges' table on the same side as its J" {
   tab = open_tab("/")
   tab.click(each("Top side", "Bottom side"))
-  for slot in 2..=5 {
-    panel = ".panel:nth-of-type({slot})"
+  for number in 1..=4 {
+    panel = nth_panel(number)
     ice = middle_of(tab.bounding_box(css("{panel} .boards")))
     bench = middle_of(tab.bounding_box(css("{panel} .judges")))
     letter = middle_of(tab.bounding_box(css("{panel} .heading", text: "J")))
@@ -128,7 +128,7 @@ test "the judges sit on the side that's chosen, on the plan and on the cover" {
   tab = open_tab("/")
   side = each("Top side", "Bottom side")
   tab.click(side)
-  for drawing in [".plan", ".panel:nth-of-type(1)"] {
+  for drawing in [".plan", nth_panel(0)] {
     ice = tab.bounding_box(css("{drawing} .boards"))
     bench = tab.bounding_box(css("{drawing} .judges"))
     expect not bench.overlaps(ice) and (bench.y < ice.y) == (side == "Top side")

@@ -1,4 +1,4 @@
-import ./helpers { chained, straight }
+import ./helpers { chained, numbers_in, straight }
 import ./point { normal_angle }
 import ./pupil { gap_between, ink_of }
 import ./rink { Spot }
@@ -8,15 +8,15 @@ import ./tracing { Lobe }
 fn tip_y(turn: Turn, exit: Str) -> F64 {
   camera = Camera { scale: 1.0, center: Point(0.0, 0.0) }
   stroke = stroke_of(straight([(:step, "LFO"), (turn, exit)]), 1, camera, 5.0)
-  stroke.mark.words().list()[7].to_float() else panic("a cusp's path has its tip there")
+
+  // A cusp's path goes from the entry, by way of the joint, to its tip.
+  numbers_in(stroke.mark)[5]
 }
 
 test "a three and a rocker point into the entry circle, and a bracket and a counter out of it" {
   expect tip_y(:three, "LBI") < 0.0 and tip_y(:rocker, "LBO") < 0.0
   expect tip_y(:bracket, "LBI") > 0.0 and tip_y(:counter, "LBO") > 0.0
 }
-
-fn numbers_in(path: Str) -> List<F64> { path.words().list().filter_map(word => word.to_float()) }
 
 // The ends and the middle of an arc's path, worked out as SVG defines it.
 fn points_of(path: Str) -> List<Point> {
