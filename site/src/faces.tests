@@ -1,8 +1,8 @@
 import ./arc { arc_of }
-import ./helpers { chained, flowing, hook }
+import ./helpers { chained, flowing, hook, panels_for }
 import ./labels { any_overlap }
 import ./phrases { panel_stretches }
-import ./pupil { middle_of, misread_edges, misread_turns }
+import ./pupil { middle_of }
 import ./rink { Spot }
 import ./samples
 import ./words { Words }
@@ -46,51 +46,6 @@ test "five steps with five reminders still fit one panel, with nothing overlappi
   first = each(0..=7)
   shown = phrase_panel(full, Stretch { first, end: first + 5 }, 1)
   expect shown.labels.count(label => label.role == :plain) == 5 and not any_overlap(shown.labels)
-}
-
-fn reads_rightly(shown: Panel) -> Bool { misread_edges(shown.art.strokes, shown.labels).is_empty() }
-
-fn panels_for(drawn: Tracing) -> List<Panel> {
-  sequence = Sequence { tracing: drawn }
-  panel_stretches(drawn).map(stretch => phrase_panel(sequence, stretch, 1))
-}
-
-test "where five steps curl round, each edge's label is still nearest its own lobe" {
-  [shown] = panels_for(each(hook(), hook().mirrored())) else panic("it's one panel")
-  expect shown.art.strokes.size == 5 and reads_rightly(shown) and not any_overlap(shown.labels)
-}
-
-test "on every sample's panels, each edge's label is nearest its own lobe" {
-  for sample in samples.all().flat_map(plain => [plain, plain.mirrored()]) {
-    expect panels_for(sample.tracing).all(reads_rightly)
-  }
-}
-
-test "all but one in fifty panels of flowing steps have room for every label beside its lobe" {
-  panels = List.filled_by(150, seed => flowing(seed, 12)).flat_map(panels_for)
-  expect panels.size > 500
-  expect panels.count(shown => not reads_rightly(shown)) * 50 <= panels.size
-  expect panels.count(shown => not shown.art.leaders.is_empty()) * 50 <= panels.size
-  expect not panels.any(shown => any_overlap(shown.labels))
-}
-
-fn expect_no_misreading(drawn: Tracing) {
-  for shown in panels_for(drawn) {
-    (lines, leaders) = (shown.art.strokes, shown.art.leaders)
-    expect misread_edges(lines, shown.labels, leaders: leaders) == []
-    expect misread_turns(drawn, lines, shown.labels, leaders) == []
-  }
-}
-
-test "in flowing steps, each label is nearest what it names, or has a line to it" {
-  for seed in 0..150 { expect_no_misreading(flowing(seed, 12)) }
-}
-
-test "in any tangle, each label is nearest what it names, or has a line to it" (
-  start: Spot,
-  lobes: [tracing.Lobe; 7],
-) {
-  expect_no_misreading(chained(start, lobes))
 }
 
 test "on any panel, a line leads up to the start from an arrow that's below the whole stretch" (

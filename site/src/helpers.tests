@@ -1,9 +1,16 @@
 import random
 import ./arc { arc_of }
 import ./boards { spot_near }
+import ./camera { Camera }
 import ./edges { Curve, Direction, Edge, Foot }
+import ./faces { phrase_panel }
+import ./figure { Stage }
+import ./labels { Frame }
+import ./panel { Panel }
+import ./phrases { panel_stretches }
 import ./point { Point }
 import ./rink { Across, Along, Spot }
+import ./sequence { Sequence }
 import ./tracing { Counts, Lobe, Sweep, Tracing }
 import ./turns { Turn }
 import ./words { Words }
@@ -96,6 +103,19 @@ pub fn flowing(seed: Int, steps: Int) -> Tracing {
   drawn
 }
 
+// Anywhere on the rink to anywhere else, with a reminder on each step to leave the least room.
+pub fn scribbled(seed: Int) -> Tracing {
+  var rng = random.new(seed)
+  lobes = flowing(seed, 10).lobes.map(lobe => Lobe {
+    ..lobe,
+    end: Spot { x: rng.between(-260, 260), y: rng.between(-140, 140) },
+    sweep: rng.between(30, 240),
+    reminder: Words("bend"),
+  })
+
+  chained(Spot { x: 0, y: 0 }, lobes)
+}
+
 // Five steps that curl round, from a report that "LFO" was printed beside the first lobe.
 pub fn hook() -> Tracing {
   chained(Spot { x: -2, y: 54 }, [
@@ -133,4 +153,17 @@ pub fn retraced() -> Tracing {
     lobe_to(0, 0, :step, "RFI", 180, 2),
     lobe_to(60, 0, :three, "RBO", 180, 2),
   ])
+}
+
+// The panels that a tracing's steps are drawn on.
+pub fn panels_for(drawn: Tracing) -> List<Panel> {
+  sequence = Sequence { tracing: drawn }
+  panel_stretches(drawn).map(stretch => phrase_panel(sequence, stretch, 1))
+}
+
+// The whole rink, with nothing on it for labels to avoid.
+pub const bare_rink = Stage {
+  camera: Camera { scale: 2.0, center: Point(600.0, 300.0) },
+  area: Frame { left: 0, top: 0, width: 1200, height: 600 },
+  size: 24,
 }
