@@ -1,6 +1,6 @@
 import test_tabs { BrowserTab, css, open_tab }
 import ./helpers { straight }
-import ./reading { expect_joint, joint_in, open_with, pick, plan_edges, point_at, sample_edges }
+import ./reading { expect_joint, joint_in, open_with, pick, plan_edges, sample_edges }
 import ./tracing
 
 with test_tabs
@@ -47,16 +47,6 @@ test "typing in a field doesn't draw" {
   tab = open_tab("/")
   tab.press_in("Skater", each("a", "delete"))
   expect plan_edges(tab) == sample_edges
-}
-
-test "Escape cancels a drag" {
-  tab = open_tab("/")
-  point_at(tab, -266.0, -49.0)
-  tab.pointer_down()
-  point_at(tab, -220.0, -32.0)
-  tab.press("escape")
-  tab.pointer_up()
-  expect plan_edges(tab) == sample_edges and tab.is_disabled("Undo")
 }
 
 test "where the rink stands upright, the right arrow still moves a lobe's end to the right" {

@@ -16,7 +16,7 @@ const lengthwise = Stage {
   size: 25,
 }
 
-const upright = Stage {
+pub const upright = Stage {
   camera: Camera { angle: -90.0, scale: 2.0, center: Point(345.0, 630.0) },
   area: Frame { left: 0, top: 0, width: 690, height: 1260 },
   size: 31,
