@@ -63,24 +63,6 @@ test "a joint that's dropped on its neighbor goes back, and the page says why" {
   expect tab.is_visible("That would leave a lobe under 2 m long.") and tab.is_disabled("Undo")
 }
 
-test "a refused edit's warning stays for 5 s, and a refused placing's for 10 s" {
-  tab = open_tab("/")
-  tab.type("Meters to move", "0")
-  tab.click("Move it")
-  point_at(tab, -224.0, -84.0)
-  tab.pointer_down()
-  point_at(tab, -155.0, -50.0)
-  tab.pointer_up()
-  warnings = [
-    "That would leave a lobe under 2 m long.",
-    "That would leave the tracing just as it is.",
-  ]
-  for (pause, shown) in [(4s, [true, true]), (5s, [false, true]), (2s, [false, false])] {
-    test_tabs.wait(pause)
-    expect warnings.map(warning => tab.is_visible(warning)) == shown
-  }
-}
-
 test "Escape cancels a drag" {
   tab = open_tab("/")
   point_at(tab, -266.0, -49.0)

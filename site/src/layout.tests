@@ -1,6 +1,5 @@
 import ./faces { phrase_panel }
 import ./helpers { chained, flowing, hook }
-import ./labels { any_overlap }
 import ./panel { Panel }
 import ./phrases { panel_stretches }
 import ./pupil { ink_of }
