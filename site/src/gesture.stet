@@ -18,24 +18,30 @@ pub table Tool | label: Str | hint: Str {
 }
 
 // `pen` carries these out, except that scrolling is left to the browser.
-pub type Effect = nothing | select | add_lobe | reshape | place | explain_tool | scroll
+pub type Response = nothing | select | add_lobe | reshape | place | explain_tool | scroll
 
 // Each row is all that one gesture does. The last two are for Move, Turn and Resize, and the rest
 // are for Draw. The rink fills a phone's screen, so a finger drags only the selected step there,
 // and selects nothing until it turns out to be a tap.
-pub table Gesture    | on_press: Effect | on_tap: Effect | on_drag: Effect {
-  mouse_on_ice       | :nothing         | :add_lobe      | :add_lobe
-  mouse_on_label     | :select          | :nothing       | :nothing
-  mouse_on_step      | :select          | :nothing       | :reshape
-  finger_on_ice      | :nothing         | :add_lobe      | :scroll
-  finger_on_selected | :nothing         | :select        | :reshape
-  finger_on_other    | :nothing         | :select        | :scroll
-  placing_on_ice     | :nothing         | :explain_tool  | :explain_tool
-  placing_on_step    | :select          | :nothing       | :place
+pub table Gesture    | on_press: Response | on_tap: Response | on_drag: Response {
+  mouse_on_ice       | :nothing           | :add_lobe        | :add_lobe
+  mouse_on_label     | :select            | :nothing         | :nothing
+  mouse_on_step      | :select            | :nothing         | :reshape
+  finger_on_ice      | :nothing           | :add_lobe        | :scroll
+  finger_on_selected | :nothing           | :select          | :reshape
+  finger_on_other    | :nothing           | :select          | :scroll
+  placing_on_ice     | :nothing           | :explain_tool    | :explain_tool
+  placing_on_step    | :select            | :nothing         | :place
 }
 
-// A gesture in progress, on the tracing that was pressed. `effect` is what letting go now does.
-pub data Hold { gesture: Gesture, grip: Grip, pressed: Pointer, tracing: Tracing, effect: Effect }
+// A gesture in progress, on the tracing that was pressed. `response` is what letting go now does.
+pub data Hold {
+  gesture: Gesture,
+  grip: Grip,
+  pressed: Pointer,
+  tracing: Tracing,
+  response: Response,
+}
 
 // On a blank rink, `selected` is 0, and all that this step has is the start.
 pub fn Hold.new(pressed: Pointer, tool: Tool, tracing: Tracing, selected: Int) -> Hold {
@@ -47,7 +53,7 @@ pub fn Hold.new(pressed: Pointer, tool: Tool, tracing: Tracing, selected: Int) -
   }
 
   (gesture, grip) = gesture_of(pressed, tool, tracing, selected)
-  Hold { gesture, grip, pressed, tracing, effect: gesture.on_tap }
+  Hold { gesture, grip, pressed, tracing, response: gesture.on_tap }
 }
 
 fn gesture_of(pressed: Pointer, tool: Tool, tracing: Tracing, selected: Int) -> (Gesture, Grip) {
@@ -84,7 +90,7 @@ fn part_under(pointer: Pointer, tracing: Tracing, step: Int) -> Grip? {
 pub fn Hold.follow(edit self, to: Point) {
   // A hand shakes a little as it clicks. Where a drag would only scroll, a tap may slip further.
   play = if @gesture.on_drag == :scroll { @pressed.reach } else { @pressed.reach / 3.0 }
-  if to.distance_to(@pressed.at) > play { @effect = @gesture.on_drag }
+  if to.distance_to(@pressed.at) > play { @response = @gesture.on_drag }
 }
 
 // The point that was taken hold of follows the pointer, as far as the tool lets it.

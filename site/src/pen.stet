@@ -3,7 +3,7 @@
 import ./arc { Arc }
 import ./boards { is_on_ice, spot_near }
 import ./desk
-import ./gesture { Effect, Hold, Pointer, Tool, grip_under }
+import ./gesture { Hold, Pointer, Response, Tool, grip_under }
 import ./placing { Placing }
 import ./point { Point }
 import ./sketch { Grip }
@@ -39,13 +39,13 @@ pub live grip: Grip? = if @held is some(held) {
   @pointer.map(now => grip_under(now, @tool, @saved))
 }
 
-// Whether a drag would move some of the tracing, and so mustn't scroll the page.
-pub live has_hold = @held?.gesture.on_drag is some(:reshape | :place)
+// A drag that would move some of the tracing mustn't scroll the page too.
+pub live blocks_scrolling = @held?.gesture.on_drag is some(:reshape | :place)
 
-live effect: Effect = @held?.effect else :nothing
+live response: Response = @held?.response else :nothing
 
 // What the drag in progress asks for, and the tracing that comes of it if that fits.
-live asked: Placing? = if @effect == :place { placing_dragged() } else { none }
+live asked: Placing? = if @response == :place { placing_dragged() } else { none }
 live placed: Tracing? = tracing_placed()
 pub live fits = @placed is not none
 
@@ -59,7 +59,7 @@ pub live outline: List<Arc> = if @asked is some(asked) and @is_outlined {
 }
 
 // The tracing as it should be shown just now.
-pub live shown: Tracing = match @effect {
+pub live shown: Tracing = match @response {
   :reshape => draft() else @saved
   :place if not @is_outlined => @placed else @saved
   else => @saved
@@ -114,11 +114,11 @@ pub fn move(now: Pointer) {
 pub fn release(now: Pointer) {
   if @hold?.pressed.id != now.id { return }
   move(now)
-  if @held is some(held) { carry_out(held.effect, held.pressed) }
+  if @held is some(held) { carry_out(held.response, held.pressed) }
   let_go()
 }
 
-fn carry_out(due: Effect, pressed: Pointer) {
+fn carry_out(due: Response, pressed: Pointer) {
   match due {
     :nothing | :scroll => {}
     :select => select_under(pressed)

@@ -28,7 +28,7 @@ pub view Plan() {
     on.pointercancel={pen.let_go()}
     on.pointerleave={pen.let_go()}
     // A finger scrolls the page, unless it has hold of something.
-    on.touchmove={if pen.has_hold { event.prevent_default() }}
+    on.touchmove={if pen.blocks_scrolling { event.prevent_default() }}
   >
     <Ice judges={desk.current.judges}/>
     for stroke in @drawn.strokes {
